@@ -1,0 +1,107 @@
+// The shapes to sculpt, and how a tree is judged against one.
+import ./twig { Twig }
+
+// A sculpture is finished at this likeness, in percent.
+pub const passing_likeness = 85
+
+pub table Shape | title: Str {
+  umbrella      | "Umbrella"
+  hourglass     | "Hourglass"
+  arch          | "Arch"
+}
+
+// The right half of each outline, as (distance from the middle, height). The left half mirrors it.
+const umbrella_half: List<(Int, Int)> = [
+  (0, 537), (130, 537), (240, 500), (300, 495), (290, 590), (230, 680), (130, 730), (0, 745),
+]
+
+const hourglass_half: List<(Int, Int)> = [
+  (0, 80),
+  (255, 80),
+  (250, 175),
+  (170, 230),
+  (60, 290),
+  (40, 340),
+  (70, 400),
+  (190, 460),
+  (280, 500),
+  (290, 590),
+  (230, 680),
+  (130, 730),
+  (0, 745),
+]
+
+const arch_half: List<(Int, Int)> = [
+  (0, 540),
+  (100, 520),
+  (190, 450),
+  (235, 340),
+  (235, 80),
+  (490, 80),
+  (530, 350),
+  (530, 590),
+  (470, 680),
+  (330, 745),
+  (0, 730),
+]
+
+pub fn Shape.half_outline(self) -> List<(Int, Int)> {
+  match self {
+    :umbrella => umbrella_half
+    :hourglass => hourglass_half
+    :arch => arch_half
+  }
+}
+
+// A shape that's to be made at a place in the grove, from the trees that stand there.
+pub data Plot { shape: Shape, x: Int, trees: List<Int> }
+
+// Whether a point is inside the outline, which is so if a ray outward from it crosses the outline
+// an odd number of times.
+pub fn Plot.contains(self, x: Int, y: Int) -> Bool {
+  corners = @shape.half_outline()
+  out = (x - @x).abs()
+  var is_inside = false
+  for i in 1..corners.size {
+    (x1, y1) = corners[i - 1]
+    (x2, y2) = corners[i]
+    if (y1 > y) != (y2 > y) and out < x1 + (y - y1) * (x2 - x1) / (y2 - y1) {
+      is_inside = not is_inside
+    }
+  }
+
+  is_inside
+}
+
+// Leaves that stick out of the outline, and so have to be eaten.
+pub fn Plot.is_stray(self, twig: Twig) -> Bool {
+  twig.clusters > 0 and @trees.has(twig.tree) and not @contains(twig.x, twig.y)
+}
+
+// A bare twig inside the outline, which has to grow back.
+pub fn Plot.is_gap(self, twig: Twig) -> Bool {
+  twig.clusters == 0 and @trees.has(twig.tree) and @contains(twig.x, twig.y)
+}
+
+// Of the twigs outside the outline, `strays` are leafy. Of those inside it, `gaps` are bare.
+pub data Verdict { outside: Size, strays: Size, inside: Size, gaps: Size }
+
+pub fn Plot.judge(self, twigs: [Twig]) -> Verdict {
+  own = twigs.filter(twig => @trees.has(twig.tree))
+  inside = own.count(twig => @contains(twig.x, twig.y))
+  Verdict {
+    outside: own.size - inside,
+    strays: own.count(twig => @is_stray(twig)),
+    inside,
+    gaps: own.count(twig => @is_gap(twig)),
+  }
+}
+
+// The share that's been cleared outside, times the share that's been kept inside. So a wild tree
+// and a bare one both score nothing.
+pub fn Verdict.likeness(self) -> Int {
+  if @outside == 0 or @inside == 0 { return 0 }
+  100 * (@outside - @strays) * (@inside - @gaps) / (@outside * @inside)
+}
+
+pub fn Verdict.is_finished(self) -> Bool { @likeness() >= passing_likeness }

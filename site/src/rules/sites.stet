@@ -1,0 +1,75 @@
+// The groves that can be played, and the planting of their trees.
+import json { Json }
+import random
+import ./neck { Place }
+import ./shapes { Plot, Shape }
+import ./twig { Twig }
+
+pub table Site | title: Str         | width: Place {
+  shade        | "First Shade"      | 2400
+  noon         | "The Timekeeper"   | 2400
+  gateway      | "The Gateway"      | 2900
+  skyline      | "The Long Skyline" | 3700
+}
+
+pub Site is Json
+
+// Where each tree stands. One that's in no plot is wild, and is only there to be eaten.
+pub fn Site.trunks(self) -> List<Place> {
+  match self {
+    :shade | :noon => [430, 1200, 1970]
+    :gateway => [400, 1150, 1630, 2480]
+    :skyline => [400, 1120, 1600, 2400, 3200]
+  }
+}
+
+pub fn Site.plots(self) -> List<Plot> {
+  match self {
+    :shade => [@plot(:umbrella, [1])]
+    :noon => [@plot(:hourglass, [1])]
+    :gateway => [@plot(:arch, [1, 2])]
+    :skyline => [@plot(:umbrella, [0]), @plot(:arch, [1, 2]), @plot(:hourglass, [4])]
+  }
+}
+
+fn Site.plot(self, shape: Shape, trees: [Int]) -> Plot {
+  Plot { shape, x: trees.sum(tree => Int(@trunks()[tree])) / trees.size, trees }
+}
+
+pub fn Site.next(self) -> Site? { Site.all.get(Int(self) + 1) }
+
+// Twigs grow in staggered rows, and this is how many each row has, from the ground up.
+const row_sizes = [8, 9, 8, 9, 10, 9, 10, 9, 10, 11, 10, 9, 8, 5]
+const lowest_row = 110
+const row_height = 45
+const twig_spacing = 50
+const wobble = 4
+
+// The same site always has the same trees, so that one attempt can be compared with another.
+pub fn Site.plant(self) -> List<Twig> {
+  var rng = random.new(Int(self))
+  var twigs = List<Twig>()
+  for tree, trunk in @trunks() {
+    for row, size in row_sizes {
+      for column in 0..size {
+        out = (2 * column + 1 - size) * twig_spacing / 2
+        twigs.push(Twig {
+          tree,
+          branch: branch_at(row, out),
+          x: trunk + out + rng.between(-wobble, wobble),
+          y: lowest_row + row * row_height + rng.between(-wobble, wobble),
+          sweetness: rng.between(10, 13),
+        })
+      }
+    }
+  }
+
+  twigs
+}
+
+// Each pair of rows has an inner and an outer branch on either side of the trunk.
+fn branch_at(row: Int, out: Int) -> Int {
+  is_right = out > 0 or (out == 0 and row / 2 % 2 == 0)
+  is_outer = out.abs() > 110
+  row / 2 * 4 + (if is_right { 2 } else { 0 }) + (if is_outer { 1 } else { 0 })
+}
