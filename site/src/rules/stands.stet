@@ -1,0 +1,52 @@
+// Where a giraffe chooses to stand. Its lure decides the tree and the side, and the leaves decide
+// the last few steps.
+import ./grove { Grove }
+import ./herd { Growth, Member }
+import ./neck { Facing, Place, Stand }
+import ./sites { Site }
+
+// How far a giraffe shuffles to either side of its lure.
+pub const patch_radius = 80
+
+const shuffle_step = 20
+const roaming_step = 50
+
+// A giraffe walks this far for one more point of taste.
+const walk_per_taste = 30
+
+// At a lure, a giraffe turns toward the nearest trunk.
+pub fn facing_at(site: Site, x: Place) -> Facing {
+  trunk = site.trunks().min_by(trunk => (trunk - x).abs()) else panic("a site has no trees")
+  if trunk >= x { :right } else { :left }
+}
+
+// The stands from which a giraffe browses while it stays by its lure.
+pub fn patch(site: Site, lure: Place) -> List<Stand> {
+  facing = facing_at(site, lure)
+  var stands = List<Stand>()
+  for offset in -patch_radius..=patch_radius by shuffle_step {
+    stands.push(Stand { x: lure + offset, facing })
+  }
+
+  stands
+}
+
+// The stands that a giraffe considers once it has given up on its lure.
+pub fn everywhere(site: Site) -> List<Stand> {
+  var stands = List<Stand>()
+  for x in roaming_step..site.width by roaming_step {
+    stands.push(Stand { x, facing: facing_at(site, x) })
+  }
+
+  stands
+}
+
+// The stand with the best leaves for the walk, or none if there's nothing to eat from any.
+pub fn best(stands: [Stand], grove: Grove, member: Member, growth: Growth, from: Place) -> Stand? {
+  offers = stands.filter_map(stand => {
+    index = try grove.favorite(member, member.neck(growth, stand))
+    (stand, grove.twigs[index].taste(member) * walk_per_taste - (stand.x - from).abs())
+  })
+
+  offers.max_by(((_, appeal)) => appeal).map(((stand, _)) => stand)
+}
