@@ -34,7 +34,7 @@ test "a branch becomes too bitter to eat while it still has leaves, and recovers
   var grove = Grove(List.filled(8, Twig { x: 150, y: 300 }))
   while grove.bite(:tall, reach) is not none {}
   expect clusters(grove) == [0, 0, 0, 0, 0, 1, 1, 1]
-  expect grove.twigs.count(twig => twig.has_bud) == 5
+  expect grove.twigs.count(twig => twig.has_bud) == 4
   grove.pass_night()
   expect grove.favorite(:tall, reach) == 5
 }
@@ -47,7 +47,7 @@ test "shoots creep out from a surviving bud a twig at a time, and never to anoth
     Twig { ..bare, x: 100 },
     Twig { ..bare, x: -50, tree: 1 },
   ])
-  for _ in 0..7 { grove.pass_night() }
+  for _ in 0..12 { grove.pass_night() }
   expect clusters(grove) == [1, 1, 0, 0]
   for _ in 0..4 { grove.pass_night() }
   expect clusters(grove) == [1, 1, 1, 0]

@@ -1,8 +1,8 @@
 // The shapes to sculpt, and how a tree is judged against one.
 import ./twig { Twig }
 
-// A sculpture is finished at this likeness, in percent.
-pub const passing_likeness = 85
+// A twig this close to an outline isn't judged, since giraffes are blunt tools.
+const leeway = 28
 
 pub table Shape | title: Str {
   umbrella      | "Umbrella"
@@ -73,27 +73,34 @@ pub fn Plot.contains(self, x: Int, y: Int) -> Bool {
   is_inside
 }
 
-// Leaves that stick out of the outline, and so have to be eaten.
-pub fn Plot.is_stray(self, twig: Twig) -> Bool {
-  twig.clusters > 0 and @trees.has(twig.tree) and not @contains(twig.x, twig.y)
+// What a plot asks of a twig. One that's on the outline, or on another tree, may be either.
+pub type Wish = leafy | bare | either
+
+pub fn Plot.wish(self, twig: Twig) -> Wish {
+  if not @trees.has(twig.tree) { return :either }
+  probes = [(-leeway, 0), (leeway, 0), (0, -leeway), (0, leeway)]
+  match probes.count(((dx, dy)) => @contains(twig.x + dx, twig.y + dy)) {
+    0 => :bare
+    4 => :leafy
+    else => :either
+  }
 }
 
+// Leaves that stick out of the outline, and so have to be eaten.
+pub fn Plot.is_stray(self, twig: Twig) -> Bool { twig.clusters > 0 and @wish(twig) == :bare }
+
 // A bare twig inside the outline, which has to grow back.
-pub fn Plot.is_gap(self, twig: Twig) -> Bool {
-  twig.clusters == 0 and @trees.has(twig.tree) and @contains(twig.x, twig.y)
-}
+pub fn Plot.is_gap(self, twig: Twig) -> Bool { twig.clusters == 0 and @wish(twig) == :leafy }
 
 // Of the twigs outside the outline, `strays` are leafy. Of those inside it, `gaps` are bare.
 pub data Verdict { outside: Size, strays: Size, inside: Size, gaps: Size }
 
 pub fn Plot.judge(self, twigs: [Twig]) -> Verdict {
-  own = twigs.filter(twig => @trees.has(twig.tree))
-  inside = own.count(twig => @contains(twig.x, twig.y))
   Verdict {
-    outside: own.size - inside,
-    strays: own.count(twig => @is_stray(twig)),
-    inside,
-    gaps: own.count(twig => @is_gap(twig)),
+    outside: twigs.count(twig => @wish(twig) == :bare),
+    strays: twigs.count(twig => @is_stray(twig)),
+    inside: twigs.count(twig => @wish(twig) == :leafy),
+    gaps: twigs.count(twig => @is_gap(twig)),
   }
 }
 
@@ -103,5 +110,3 @@ pub fn Verdict.likeness(self) -> Int {
   if @outside == 0 or @inside == 0 { return 0 }
   100 * (@outside - @strays) * (@inside - @gaps) / (@outside * @inside)
 }
-
-pub fn Verdict.is_finished(self) -> Bool { @likeness() >= passing_likeness }

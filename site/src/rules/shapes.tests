@@ -30,9 +30,10 @@ test "likeness is the share cleared times the share kept, and ignores other tree
   expect verdict.likeness() == 60
 }
 
-test "a sculpture is finished at 85 percent, and not just under" {
-  expect Verdict { outside: 100, strays: 15, inside: 10, gaps: 0 }.is_finished()
-  expect not Verdict { outside: 1000, strays: 151, inside: 10, gaps: 0 }.is_finished()
+test "a twig on the outline may be leafy or bare" {
+  plot = plot_of(:umbrella)
+  expect [480, 520, 560, 600].map(y => plot.wish(Twig { x: 1000, y }))
+    == [:bare, :either, :either, :leafy]
 }
 
 test "a wild tree and a bare one score nothing, and a perfect trim scores 100" {

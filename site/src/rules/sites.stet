@@ -5,11 +5,12 @@ import ./neck { Place }
 import ./shapes { Plot, Shape }
 import ./twig { Twig }
 
-pub table Site | title: Str         | width: Place {
-  shade        | "First Shade"      | 2400
-  noon         | "The Timekeeper"   | 2400
-  gateway      | "The Gateway"      | 2900
-  skyline      | "The Long Skyline" | 3700
+// `passing` is the likeness, in percent, that each of the site's sculptures has to reach.
+pub table Site | title: Str         | width: Place | passing: Int {
+  shade        | "First Shade"      | 2400         | 90
+  gateway      | "The Gateway"      | 2900         | 90
+  noon         | "The Timekeeper"   | 2400         | 85
+  skyline      | "The Long Skyline" | 4200         | 80
 }
 
 pub Site is Json
@@ -19,16 +20,16 @@ pub fn Site.trunks(self) -> List<Place> {
   match self {
     :shade | :noon => [430, 1200, 1970]
     :gateway => [400, 1150, 1630, 2480]
-    :skyline => [400, 1120, 1600, 2400, 3200]
+    :skyline => [420, 1140, 1860, 2340, 3060, 3780]
   }
 }
 
 pub fn Site.plots(self) -> List<Plot> {
   match self {
     :shade => [@plot(:umbrella, [1])]
-    :noon => [@plot(:hourglass, [1])]
     :gateway => [@plot(:arch, [1, 2])]
-    :skyline => [@plot(:umbrella, [0]), @plot(:arch, [1, 2]), @plot(:hourglass, [4])]
+    :noon => [@plot(:hourglass, [1])]
+    :skyline => [@plot(:umbrella, [0]), @plot(:arch, [2, 3]), @plot(:hourglass, [5])]
   }
 }
 
@@ -45,20 +46,25 @@ const row_height = 45
 const twig_spacing = 50
 const wobble = 4
 
+// Wild trees are sweeter, which draws a wandering giraffe to them until they too turn bitter.
+const wild_sweetness = 6
+
 // The same site always has the same trees, so that one attempt can be compared with another.
 pub fn Site.plant(self) -> List<Twig> {
   var rng = random.new(Int(self))
   var twigs = List<Twig>()
   for tree, trunk in @trunks() {
+    is_wild = not @plots().any(plot => plot.trees.has(tree))
     for row, size in row_sizes {
       for column in 0..size {
         out = (2 * column + 1 - size) * twig_spacing / 2
         twigs.push(Twig {
           tree,
           branch: branch_at(row, out),
+          is_wild,
           x: trunk + out + rng.between(-wobble, wobble),
           y: lowest_row + row * row_height + rng.between(-wobble, wobble),
-          sweetness: rng.between(10, 13),
+          sweetness: rng.between(10, 13) + (if is_wild { wild_sweetness } else { 0 }),
         })
       }
     }

@@ -12,12 +12,15 @@ const shuffle_step = 20
 const roaming_step = 50
 
 // A giraffe walks this far for one more point of taste.
-const walk_per_taste = 30
+const walk_per_taste = 90
 
-// At a lure, a giraffe turns toward the nearest trunk.
+// A giraffe turns toward the middle of the nearest crown. The two trees of an arch share one.
 pub fn facing_at(site: Site, x: Place) -> Facing {
-  trunk = site.trunks().min_by(trunk => (trunk - x).abs()) else panic("a site has no trees")
-  if trunk >= x { :right } else { :left }
+  trunks = site.trunks()
+  trunk = trunks.min_by(trunk => (trunk - x).abs()) else panic("a site has no trees")
+  middle =
+    site.plots().first_where(plot => plot.trees.any(tree => trunks[tree] == trunk))?.x else trunk
+  if middle >= x { :right } else { :left }
 }
 
 // The stands from which a giraffe browses while it stays by its lure.

@@ -7,14 +7,11 @@ pub const most_clusters = 3
 pub const most_thorns = 3
 pub const most_bitterness = 9
 
-// On a branch as bitter as this, a giraffe that strips a twig tears off its bud too.
-pub const hard_browsing = 2
-
 // The nights that a surviving bud takes to sprout.
-pub const nights_to_sprout = 2
+pub const nights_to_sprout = 3
 
 // The nights that a twig with no bud stays bare, however leafy its neighbors are.
-pub const nights_fallow = 7
+pub const nights_fallow = 12
 
 // The nights that a twig has to be left alone before it sends a shoot to a neighbor.
 pub const nights_to_spread = 3
@@ -26,13 +23,15 @@ const shoot_length = 66
 pub type Clusters = Int where 0 <= it <= most_clusters
 pub type Thorns = Int where 0 <= it <= most_thorns
 pub type Bitterness = Int where 0 <= it <= most_bitterness
-pub type Sweetness = Int where 10 <= it <= 13
+pub type Sweetness = Int where 10 <= it <= 20
 pub type Nights = Int where 0 <= it <= longest_rest
 
 pub data Twig {
   tree: Int = 0,
   // The twigs of a branch defend themselves together.
   branch: Int = 0,
+  // A wild tree's buds are woody, and survive any browsing.
+  is_wild: Bool = false,
   x: Place,
   y: Place,
   sweetness: Sweetness = 10,
@@ -66,11 +65,12 @@ pub fn Twig.shares_branch(self, other: Twig) -> Bool {
   @tree == other.tree and @branch == other.branch
 }
 
-// The twig with one cluster fewer.
+// The twig with one cluster fewer. A bud survives a gentle first browse, but a giraffe that has to
+// tug the last leaves from among thorns, or from a branch that's already bitter, tears it off.
 pub fn Twig.bitten(self) -> Twig {
   require @clusters > 0
 
-  loses_bud = @clusters == 1 and @bitterness >= hard_browsing
+  loses_bud = @clusters == 1 and not @is_wild and (@bitterness > 0 or @thorns > 0)
   Twig { ..self, clusters: @clusters - 1, has_bud: @has_bud and not loses_bud, rest: 0 }
 }
 
@@ -106,7 +106,7 @@ pub fn Twig.overnight(self, is_seeded: Bool) -> Twig {
   claim result.bitterness == max(@bitterness - 3, 0)
 
   // A browsed twig whose bud has survived and rested comes back thicker than a wild one.
-  claim if @has_bud and @rest >= 1 and result.thorns > 0 { result.clusters >= 2 }
+  claim if @has_bud and @rest >= 2 and result.thorns > 0 { result.clusters >= 2 }
 
   var next = Twig {
     ..self,
@@ -128,8 +128,8 @@ pub fn Twig.overnight(self, is_seeded: Bool) -> Twig {
   next
 }
 
-// Thorns outlast the bitterness, and only begin to drop once that has gone.
+// Thorns outlast the bitterness. They only drop from a twig that has been left alone for a while.
 fn Twig.thorns_by_morning(self) -> Thorns {
   if @was_browsed_today { return min(@thorns + 1, most_thorns) }
-  if @bitterness > 0 { @thorns } else { max(@thorns - 1, 0) }
+  if @bitterness > 0 or @rest < nights_to_sprout { @thorns } else { max(@thorns - 1, 0) }
 }

@@ -1,4 +1,4 @@
-const wild = Twig { x: 0, y: 200, sweetness: 12 }
+const fresh = Twig { x: 0, y: 200, sweetness: 12 }
 
 fn after_nights(twig: Twig, nights: Int, is_seeded: Bool = false) -> Twig {
   var later = twig
@@ -7,36 +7,42 @@ fn after_nights(twig: Twig, nights: Int, is_seeded: Bool = false) -> Twig {
 }
 
 test "thorns put the calf off most, and bitterness puts everyone off alike" {
-  armed = Twig { ..wild, thorns: 2, bitterness: 3 }
+  armed = Twig { ..fresh, thorns: 2, bitterness: 3 }
   expect Member.all.map(member => armed.taste(member)) == [4, 2, 0]
   expect armed.is_appetizing(:middling) and not armed.is_appetizing(:calf)
 }
 
-test "a bud survives a light browse, but not the stripping of a bitter branch" {
-  expect Twig { ..wild, bitterness: 1 }.bitten().has_bud
-  expect not Twig { ..wild, bitterness: 2 }.bitten().has_bud
-  expect Twig { ..wild, bitterness: 2, clusters: 2 }.bitten().has_bud
+test "a bud survives a first browse, but not the stripping of a bitter or thorny twig" {
+  expect fresh.bitten().has_bud
+  expect not Twig { ..fresh, bitterness: 1 }.bitten().has_bud
+  expect not Twig { ..fresh, thorns: 1 }.bitten().has_bud
+  expect Twig { ..fresh, thorns: 1, clusters: 2 }.bitten().has_bud
 }
 
-test "a browsed twig comes back twice as thick on the second night" {
-  browsed = wild.bitten().alarmed().alarmed().alarmed().alarmed()
+test "a wild tree's buds survive anything" (twig: Twig) {
+  expect Twig { ..twig, is_wild: true, has_bud: true, clusters: 1 }.bitten().has_bud
+}
+
+test "a browsed twig comes back thorny and twice as thick on the third night" {
+  browsed = fresh.bitten().alarmed().alarmed().alarmed().alarmed()
   expect after_nights(browsed, 1) is Twig { clusters: 0, thorns: 1, bitterness: 1, .. }
-  expect after_nights(browsed, 2) is Twig { clusters: 2, thorns: 1, bitterness: 0, .. }
-  expect after_nights(browsed, 3) is Twig { clusters: 2, thorns: 0, .. }
+  expect after_nights(browsed, 2) is Twig { clusters: 0, thorns: 1, bitterness: 0, .. }
+  expect after_nights(browsed, 3) is Twig { clusters: 2, thorns: 1, .. }
+  expect after_nights(browsed, 7) is Twig { clusters: 2, thorns: 0, .. }
 }
 
 test "a twig that nobody browses stays as it is" {
-  expect after_nights(wild, 40) is Twig { clusters: 1, thorns: 0, bitterness: 0, .. }
+  expect after_nights(fresh, 40) is Twig { clusters: 1, thorns: 0, bitterness: 0, .. }
 }
 
-test "a twig with no bud stays bare until a neighbor seeds it, and for a week in any case" {
-  dead = Twig { ..wild, clusters: 0, has_bud: false }
+test "a twig with no bud stays bare until a neighbor seeds it, and for twelve nights in any case" {
+  dead = Twig { ..fresh, clusters: 0, has_bud: false }
   expect after_nights(dead, 40).clusters == 0
-  expect after_nights(dead, 6, is_seeded: true).clusters == 0
-  expect after_nights(dead, 7, is_seeded: true) is Twig { clusters: 1, has_bud: true, .. }
+  expect after_nights(dead, 11, is_seeded: true).clusters == 0
+  expect after_nights(dead, 12, is_seeded: true) is Twig { clusters: 1, has_bud: true, .. }
 }
 
-test "the worst defenses wear off in six quiet nights" (twig: Twig) {
+test "the worst defenses wear off in twelve quiet nights" (twig: Twig) {
   quiet = Twig { ..twig, was_browsed_today: false }
-  expect after_nights(quiet, 6) is Twig { thorns: 0, bitterness: 0, .. }
+  expect after_nights(quiet, 12) is Twig { thorns: 0, bitterness: 0, .. }
 }

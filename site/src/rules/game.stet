@@ -1,0 +1,177 @@
+// A grove, its herd and their lures, from one dawn to the next.
+import json { Json }
+import ./giraffe { Giraffe, Outlook, Ticks }
+import ./grove { Grove }
+import ./herd { Growth, Member, full_growth }
+import ./neck { Neck, Place, Stand }
+import ./sites { Site }
+import ./stands
+
+pub const ticks_a_second = 30
+pub const day_ticks = 24 * ticks_a_second
+pub const night_ticks = 3 * ticks_a_second
+
+// Once the whole herd is resting, the day passes this many times as fast.
+const siesta_pace = 8
+
+// A lure can't be put closer than this to the edge of the grove.
+pub const margin = 120
+
+pub table Lure | title: Str {
+  water        | "Water"
+  salt         | "Salt"
+}
+
+// The game waits for the player at dawn, and at the dusk on which the skyline is first finished.
+pub type Phase = dawn | day(elapsed: Ticks) | triumph | night(elapsed: Ticks)
+pub Phase is Json
+
+pub type Day = Int where it >= 1
+
+pub data Bite { member: Member, twig: Int }
+
+pub type Game {
+  pub readonly site: Site,
+  pub readonly grove: Grove,
+  pub readonly herd: List<Giraffe>,
+  pub readonly water: Place,
+  pub readonly salt: Place,
+  pub readonly growth: Growth = 0,
+  pub readonly day: Day = 1,
+  pub readonly phase: Phase = :dawn,
+  pub readonly won_on: Day? = none,
+}
+
+pub Game is Json
+
+pub fn Game.new(site: Site) -> Game {
+  middle = site.width / 2
+  Game {
+    site,
+    grove: Grove(site.plant()),
+    herd: [
+      Giraffe { member: :tall, stand: Stand { x: middle + 400, facing: :left } },
+      Giraffe { member: :middling, stand: Stand { x: middle - 430, facing: :right } },
+      Giraffe { member: :calf, stand: Stand { x: middle - 250, facing: :right } },
+    ],
+    water: site.trunks()[0] + 200,
+    salt: site.width - 600,
+  }
+}
+
+// Each day one giraffe craves salt, in turn, and the other two want water.
+pub fn craving(member: Member, day: Day) -> Lure {
+  if Int(member) == (day - 1) % Member.all.size { :salt } else { :water }
+}
+
+pub fn Game.place_of(self, lure: Lure) -> Place {
+  if lure == :water { @water } else { @salt }
+}
+
+// This is all that the player can do to the grove.
+pub fn Game.move_lure(edit self, lure: Lure, x: Int) {
+  // There are no shears.
+  claim identical(@grove, old @grove)
+  claim @place_of(lure) == x.clamp(margin, @site.width - margin)
+  claim every other: Lure {
+    other == lure or @place_of(other) == (old self).place_of(other)
+  }
+
+  place = x.clamp(margin, @site.width - margin)
+  if place == @place_of(lure) { return }
+  if lure == :water { @water = place } else { @salt = place }
+  day = @day
+  for edit animal in @herd {
+    if craving(animal.member, day) == lure { animal.notice_lure() }
+  }
+}
+
+fn Game.outlook(self, member: Member) -> Outlook {
+  Outlook { site: @site, lure: @place_of(craving(member, @day)), growth: @growth }
+}
+
+// The positions that a giraffe's neck can take while it stays by today's lure.
+pub fn Game.necks_at_lure(self, member: Member) -> List<Neck> {
+  stands.patch(@site, @outlook(member).lure).map(stand => member.neck(@growth, stand))
+}
+
+// The indexes of the twigs that a giraffe could eat from, as they are now, without leaving its
+// lure.
+pub fn Game.menu(self, member: Member) -> List<Int> {
+  necks = @necks_at_lure(member)
+  var found = List<Int>()
+  for index, twig in @grove.twigs {
+    if twig.is_appetizing(member) and necks.any(reach => reach.reaches(twig.x, twig.y)) {
+      found.push(index)
+    }
+  }
+
+  found
+}
+
+pub fn Game.is_sculpted(self) -> Bool {
+  @site.plots().all(plot => plot.judge(@grove.twigs).likeness() >= @site.passing)
+}
+
+pub fn Game.is_everyone_fed(self) -> Bool { Member.all.all(member => @grove.is_fed(member)) }
+
+pub fn Game.is_waiting(self) -> Bool { @phase is :dawn | :triumph }
+
+// Ends the wait at dawn or after a triumph, and does nothing at other times.
+pub fn Game.carry_on(edit self) {
+  match @phase {
+    :dawn => @phase = :day(0)
+    :triumph => @begin_night()
+    else => {}
+  }
+}
+
+// Lets a thirtieth of a second pass, and returns the bites that were taken in it.
+pub fn Game.tick(edit self) -> List<Bite> {
+  match @phase {
+    :day(elapsed) if elapsed < day_ticks => return @pass_daylight(elapsed)
+    :day(_) => @end_day()
+    :night(elapsed) if elapsed < night_ticks => @phase = :night(elapsed + 1)
+    :night(_) => @phase = :dawn
+    :dawn | :triumph => {}
+  }
+
+  []
+}
+
+fn Game.pass_daylight(edit self, elapsed: Ticks) -> List<Bite> {
+  var bites = List<Bite>()
+  for i in 0..@herd.size {
+    member = @herd[i].member
+    outlook = @outlook(member)
+    if @herd[i].act(edit @grove, outlook) is some(twig) { bites.push(Bite { member, twig }) }
+  }
+
+  pace = if @herd.all(animal => animal.activity == :resting) { siesta_pace } else { 1 }
+  @phase = :day(min(elapsed + pace, day_ticks))
+  bites
+}
+
+fn Game.end_day(edit self) {
+  // Nobody wins while a giraffe goes hungry, or with a shape unfinished.
+  claim if @won_on != old @won_on { (old self).is_everyone_fed() and (old self).is_sculpted() }
+
+  if @won_on is none and @is_everyone_fed() and @is_sculpted() {
+    @won_on = @day
+    @phase = :triumph
+  } else {
+    @begin_night()
+  }
+}
+
+fn Game.begin_night(edit self) {
+  // The calf grows after each full meal, until it's grown, and never shrinks.
+  claim @growth == min(old @growth + (if (old @grove).is_fed(:calf) { 1 } else { 0 }), full_growth)
+  claim @won_on == old @won_on
+
+  if @grove.is_fed(:calf) { @growth = min(@growth + 1, full_growth) }
+  @herd = @herd.map(animal => animal.woken(was_fed: @grove.is_fed(animal.member)))
+  @grove.pass_night()
+  @day += 1
+  @phase = :night(0)
+}
