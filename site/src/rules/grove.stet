@@ -152,13 +152,13 @@ pub fn Grove.pass_night(edit self) {
     }
   }
 
-  morning = @twigs.map(twig => twig.overnight(is_seeded(twig, @twigs)))
+  morning = @twigs.map(twig => twig.overnight(count_parents(twig, @twigs)))
   @grown += foliage(morning) - foliage(@twigs)
   @digested += @meals.total()
   @meals = Meals {}
   @twigs = morning
 }
 
-fn is_seeded(twig: Twig, twigs: [Twig]) -> Bool {
-  not twig.has_bud and twigs.any(parent => parent.can_seed(twig))
+fn count_parents(twig: Twig, twigs: [Twig]) -> Int {
+  if twig.has_bud { 0 } else { twigs.count(parent => parent.can_seed(twig)) }
 }

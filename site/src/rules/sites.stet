@@ -8,8 +8,8 @@ import ./twig { Twig }
 // `passing` is the likeness, in percent, that each of the site's sculptures has to reach.
 pub table Site | title: Str         | width: Place | passing: Int {
   shade        | "First Shade"      | 2400         | 90
-  gateway      | "The Gateway"      | 2900         | 90
-  noon         | "The Timekeeper"   | 2400         | 85
+  gateway      | "The Gateway"      | 2900         | 85
+  noon         | "The Timekeeper"   | 2400         | 80
   skyline      | "The Long Skyline" | 4200         | 80
 }
 
@@ -40,7 +40,8 @@ fn Site.plot(self, shape: Shape, trees: [Int]) -> Plot {
 pub fn Site.next(self) -> Site? { Site.all.get(Int(self) + 1) }
 
 // Twigs grow in staggered rows, and this is how many each row has, from the ground up.
-const row_sizes = [8, 9, 8, 9, 10, 9, 10, 9, 10, 11, 10, 9, 8, 5]
+const row_sizes: List<Int> = [8, 9, 8, 9, 10, 9, 10, 9, 10, 11, 10, 9, 8, 5]
+const wild_row_sizes: List<Int> = [6, 9, 10, 11, 10, 11, 10, 11, 10, 9, 8, 5]
 const lowest_row = 110
 const row_height = 45
 const twig_spacing = 50
@@ -55,7 +56,7 @@ pub fn Site.plant(self) -> List<Twig> {
   var twigs = List<Twig>()
   for tree, trunk in @trunks() {
     is_wild = not @plots().any(plot => plot.trees.has(tree))
-    for row, size in row_sizes {
+    for row, size in (if is_wild { wild_row_sizes } else { row_sizes }) {
       for column in 0..size {
         out = (2 * column + 1 - size) * twig_spacing / 2
         twigs.push(Twig {

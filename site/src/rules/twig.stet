@@ -10,9 +10,6 @@ pub const most_bitterness = 9
 // The nights that a surviving bud takes to sprout.
 pub const nights_to_sprout = 3
 
-// The nights that a twig with no bud stays bare, however leafy its neighbors are.
-pub const nights_fallow = 12
-
 // The nights that a twig has to be left alone before it sends a shoot to a neighbor.
 pub const nights_to_spread = 3
 
@@ -97,11 +94,17 @@ table density(thorns: Thorns) -> Clusters {
   else  => 3
 }
 
-// The twig on the next morning. `is_seeded` says whether a neighbor's bud can send it a shoot.
-pub fn Twig.overnight(self, is_seeded: Bool) -> Twig {
+// The nights that a twig with no bud stays bare, before a neighbor's shoot can take its place. A
+// hole with leaves all round it closes sooner than an edge creeps outward.
+fn nights_fallow(parents: Int) -> Int {
+  if parents >= 3 { 4 } else { 12 }
+}
+
+// The twig on the next morning. `parents` is how many neighbors' buds could send it a shoot.
+pub fn Twig.overnight(self, parents: Int) -> Twig {
   claim result.x == @x and result.y == @y and result.shares_branch(self)
   claim result.clusters >= @clusters
-  claim if result.clusters > @clusters or result.has_bud { @has_bud or is_seeded }
+  claim if result.clusters > @clusters or result.has_bud { @has_bud or parents > 0 }
   claim if @was_browsed_today { result.thorns == min(@thorns + 1, most_thorns) }
   claim result.bitterness == max(@bitterness - 3, 0)
 
@@ -119,7 +122,7 @@ pub fn Twig.overnight(self, is_seeded: Bool) -> Twig {
   if @has_bud and next.rest >= nights_to_sprout and @clusters < density(next.thorns) {
     next.clusters = density(next.thorns)
     next.rest = 0
-  } else if not @has_bud and is_seeded and next.rest >= nights_fallow {
+  } else if not @has_bud and parents > 0 and next.rest >= nights_fallow(parents) {
     next.clusters = max(@clusters, 1)
     next.has_bud = true
     next.rest = 0

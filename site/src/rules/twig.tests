@@ -1,8 +1,8 @@
 const fresh = Twig { x: 0, y: 200, sweetness: 12 }
 
-fn after_nights(twig: Twig, nights: Int, is_seeded: Bool = false) -> Twig {
+fn after_nights(twig: Twig, nights: Int, parents: Int = 0) -> Twig {
   var later = twig
-  for _ in 0..nights { later = later.overnight(is_seeded) }
+  for _ in 0..nights { later = later.overnight(parents) }
   later
 }
 
@@ -35,11 +35,12 @@ test "a twig that nobody browses stays as it is" {
   expect after_nights(fresh, 40) is Twig { clusters: 1, thorns: 0, bitterness: 0, .. }
 }
 
-test "a twig with no bud stays bare until a neighbor seeds it, and for twelve nights in any case" {
+test "a twig with no bud stays bare until a neighbor seeds it, which is sooner in a hole" {
   dead = Twig { ..fresh, clusters: 0, has_bud: false }
   expect after_nights(dead, 40).clusters == 0
-  expect after_nights(dead, 11, is_seeded: true).clusters == 0
-  expect after_nights(dead, 12, is_seeded: true) is Twig { clusters: 1, has_bud: true, .. }
+  expect after_nights(dead, 11, parents: 2).clusters == 0
+  expect after_nights(dead, 12, parents: 2) is Twig { clusters: 1, has_bud: true, .. }
+  expect [3, 4].map(nights => Int(after_nights(dead, nights, parents: 3).clusters)) == [0, 1]
 }
 
 test "the worst defenses wear off in twelve quiet nights" (twig: Twig) {

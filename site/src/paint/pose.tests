@@ -1,0 +1,24 @@
+import ../rules/game { ticks_a_second }
+import ./trees
+
+test "a giraffe's mouth is drawn at the very leaves that it bites" {
+  var play = Game(:shade)
+  var poses = play.herd.map(animal => Pose(animal))
+  var bites = 0
+  play.carry_on()
+  while play.phase is :day(_) {
+    for bite in play.tick() {
+      stance = poses[Int(bite.member)]
+      mouth = stance.mouth(play.herd[Int(bite.member)].neck(play.growth))
+      drawn = at(stance.x + stance.turn * mouth.x, mouth.y)
+      expect (drawn - trees.place_of(play.grove.twigs[bite.twig])).length() < 10.0
+      bites += 1
+    }
+
+    for i, animal in play.herd {
+      poses[i].follow(animal, play, 1.0 / F64(ticks_a_second), 0.0)
+    }
+  }
+
+  expect bites == 36
+}

@@ -1,0 +1,88 @@
+// Puts the whole picture together, and remembers what it needs to from one frame to the next.
+import browser
+import ./brush { Pen }
+import ./daylight
+import ./giraffes
+import ./pose { Pose }
+import ./scenery
+import ./trees
+import ../rules/game { Game }
+import ../rules/sites { Site }
+import ../rules/twig { Twig }
+
+const clusters_unfolded_a_second = 1.1
+
+pub type Scene {
+  // The trees have thousands of shapes and seldom change, so they're kept on a canvas of their own.
+  tree_layer: HTMLCanvasElement,
+  painted: List<Twig> = [],
+  fullness: List<F64> = [],
+  is_unfolding: Bool = false,
+  poses: List<Pose> = [],
+  seconds: F64 = 0.0,
+}
+
+pub fn Scene.new() -> Scene { Scene { tree_layer: document.create_element("canvas") } }
+
+// Moves everything that's only for show.
+pub fn Scene.advance(edit self, play: Game, seconds: F64) {
+  @seconds += seconds
+  @unfold_leaves(play.grove.twigs, seconds)
+  if @poses.is_empty() { @poses = play.herd.map(animal => Pose(animal)) }
+  for i, animal in play.herd { @poses[i].follow(animal, play, seconds, @seconds) }
+}
+
+// An eaten cluster is gone at once, but a new one takes a moment to open.
+fn Scene.unfold_leaves(edit self, twigs: [Twig], seconds: F64) {
+  if @fullness.size != twigs.size { @fullness = twigs.map(twig => F64(twig.clusters)) }
+  for i, twig in twigs {
+    next = min(@fullness[i] + seconds * clusters_unfolded_a_second, F64(twig.clusters))
+    if next != @fullness[i] { @is_unfolding = true }
+    @fullness[i] = next
+  }
+}
+
+pub fn Scene.draw(edit self, pen: Pen, play: Game) {
+  hour = daylight.hour_of(play.phase)
+  light = daylight.light_at(hour)
+  use_scenery_frame(pen)
+  scenery.draw(pen, light, hour, @seconds)
+
+  @refresh_trees(pen.canvas, play)
+  pen.reset_transform()
+  pen.draw_image(@tree_layer, 0, 0)
+
+  use_grove_frame(pen, play.site)
+  for i, animal in play.herd {
+    giraffes.draw(pen, animal, animal.neck(play.growth), @poses[i], @seconds + 1.3 * F64(i))
+  }
+
+  use_scenery_frame(pen)
+  scenery.darken(pen, light)
+}
+
+fn Scene.refresh_trees(edit self, canvas: HTMLCanvasElement, play: Game) {
+  layer = @tree_layer
+  if layer.width == canvas.width and @painted == play.grove.twigs and not @is_unfolding { return }
+
+  // Setting a canvas's size also wipes it.
+  layer.width = canvas.width
+  layer.height = canvas.height
+  pen = layer.get_context("2d") else return
+  use_grove_frame(pen, play.site)
+  trees.draw(pen, play.site, play.grove.twigs, @fullness)
+  @painted = play.grove.twigs
+  @is_unfolding = false
+}
+
+fn use_scenery_frame(pen: Pen) {
+  scale = F64(pen.canvas.width) / scenery.width
+  pen.set_transform(scale, 0, 0, scale, 0, 0)
+}
+
+// The rules' centimeters, with y pointing up from the ground.
+fn use_grove_frame(pen: Pen, site: Site) {
+  width = F64(pen.canvas.width)
+  scale = width / F64(site.width)
+  pen.set_transform(scale, 0, 0, -scale, 0, width * scenery.ground / scenery.width)
+}

@@ -1,0 +1,37 @@
+// The canvas, and the loop that keeps it moving.
+import browser
+import ./paint/scene { Scene }
+import ./paint/scenery
+import ./session
+
+// A hidden tab gets no frames, so a long gap counts as a short one.
+const longest_frame_ms = 250.0
+
+pub view Stage() {
+  <div class="stage">
+    <canvas role="img" aria-label="An acacia grove" on.mount={await animate(element)}></canvas>
+  </div>
+}
+
+fn animate(canvas: HTMLCanvasElement) {
+  pen = canvas.get_context("2d") else return
+  var picture = Scene()
+  var last_frame = await Window.next_frame()
+  loop {
+    now = await Window.next_frame()
+    seconds = min(now - last_frame, longest_frame_ms) / 1000.0
+    last_frame = now
+    picture.advance(session.play, seconds)
+    fit_to_screen(canvas)
+    picture.draw(pen, session.play)
+  }
+}
+
+// Gives the canvas a pixel for each of the screen's, up to twice the usual number across.
+fn fit_to_screen(canvas: HTMLCanvasElement) {
+  pixels = F64(canvas.client_width) * min(window.device_pixel_ratio, 2.0)
+  width = pixels.round().to_int_clamped(12, 4096)
+  if canvas.width == width { return }
+  canvas.width = width
+  canvas.height = (F64(width) * scenery.height / scenery.width).floor()
+}
