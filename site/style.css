@@ -1,6 +1,75 @@
 @import "stet/look";
 
-@palette { color: #b4531f; gray: warm }
+@palette { color: #a8481a; gray: warm }
 
-.stage { position: relative; }
+:root {
+  --font-heading: "Iowan Old Style", "Palatino Linotype", Palatino, Georgia, serif;
+  --radius: 10px;
+  --paper: #f8efdc;
+  --ink: #3a2417;
+  --water: #1c6f9f;
+  --salt: #ab3f5e;
+}
+
+body { background: var(--paper); color: var(--ink); }
+
+/* The page is as wide as it can be while the picture and the cards under it still fit the window. */
+main {
+  display: grid;
+  grid-template-columns: minmax(0, 1fr);
+  gap: 10px;
+  max-width: max(1040px, (100dvh - 262px) * 2.4);
+  margin: 0 auto;
+  padding: 10px 16px 16px;
+}
+
+main > header { display: flex; flex-wrap: wrap; align-items: center; gap: 8px 14px; }
+h1 { font-size: 1.6rem; margin: 0 auto 0 0; }
+
+.window { overflow: auto hidden; border-radius: 14px; box-shadow: 0 2px 12px rgb(80 50 20 / 0.25); }
+.stage { position: relative; min-width: 860px; overflow: hidden; user-select: none; }
 .stage canvas { display: block; width: 100%; aspect-ratio: 12 / 5; }
+
+/* A lure's handle covers the lure in the picture as well as the tag below it. */
+.lure {
+  position: absolute;
+  top: 80%;
+  bottom: 1%;
+  width: 76px;
+  translate: -50%;
+  display: flex;
+  align-items: end;
+  justify-content: center;
+  cursor: grab;
+  touch-action: none;
+  outline: none;
+}
+
+.lure.held { cursor: grabbing; z-index: 1; }
+.lure-water { --lure: var(--water); }
+.lure-salt { --lure: var(--salt); }
+
+.tag {
+  display: flex;
+  align-items: center;
+  gap: 4px;
+  padding: 3px 10px;
+  border-radius: 99px;
+  background: var(--lure);
+  color: white;
+  font-size: 0.82rem;
+  font-weight: 600;
+  white-space: nowrap;
+  box-shadow: 0 1px 4px rgb(0 0 0 / 0.3);
+  transition: scale 0.15s;
+}
+
+.tag::before { content: "‹"; opacity: 0.75; }
+.tag::after { content: "›"; opacity: 0.75; margin-left: 2px; }
+.lure:hover .tag, .lure.held .tag { scale: 1.08; }
+.lure:focus-visible .tag { outline: 2px solid white; outline-offset: 1px; }
+
+.bar { display: flex; flex-wrap: wrap; align-items: center; gap: 8px 16px; }
+.controls { display: flex; flex-wrap: wrap; gap: 6px; }
+#go { min-width: 9.5rem; }
+button[aria-pressed="true"] { background: #ecd3a0; }

@@ -1,8 +1,10 @@
+import ./controls { Controls }
 import ./stage { Stage }
 
 view Page() {
-  <main>
+  <main class="light">
     <header><h1>"Topiary by Giraffe"</h1></header>
-    <Stage/>
+    <div class="window"><Stage/></div>
+    <div class="bar"><Controls/></div>
   </main>
 }

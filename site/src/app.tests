@@ -1,4 +1,4 @@
-import test_tabs { BrowserTab, TestColor, css, open_tab, wait }
+import test_tabs { BrowserTab, TestColor, becomes_true, css, open_tab, wait }
 
 with test_tabs
 
@@ -15,4 +15,50 @@ test "the three trees are painted where they stand, with sky between them" {
   wait(100ms)
   expect [430, 815, 1200, 1585, 1970].map(x => is_leaf(color_in_grove(tab, x, 470)))
     == [true, false, true, false, true]
+}
+
+fn place_of(tab: BrowserTab, lure: Str) -> Int {
+  tab.attribute(lure, "aria-valuenow")?.to_int() else panic("{lure} has no place")
+}
+
+// Points at the ground, at a place in the first grove.
+fn point_at_ground(tab: BrowserTab, x: Int) {
+  stage = tab.bounding_box(css(".stage"))
+  tab.point_at(css(".stage"), F64(x) / 2400.0 * stage.width, stage.height * 0.9)
+}
+
+test "a lure follows a drag, stops at the grove's edge, and stays where it's dropped" {
+  tab = open_tab("/")
+  point_at_ground(tab, 640)
+  tab.pointer_down()
+  point_at_ground(tab, 1010)
+  expect (place_of(tab, "Water") - 1000).abs() <= 2
+  point_at_ground(tab, 5)
+  tab.pointer_up()
+  point_at_ground(tab, 130)
+  point_at_ground(tab, 900)
+  expect place_of(tab, "Water") == 120 and place_of(tab, "Salt") == 1800
+}
+
+test "the arrow keys move a lure, and the trough is painted there" {
+  tab = open_tab("/")
+  tab.press_in("Water", "shift+right")
+  tab.press_in("Water", "left")
+  expect place_of(tab, "Water") == 810
+  wait(100ms)
+  water = color_in_grove(tab, 810 + 40, 10)
+  expect water.b > water.r + 100
+}
+
+test "a day waits to be started, can be paused, and ends at the next dawn" {
+  tab = open_tab("/")
+  tab.set_frame_rate(4)
+  wait(10s)
+  tab.click("Start day 1")
+  tab.click("Pause")
+  wait(30s)
+  tab.click("Resume")
+  tab.click("Fast")
+  expect becomes_true(10s, () => tab.is_visible("Start day 2"))
+  expect tab.texts(css(".tag")) == ["Juma & Toto", "Amara"]
 }

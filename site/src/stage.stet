@@ -1,15 +1,18 @@
 // The canvas, and the loop that keeps it moving.
 import browser
+import ./lure_handle { LureHandle }
 import ./paint/scene { Scene }
 import ./paint/scenery
+import ./rules/game { Lure }
 import ./session
 
 // A hidden tab gets no frames, so a long gap counts as a short one.
 const longest_frame_ms = 250.0
 
 pub view Stage() {
-  <div class="stage">
+  <div class="stage" id="stage">
     <canvas role="img" aria-label="An acacia grove" on.mount={await animate(element)}></canvas>
+    for lure in Lure.all { <LureHandle lure={lure}/> }
   </div>
 }
 
@@ -21,7 +24,8 @@ fn animate(canvas: HTMLCanvasElement) {
     now = await Window.next_frame()
     seconds = min(now - last_frame, longest_frame_ms) / 1000.0
     last_frame = now
-    picture.advance(session.play, seconds)
+    _ = session.pass_time(seconds)
+    picture.advance(session.play, seconds, session.pace)
     fit_to_screen(canvas)
     picture.draw(pen, session.play)
   }

@@ -3,6 +3,7 @@ import browser
 import ./brush { Pen }
 import ./daylight
 import ./giraffes
+import ./lures
 import ./pose { Pose }
 import ./scenery
 import ./trees
@@ -24,12 +25,13 @@ pub type Scene {
 
 pub fn Scene.new() -> Scene { Scene { tree_layer: document.create_element("canvas") } }
 
-// Moves everything that's only for show.
-pub fn Scene.advance(edit self, play: Game, seconds: F64) {
+// Moves everything that's only for show. In a hurried game the poses have to keep up.
+pub fn Scene.advance(edit self, play: Game, seconds: F64, pace: F64) {
+  hurried = seconds * max(pace, 1.0)
   @seconds += seconds
-  @unfold_leaves(play.grove.twigs, seconds)
+  @unfold_leaves(play.grove.twigs, hurried)
   if @poses.is_empty() { @poses = play.herd.map(animal => Pose(animal)) }
-  for i, animal in play.herd { @poses[i].follow(animal, play, seconds, @seconds) }
+  for i, animal in play.herd { @poses[i].follow(animal, play, hurried, @seconds) }
 }
 
 // An eaten cluster is gone at once, but a new one takes a moment to open.
@@ -53,6 +55,7 @@ pub fn Scene.draw(edit self, pen: Pen, play: Game) {
   pen.draw_image(@tree_layer, 0, 0)
 
   use_grove_frame(pen, play.site)
+  lures.draw(pen, play, @seconds)
   for i, animal in play.herd {
     giraffes.draw(pen, animal, animal.neck(play.growth), @poses[i], @seconds + 1.3 * F64(i))
   }

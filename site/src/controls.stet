@@ -1,0 +1,20 @@
+// The buttons that run the day.
+import icons { Icon }
+import ./session
+
+pub view Controls() {
+  <div class="controls">
+    <button id="go" class="primary" on.click={session.start_or_pause()}>
+      if session.play.is_waiting() {
+        <Icon name={icons.sunrise}/>"Start day {session.play.day}"
+      } else if session.is_paused {
+        <Icon name={icons.play}/>"Resume"
+      } else {
+        <Icon name={icons.pause}/>"Pause"
+      }
+    </button>
+    <button aria-pressed={session.is_hurried} on.click={session.toggle_hurry()}>
+      <Icon name={icons.fast_forward}/>"Fast"
+    </button>
+  </div>
+}

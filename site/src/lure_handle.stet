@@ -1,0 +1,69 @@
+// The handle under each lure, which is dragged along the ground or moved by the arrow keys.
+import icons { Icon }
+import page
+import ./rules/game { Lure, craving, margin }
+import ./rules/herd { Member }
+import ./session
+
+const key_step = 20
+const long_key_step = 200
+
+pub view LureIcon(lure: Lure) {
+  <Icon name={if lure == :water { icons.droplet } else { icons.gem }}/>
+}
+
+pub view LureHandle(lure: Lure) {
+  // The pointer that's holding it, and how far from the middle that took hold, in centimeters.
+  var grip: (Int, Int)? = none
+
+  live place = session.play.place_of(lure)
+  live width = session.play.site.width
+  live followers = Member.all.filter(member => craving(member, session.play.day) == lure)
+
+  fn under_pointer(event: PointerEvent) -> Int {
+    stage = page.rect("#stage") else return @place
+    ((event.client_x - stage.x) / stage.width * F64(@width)).round()
+      .to_int_clamped(-@width, 2 * @width)
+  }
+
+  fn press_key(event: KeyEvent) {
+    step = if event.shift { long_key_step } else { key_step }
+    match event.key {
+      "ArrowLeft" | "ArrowDown" => session.move_lure(lure, @place - step)
+      "ArrowRight" | "ArrowUp" => session.move_lure(lure, @place + step)
+      "Home" => session.move_lure(lure, 0)
+      "End" => session.move_lure(lure, @width)
+      else => return
+    }
+
+    event.prevent_default()
+  }
+
+  <div
+    id={lure.name}
+    class="lure lure-{lure.name}"
+    class.held={@grip is not none}
+    style.left="{100.0 * F64(@place) / F64(@width)}%"
+    role="slider"
+    tabindex="0"
+    aria-label={lure.title}
+    aria-valuemin={margin}
+    aria-valuemax={@width - margin}
+    aria-valuenow={@place}
+    aria-valuetext="{(F64(@place) / 100.0).to_fixed(1)} meters from the left"
+    on.pointerdown={if event.button == 0 { @grip = (event.id, under_pointer(event) - @place) }}
+    on.pointermove={
+      if @grip is some((pointer, offset)) and pointer == event.id {
+        session.move_lure(lure, under_pointer(event) - offset)
+      }
+    }
+    on.pointerup={@grip = none}
+    on.pointercancel={@grip = none}
+    on.keydown={press_key(event)}
+  >
+    <span class="tag">
+      <LureIcon lure={lure}/>
+      {@followers.map(member => member.title).join(" & ")}
+    </span>
+  </div>
+}
