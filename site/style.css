@@ -11,7 +11,7 @@
   --salt: #ab3f5e;
 }
 
-body { background: var(--paper); color: var(--ink); }
+body, main.light { background: var(--paper); color: var(--ink); }
 
 /* The page is as wide as it can be while the picture and the cards under it still fit the window. */
 main {

@@ -62,3 +62,17 @@ test "a day waits to be started, can be paused, and ends at the next dawn" {
   expect becomes_true(10s, () => tab.is_visible("Start day 2"))
   expect tab.texts(css(".tag")) == ["Juma & Toto", "Amara"]
 }
+
+test "a giraffe's reach is shaded on the side of its lure that faces the tree" {
+  tab = open_tab("/")
+  wait(500ms)
+
+  // Juma's salt is at 1800, left of a trunk at 1970. He reaches 585 high and 330 past the salt.
+  places = [(1760, 540), (2100, 340), (1690, 540), (2160, 340), (1790, 330), (1900, 610)]
+  shaded = places.map(((x, y)) => color_in_grove(tab, x, y))
+  tab.click("Guides")
+  wait(500ms)
+  plain = places.map(((x, y)) => color_in_grove(tab, x, y))
+  expect List.filled_by(6, i => (shaded[i].b - plain[i].b).abs() > 8)
+    == [true, true, false, false, false, false]
+}

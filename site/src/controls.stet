@@ -16,5 +16,8 @@ pub view Controls() {
     <button aria-pressed={session.is_hurried} on.click={session.toggle_hurry()}>
       <Icon name={icons.fast_forward}/>"Fast"
     </button>
+    <button aria-pressed={session.shows_guides} on.click={session.toggle_guides()}>
+      <Icon name={icons.scan_eye}/>"Guides"
+    </button>
   </div>
 }

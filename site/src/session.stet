@@ -6,6 +6,7 @@ const hurried_pace = 3.0
 pub var play = Game(:shade)
 pub var is_paused = false
 pub var is_hurried = false
+pub var shows_guides = true
 
 // Time that has passed but doesn't yet make up a whole tick.
 var spare_ticks = 0.0
@@ -21,6 +22,7 @@ pub fn start_or_pause() {
 }
 
 pub fn toggle_hurry() { @is_hurried = not @is_hurried }
+pub fn toggle_guides() { @shows_guides = not @shows_guides }
 
 // Returns the bites that were taken in that time.
 pub fn pass_time(seconds: F64) -> List<Bite> {

@@ -1,7 +1,7 @@
 // The canvas, and the loop that keeps it moving.
 import browser
 import ./lure_handle { LureHandle }
-import ./paint/scene { Scene }
+import ./paint/scene { Scene, Viewing }
 import ./paint/scenery
 import ./rules/game { Lure }
 import ./session
@@ -25,7 +25,11 @@ fn animate(canvas: HTMLCanvasElement) {
     seconds = min(now - last_frame, longest_frame_ms) / 1000.0
     last_frame = now
     _ = session.pass_time(seconds)
-    picture.advance(session.play, seconds, session.pace)
+    picture.advance(session.play, seconds, Viewing {
+      pace: session.pace,
+      shows_guides: session.shows_guides,
+    })
+
     fit_to_screen(canvas)
     picture.draw(pen, session.play)
   }

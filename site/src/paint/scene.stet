@@ -3,6 +3,7 @@ import browser
 import ./brush { Pen }
 import ./daylight
 import ./giraffes
+import ./guides
 import ./lures
 import ./pose { Pose }
 import ./scenery
@@ -13,12 +14,19 @@ import ../rules/twig { Twig }
 
 const clusters_unfolded_a_second = 1.1
 
+// How the player has chosen to watch. `pace` is how fast the game is running, and 0 is paused.
+pub data Viewing { pace: F64, shows_guides: Bool }
+
 pub type Scene {
   // The trees have thousands of shapes and seldom change, so they're kept on a canvas of their own.
   tree_layer: HTMLCanvasElement,
   painted: List<Twig> = [],
   fullness: List<F64> = [],
-  is_unfolding: Bool = false,
+  is_stale: Bool = false,
+  has_outlines: Bool = false,
+  reach_opacity: F64 = 1.0,
+  lure_places: (Int, Int) = (0, 0),
+  lure_moved_at: F64 = 0.0,
   poses: List<Pose> = [],
   seconds: F64 = 0.0,
 }
@@ -26,12 +34,32 @@ pub type Scene {
 pub fn Scene.new() -> Scene { Scene { tree_layer: document.create_element("canvas") } }
 
 // Moves everything that's only for show. In a hurried game the poses have to keep up.
-pub fn Scene.advance(edit self, play: Game, seconds: F64, pace: F64) {
-  hurried = seconds * max(pace, 1.0)
+pub fn Scene.advance(edit self, play: Game, seconds: F64, viewing: Viewing) {
+  hurried = seconds * max(viewing.pace, 1.0)
   @seconds += seconds
   @unfold_leaves(play.grove.twigs, hurried)
   if @poses.is_empty() { @poses = play.herd.map(animal => Pose(animal)) }
   for i, animal in play.herd { @poses[i].follow(animal, play, hurried, @seconds) }
+  @fade_guides(play, seconds, viewing)
+}
+
+// The reaches show while the player is planning, and get out of the way once the eating starts.
+fn Scene.fade_guides(edit self, play: Game, seconds: F64, viewing: Viewing) {
+  has_outlines = viewing.shows_guides and play.phase != :triumph
+  if has_outlines != @has_outlines { @is_stale = true }
+  @has_outlines = has_outlines
+
+  if @lure_places != (play.water, play.salt) { @lure_moved_at = @seconds }
+  @lure_places = (play.water, play.salt)
+
+  wanted = match play.phase {
+    _ if not has_outlines => 0.0
+    :day(_) if viewing.pace > 0.0 and @seconds > @lure_moved_at + 1.5 => 0.0
+    :night(_) => 0.0
+    else => 1.0
+  }
+
+  @reach_opacity += (wanted - @reach_opacity).clamp(-4.0 * seconds, 4.0 * seconds)
 }
 
 // An eaten cluster is gone at once, but a new one takes a moment to open.
@@ -39,7 +67,7 @@ fn Scene.unfold_leaves(edit self, twigs: [Twig], seconds: F64) {
   if @fullness.size != twigs.size { @fullness = twigs.map(twig => F64(twig.clusters)) }
   for i, twig in twigs {
     next = min(@fullness[i] + seconds * clusters_unfolded_a_second, F64(twig.clusters))
-    if next != @fullness[i] { @is_unfolding = true }
+    if next != @fullness[i] { @is_stale = true }
     @fullness[i] = next
   }
 }
@@ -55,6 +83,12 @@ pub fn Scene.draw(edit self, pen: Pen, play: Game) {
   pen.draw_image(@tree_layer, 0, 0)
 
   use_grove_frame(pen, play.site)
+  pen.global_alpha = @reach_opacity
+  for animal in play.herd {
+    guides.draw_reach(pen, play, animal.member, unit_of(play.site))
+  }
+
+  pen.global_alpha = 1
   lures.draw(pen, play, @seconds)
   for i, animal in play.herd {
     giraffes.draw(pen, animal, animal.neck(play.growth), @poses[i], @seconds + 1.3 * F64(i))
@@ -66,7 +100,7 @@ pub fn Scene.draw(edit self, pen: Pen, play: Game) {
 
 fn Scene.refresh_trees(edit self, canvas: HTMLCanvasElement, play: Game) {
   layer = @tree_layer
-  if layer.width == canvas.width and @painted == play.grove.twigs and not @is_unfolding { return }
+  if layer.width == canvas.width and @painted == play.grove.twigs and not @is_stale { return }
 
   // Setting a canvas's size also wipes it.
   layer.width = canvas.width
@@ -74,9 +108,17 @@ fn Scene.refresh_trees(edit self, canvas: HTMLCanvasElement, play: Game) {
   pen = layer.get_context("2d") else return
   use_grove_frame(pen, play.site)
   trees.draw(pen, play.site, play.grove.twigs, @fullness)
+  if @has_outlines {
+    for plot in play.site.plots() {
+      guides.draw_plot(pen, plot, play.grove.twigs, unit_of(play.site))
+    }
+  }
+
   @painted = play.grove.twigs
-  @is_unfolding = false
+  @is_stale = false
 }
+
+fn unit_of(site: Site) -> F64 { F64(site.width) / scenery.width }
 
 fn use_scenery_frame(pen: Pen) {
   scale = F64(pen.canvas.width) / scenery.width

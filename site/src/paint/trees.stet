@@ -7,7 +7,7 @@ import ./brush {
 import ../rules/sites { Site }
 import ../rules/twig { Twig }
 
-const bitter_leaf = hex(0x9c3f4e)
+const bitter_leaf = hex(0xc4452a)
 const leaf_shadow = hex(0x12301f)
 const leaf_shine = hex(0xe9f08c)
 
@@ -79,7 +79,7 @@ fn color_of(twig: Twig) -> Color {
   green = if twig.is_wild { hex(0x7f9c2f) } else { hex(0x27703f) }
   sunniness = 0.2 * noise(twig.x, channel: twig.y) + F64(twig.y) / 3000.0
   lit = green.toward(leaf_shine, sunniness)
-  lit.toward(bitter_leaf, min(F64(twig.bitterness) / 6.0, 0.9))
+  lit.toward(bitter_leaf, min(F64(twig.bitterness) / 4.5, 0.95))
 }
 
 // The middle and the size of each cluster on a twig.

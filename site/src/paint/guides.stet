@@ -1,0 +1,94 @@
+// The marks that help the player to aim: each shape's outline, and each giraffe's reach.
+import browser
+import math { pi }
+import ./brush { Color, Pen, Point, add_line, add_oval, at, fill, hex, stroke }
+import ./trees { place_of }
+import ../rules/game { Game }
+import ../rules/herd { Member }
+import ../rules/shapes { Plot, Shape }
+import ../rules/twig { Twig }
+
+const ink = "rgb(40 24 12 / 0.55)"
+
+// These match the giraffes' cards in style.css.
+fn color_of(member: Member) -> Color {
+  match member {
+    :tall => hex(0xc9a8ff)
+    :middling => hex(0xff9f5a)
+    :calf => hex(0xffe94f)
+  }
+}
+
+// The whole outline, with its middle at x = 0.
+pub fn outline_of(shape: Shape) -> List<Point> {
+  right = shape.half_outline().map(((x, y)) => at(F64(x), F64(y)))
+  right + right.reversed().map(point => at(-point.x, point.y))
+}
+
+// `unit` is the size of a screen's pixel, or near it, so that lines look the same in any grove.
+pub fn draw_plot(pen: Pen, plot: Plot, twigs: [Twig], unit: F64) {
+  pen.begin_path()
+  add_line(pen, outline_of(plot.shape).map(point => point + at(F64(plot.x), 0.0)))
+  pen.set_line_dash([7.0 * unit, 7.0 * unit])
+  stroke_boldly(pen, "white", 2.0 * unit)
+  pen.set_line_dash([0.0])
+
+  pen.begin_path()
+  for gap in twigs.filter(twig => plot.is_gap(twig)) { add_oval(pen, place_of(gap), 14.0, 14.0) }
+  stroke_boldly(pen, "white", 1.5 * unit)
+
+  // Crosses all over a tree that has hardly been touched would only be clutter.
+  verdict = plot.judge(twigs)
+  if 5 * verdict.strays > 2 * verdict.outside { return }
+  pen.begin_path()
+  for stray in twigs.filter(twig => plot.is_stray(twig)) {
+    for arm in [at(8.0, 8.0), at(8.0, -8.0)] {
+      add_line(pen, [place_of(stray) - arm, place_of(stray) + arm])
+    }
+  }
+
+  stroke(pen, "white", 4.4 * unit)
+  stroke(pen, "#e0271c", 2.2 * unit)
+}
+
+fn stroke_boldly(pen: Pen, color: Str, width: F64) {
+  stroke(pen, ink, width * 2.0)
+  stroke(pen, color, width)
+}
+
+// All that a giraffe can reach as it shuffles from one end of its patch to the other.
+pub fn draw_reach(pen: Pen, play: Game, member: Member, unit: F64) {
+  necks = play.necks_at_lure(member)
+  reach = necks[0]
+  middle = F64(reach.stand.x + necks[necks.size - 1].stand.x) / 2.0
+  shuffle = middle - F64(reach.stand.x)
+  (outer, inner, dip) =
+    (F64(reach.length), F64(reach.nearest()), F64(reach.lowest() - reach.shoulder))
+
+  pen.save()
+  pen.translate(middle, reach.shoulder)
+  pen.scale(reach.stand.facing.sign, 1)
+  pen.begin_path()
+  pen.move_to(-shuffle, outer)
+  pen.arc(shuffle, 0, outer, pi / 2.0, (dip / outer).asin(), counterclockwise: true)
+  pen.arc(-shuffle, 0, inner, (dip / inner).asin(), pi / 2.0)
+  pen.close_path()
+  pen.restore()
+  fill(pen, color_of(member).css(opacity: 0.26))
+  stroke_boldly(pen, color_of(member).css(), 1.8 * unit)
+  draw_label(pen, member, at(middle, F64(reach.highest())), unit)
+}
+
+fn draw_label(pen: Pen, member: Member, place: Point, unit: F64) {
+  pen.save()
+  pen.translate(place.x, place.y)
+  pen.scale(unit, -unit)
+  pen.begin_path()
+  pen.round_rect(-23, -8, 46, 16, 8)
+  fill(pen, color_of(member).css())
+  pen.font = "600 11px system-ui, sans-serif"
+  pen.text_align = :center
+  pen.fill_style = "#3a2417"
+  pen.fill_text(member.title, 0, 4)
+  pen.restore()
+}
