@@ -8,7 +8,7 @@ import ./sites { Site }
 import ./stands
 
 pub const ticks_a_second = 30
-pub const day_ticks = 24 * ticks_a_second
+pub const day_ticks = 28 * ticks_a_second
 pub const night_ticks = 3 * ticks_a_second
 
 // Once the whole herd is resting, the day passes this many times as fast.

@@ -120,7 +120,7 @@ fn Giraffe.decide(edit self, grove: Grove, outlook: Outlook) {
   }
 
   @activity = if grove.is_fed(@member) {
-    :resting
+    @on_reaching(stands.in_shade(outlook.site, @member, @stand.x), :resting)
   } else if @is_raiding(grove) or @patience == 0 {
     @browse(stands.everywhere(outlook.site), grove, outlook.growth) else :resting
   } else if not @has_sipped {

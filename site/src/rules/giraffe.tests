@@ -59,3 +59,13 @@ test "two giraffes that stretch for the last cluster don't both get it" {
   expect second.act(edit grove, outlook) is none
   expect grove.meals.total() == 1
 }
+
+test "a full giraffe leaves the sculpture, and rests by the nearest wild tree" {
+  var giraffe = giraffe_at(:tall, 1500)
+  var grove = Grove(site.plant())
+  for _ in 0..1000 {
+    _ = giraffe.act(edit grove, Outlook { site, lure: 1500, growth: 0 })
+  }
+
+  expect giraffe.activity == :resting and giraffe.stand == Stand { x: 1940, facing: :left }
+}

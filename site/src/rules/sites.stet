@@ -10,7 +10,7 @@ pub table Site | title: Str         | width: Place | passing: Int {
   shade        | "First Shade"      | 2400         | 90
   gateway      | "The Gateway"      | 2900         | 85
   noon         | "The Timekeeper"   | 2400         | 80
-  skyline      | "The Long Skyline" | 4200         | 80
+  skyline      | "The Long Skyline" | 4200         | 75
 }
 
 pub Site is Json
@@ -37,6 +37,17 @@ fn Site.plot(self, shape: Shape, trees: [Int]) -> Plot {
   Plot { shape, x: trees.sum(tree => Int(@trunks()[tree])) / trees.size, trees }
 }
 
+fn Site.is_wild(self, tree: Int) -> Bool { not @plots().any(plot => plot.trees.has(tree)) }
+
+pub fn Site.wild_trunks(self) -> List<Place> {
+  var found = List<Place>()
+  for tree, trunk in @trunks() {
+    if @is_wild(tree) { found.push(trunk) }
+  }
+
+  found
+}
+
 pub fn Site.next(self) -> Site? { Site.all.get(Int(self) + 1) }
 
 // Twigs grow in staggered rows, and this is how many each row has, from the ground up.
@@ -55,7 +66,7 @@ pub fn Site.plant(self) -> List<Twig> {
   var rng = random.new(Int(self))
   var twigs = List<Twig>()
   for tree, trunk in @trunks() {
-    is_wild = not @plots().any(plot => plot.trees.has(tree))
+    is_wild = @is_wild(tree)
     for row, size in (if is_wild { wild_row_sizes } else { row_sizes }) {
       for column in 0..size {
         out = (2 * column + 1 - size) * twig_spacing / 2

@@ -53,3 +53,17 @@ pub fn best(stands: [Stand], grove: Grove, member: Member, growth: Growth, from:
 
   offers.max_by(((_, appeal)) => appeal).map(((stand, _)) => stand)
 }
+
+// Where a giraffe goes once it's full: to the shade of the nearest wild tree, a little apart from
+// the others, and looking back the way it came. That leaves the sculptures in plain view.
+pub fn in_shade(site: Site, member: Member, from: Place) -> Stand {
+  trunk = site.wild_trunks().min_by(trunk => (trunk - from).abs()) else panic("no tree is wild")
+  facing: Facing = if from >= trunk { :right } else { :left }
+  Stand { x: trunk + facing.sign * distance_from_trunk(member), facing }
+}
+
+table distance_from_trunk(member: Member) -> Int {
+  :tall     => 30
+  :middling => 240
+  :calf     => 330
+}
