@@ -73,3 +73,29 @@ h1 { font-size: 1.6rem; margin: 0 auto 0 0; }
 .controls { display: flex; flex-wrap: wrap; gap: 6px; }
 #go { min-width: 9.5rem; }
 button[aria-pressed="true"] { background: #ecd3a0; }
+.advice { flex: 1 1 22rem; margin: 0; min-height: 2.6em; display: flex; align-items: center; line-height: 1.3; }
+
+.groves { display: flex; flex-wrap: wrap; gap: 2px; }
+.groves [aria-current="true"] { background: #ecd3a0; font-weight: 600; }
+.record { display: flex; align-items: center; gap: 1px; color: #2f6b35; font-weight: 600; }
+
+.frame { position: relative; }
+
+/* The banner lies along the grass, so that it hides none of the skyline. */
+.triumph {
+  position: absolute;
+  inset: auto 8px 8px;
+  width: fit-content;
+  margin: 0 auto;
+  display: flex;
+  flex-wrap: wrap;
+  align-items: center;
+  justify-content: center;
+  gap: 6px 12px;
+  padding: 8px 10px 8px 18px;
+  border-radius: 14px;
+  background: #fffaf0;
+  box-shadow: 0 3px 14px rgb(40 20 10 / 0.4);
+}
+
+.triumph h2 { margin: 0; font-size: 1.25rem; }

@@ -1,30 +1,13 @@
-import test_tabs { BrowserTab, TestColor, becomes_true, css, open_tab, wait }
+import test_tabs { becomes_true, css, open_tab, wait }
+import ./player { color_in_grove, is_leaf, move, open_game, place_of, point_at_ground }
 
 with test_tabs
 
-// The color at a place in the first grove, in the rules' centimeters.
-fn color_in_grove(tab: BrowserTab, x: Int, y: Int) -> TestColor {
-  scale = tab.bounding_box(css(".stage canvas")).width / 2400.0
-  tab.color_at(css(".stage canvas"), F64(x) * scale, (848.0 - F64(y)) * scale)
-}
-
-fn is_leaf(color: TestColor) -> Bool { color.g > color.r and color.g > color.b + 25 }
-
 test "the three trees are painted where they stand, with sky between them" {
-  tab = open_tab("/")
-  wait(100ms)
+  tab = open_game()
+  wait(600ms)
   expect [430, 815, 1200, 1585, 1970].map(x => is_leaf(color_in_grove(tab, x, 470)))
     == [true, false, true, false, true]
-}
-
-fn place_of(tab: BrowserTab, lure: Str) -> Int {
-  tab.attribute(lure, "aria-valuenow")?.to_int() else panic("{lure} has no place")
-}
-
-// Points at the ground, at a place in the first grove.
-fn point_at_ground(tab: BrowserTab, x: Int) {
-  stage = tab.bounding_box(css(".stage"))
-  tab.point_at(css(".stage"), F64(x) / 2400.0 * stage.width, stage.height * 0.9)
 }
 
 test "a lure follows a drag, stops at the grove's edge, and stays where it's dropped" {
@@ -45,18 +28,23 @@ test "the arrow keys move a lure, and the trough is painted there" {
   tab.press_in("Water", "shift+right")
   tab.press_in("Water", "left")
   expect place_of(tab, "Water") == 810
-  wait(100ms)
+  wait(600ms)
   water = color_in_grove(tab, 810 + 40, 10)
   expect water.b > water.r + 100
 }
 
 test "a day waits to be started, can be paused, and ends at the next dawn" {
-  tab = open_tab("/")
-  tab.set_frame_rate(4)
-  wait(10s)
+  set_time_limit(120s)
+  tab = open_game()
+  wait(2s)
+  expect tab.texts(css(".count")) == ["0/16", "0/12", "0/8"]
   tab.click("Start day 1")
+  wait(3s)
   tab.click("Pause")
-  wait(30s)
+  wait(1s)
+  meals = tab.texts(css(".count"))
+  wait(6s)
+  expect tab.texts(css(".count")) == meals
   tab.click("Resume")
   tab.click("Fast")
   expect becomes_true(10s, () => tab.is_visible("Start day 2"))
@@ -64,15 +52,37 @@ test "a day waits to be started, can be paused, and ends at the next dawn" {
 }
 
 test "a giraffe's reach is shaded on the side of its lure that faces the tree" {
-  tab = open_tab("/")
-  wait(500ms)
+  tab = open_game()
+  wait(1s)
 
   // Juma's salt is at 1800, left of a trunk at 1970. He reaches 585 high and 330 past the salt.
   places = [(1760, 540), (2100, 340), (1690, 540), (2160, 340), (1790, 330), (1900, 610)]
   shaded = places.map(((x, y)) => color_in_grove(tab, x, y))
   tab.click("Guides")
-  wait(500ms)
+  wait(1s)
   plain = places.map(((x, y)) => color_in_grove(tab, x, y))
   expect List.filled_by(6, i => (shaded[i].b - plain[i].b).abs() > 8)
     == [true, true, false, false, false, false]
+}
+
+test "the cards show each meal, each reach and the umbrella's likeness" {
+  set_time_limit(120s)
+  tab = open_game()
+  expect tab.texts(css(".reach"))
+    == ["the tall one, 5.85 m", "the middling one, 4.55 m", "the calf, 2.46 m"]
+  expect tab.texts(css(".likeness")) == ["0% of 90%"]
+
+  // The nine rows below the canopy have 8 + 9 + 8 + 9 + 10 + 9 + 10 + 9 + 10 twigs.
+  expect tab.texts(css(".work")) == ["82 twigs to clear, 0 gaps"]
+
+  // Amara and Toto eat 12 + 8 twigs below the canopy, while Juma stays by a wild tree.
+  move(tab, "Water", 990)
+  tab.click("Fast")
+  tab.click("Start day 1")
+  expect becomes_true(10s, () => tab.texts(css(".doing")) == ["Full", "Full", "Full"])
+  expect tab.texts(css(".count")) == ["16/16", "12/12", "8/8"] and tab.count(css(".eaten")) == 36
+  expect tab.texts(css(".work")) == ["62 twigs to clear, 0 gaps"]
+  expect tab.texts(css(".likeness")) == ["24% of 90%"]
+  expect becomes_true(10s, () => tab.is_visible("Start day 2"))
+  expect tab.texts(css(".reach"))[2] == "the calf, 2.53 m"
 }

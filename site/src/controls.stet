@@ -5,7 +5,9 @@ import ./session
 pub view Controls() {
   <div class="controls">
     <button id="go" class="primary" on.click={session.start_or_pause()}>
-      if session.play.is_waiting() {
+      if session.play.phase == :triumph {
+        <Icon name={icons.moon}/>"Keep tending"
+      } else if session.play.phase == :dawn {
         <Icon name={icons.sunrise}/>"Start day {session.play.day}"
       } else if session.is_paused {
         <Icon name={icons.play}/>"Resume"
@@ -19,5 +21,9 @@ pub view Controls() {
     <button aria-pressed={session.shows_guides} on.click={session.toggle_guides()}>
       <Icon name={icons.scan_eye}/>"Guides"
     </button>
+    <button disabled={not session.can_undo} on.click={session.undo_day()}>
+      <Icon name={icons.undo_2}/>"Undo"
+    </button>
+    <button on.click={session.start_over()}><Icon name={icons.sprout}/>"Replant"</button>
   </div>
 }

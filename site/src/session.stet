@@ -1,24 +1,66 @@
 // The game that's being played, and everything that the player can do to it.
+import storage
+import extra/undo
 import ./rules/game { Bite, Game, Lure, ticks_a_second }
+import ./rules/journal { Journal }
+import ./rules/sites { Site }
 
 const hurried_pace = 3.0
+const days_to_undo = 30
 
-pub var play = Game(:shade)
+live saved = storage.slot("topiary", Journal {})
+
+pub var play = @saved.value.open(@saved.value.last_site)
 pub var is_paused = false
 pub var is_hurried = false
 pub var shows_guides = true
+
+var dawns = undo.History<Game>.new(max_steps: days_to_undo)
 
 // Time that has passed but doesn't yet make up a whole tick.
 var spare_ticks = 0.0
 
 // How many of the grove's seconds pass in one of ours.
 pub live pace = if @is_paused { 0.0 } else if @is_hurried { hurried_pace } else { 1.0 }
+pub live can_undo = @dawns.can_undo()
+pub live records = @saved.value.records
 
 pub fn move_lure(lure: Lure, x: Int) { @play.move_lure(lure, x) }
 
 // The one main button starts a day, and pauses or resumes one that has started.
 pub fn start_or_pause() {
-  if @play.is_waiting() { @play.carry_on() } else { @is_paused = not @is_paused }
+  if not @play.is_waiting() {
+    @is_paused = not @is_paused
+    return
+  }
+
+  save()
+  @dawns.record(@play)
+  @play.carry_on()
+}
+
+// Goes back to the last time that the game was waiting, with the lures as they were then.
+pub fn undo_day() {
+  if not @dawns.undo(edit @play) { return }
+  @is_paused = false
+  save()
+}
+
+// This needs no "Are you sure?", since it can be undone.
+pub fn start_over() {
+  if @play.is_waiting() { @dawns.record(@play) }
+  @play = Game(@play.site)
+  @is_paused = false
+  save()
+}
+
+pub fn visit(site: Site) {
+  if site == @play.site { return }
+  save()
+  @play = @saved.value.open(site)
+  @dawns.clear()
+  @is_paused = false
+  save()
 }
 
 pub fn toggle_hurry() { @is_hurried = not @is_hurried }
@@ -35,5 +77,13 @@ pub fn pass_time(seconds: F64) -> List<Bite> {
     bites.append(@play.tick())
   }
 
+  save()
   bites
+}
+
+// Only a game that's waiting is saved, so a day that's left half played begins again from its dawn.
+fn save() {
+  if not @play.is_waiting() { return }
+  waiting = copy @play
+  @saved.change(it => it.note(waiting))
 }

@@ -12,7 +12,9 @@ const longest_frame_ms = 250.0
 pub view Stage() {
   <div class="stage" id="stage">
     <canvas role="img" aria-label="An acacia grove" on.mount={await animate(element)}></canvas>
-    for lure in Lure.all { <LureHandle lure={lure}/> }
+    if session.play.phase != :triumph {
+      for lure in Lure.all { <LureHandle lure={lure}/> }
+    }
   </div>
 }
 

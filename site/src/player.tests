@@ -1,0 +1,45 @@
+// The steps and questions that the page tests share.
+import test_tabs { BrowserTab, TestColor, becomes_true, css, open_tab }
+
+// Painting is what makes these tests slow, so they take few frames, in a small window.
+pub fn open_game() -> BrowserTab {
+  tab = open_tab("/")
+  tab.set_frame_rate(4)
+  tab.resize(900, 800)
+  tab
+}
+
+// The color at a place in the first grove, in the rules' centimeters.
+pub fn color_in_grove(tab: BrowserTab, x: Int, y: Int) -> TestColor {
+  scale = tab.bounding_box(css(".stage canvas")).width / 2400.0
+  tab.color_at(css(".stage canvas"), F64(x) * scale, (848.0 - F64(y)) * scale)
+}
+
+pub fn place_of(tab: BrowserTab, lure: Str) -> Int {
+  tab.attribute(lure, "aria-valuenow")?.to_int() else panic("{lure} has no place")
+}
+
+// Points at the ground, at a place in the first grove.
+pub fn point_at_ground(tab: BrowserTab, x: Int) {
+  stage = tab.bounding_box(css(".stage"))
+  tab.point_at(css(".stage"), F64(x) / 2400.0 * stage.width, stage.height * 0.9)
+}
+
+// Moves a lure by the keys, to a place that's a multiple of 20 from where it is.
+pub fn move(tab: BrowserTab, lure: Str, x: Int) {
+  while place_of(tab, lure) != x {
+    gap = x - place_of(tab, lure)
+    tab.press_in(
+      lure,
+      "{if gap.abs() >= 200 { "shift+" } else { "" }}{if gap > 0 { "right" } else { "left" }}",
+    )
+  }
+}
+
+pub fn is_leaf(color: TestColor) -> Bool { color.g > color.r and color.g > color.b + 25 }
+
+// Plays a day at the fast pace, which has to be on already, until the game is waiting again.
+pub fn play_day(tab: BrowserTab) {
+  tab.click(css("#go"))
+  expect becomes_true(15s, () => not tab.is_visible("Pause"))
+}

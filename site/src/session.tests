@@ -1,0 +1,93 @@
+import json
+import test_tabs { BrowserTab, css, wait }
+import ./player { move, open_game, place_of, play_day }
+import ./rules/keeper
+
+with test_tabs
+
+fn work(tab: BrowserTab) -> List<Text> { tab.texts(css(".work")) }
+
+// A game with one day played, on which 20 of the umbrella's 82 twigs were cleared.
+fn after_one_day() -> BrowserTab {
+  tab = open_game()
+  tab.click("Fast")
+  move(tab, "Water", 990)
+  play_day(tab)
+  expect work(tab) == ["62 twigs to clear, 0 gaps"]
+  tab
+}
+
+test "Undo takes back a day, even a paused one, and a replanting" {
+  set_time_limit(120s)
+  tab = after_one_day()
+  tab.click("Start day 2")
+  wait(2s)
+  tab.click("Pause")
+  tab.click("Undo")
+  expect tab.is_visible("Start day 2") and work(tab) == ["62 twigs to clear, 0 gaps"]
+  tab.click("Replant")
+  expect tab.is_visible("Start day 1") and place_of(tab, "Water") == 630
+  tab.click("Undo")
+  expect tab.is_visible("Start day 2")
+  tab.click("Undo")
+  expect work(tab) == ["82 twigs to clear, 0 gaps"] and place_of(tab, "Water") == 990
+  expect tab.is_disabled("Undo")
+  tab.click("Start day 1")
+  expect tab.is_visible("Pause")
+}
+
+test "a reload or a visit to another grove comes back to the last dawn" {
+  set_time_limit(120s)
+  tab = after_one_day()
+  tab.click("Start day 2")
+  wait(2s)
+  tab.click("The Long Skyline")
+  expect tab.texts(css(".plot h2")) == ["Umbrella", "Arch", "Hourglass"]
+  expect tab.is_visible("Start day 1") and tab.is_disabled("Undo")
+  tab.reload()
+  expect tab.count(css(".plot")) == 3
+  tab.click("First Shade")
+  expect tab.is_visible("Start day 2") and work(tab) == ["62 twigs to clear, 0 gaps"]
+}
+
+test "a damaged save starts a new game" {
+  tab = open_game()
+  tab.store(:local, "topiary", `{"games": 7`)
+  tab.reload()
+  expect tab.is_visible("Start day 1")
+}
+
+// The dawn of the day on which the test player wins the first grove.
+fn eve_of_triumph() -> Game {
+  var dawn = Game(:shade)
+  loop {
+    keeper.place_lures(edit dawn)
+    var dusk = copy dawn
+    keeper.play_day(edit dusk)
+    if dusk.won_on is not none { return dawn }
+    dawn = dusk
+  }
+}
+
+test "winning shows the banner once, sets a record, and leads on to the next grove" {
+  set_time_limit(120s)
+  var notes = Journal {}
+  notes.note(eve_of_triumph())
+  tab = open_game()
+  tab.store(:local, "topiary", json.encode(notes))
+  tab.reload()
+  expect tab.count(css(".record")) == 0
+  tab.click("Fast")
+  play_day(tab)
+  expect tab.is_visible("First Shade, sculpted in 3 days")
+  expect tab.texts(css(".record")) == ["3 days"] and tab.count(css(".finished")) == 1
+
+  tab.click("On to The Gateway")
+  expect tab.texts(css(".plot h2")) == ["Arch"] and tab.count(css(".triumph")) == 0
+  tab.click("First Shade")
+  tab.click("Keep tending")
+  wait(2s)
+  expect tab.is_visible("Start day 4") and tab.count(css(".triumph")) == 0
+  tab.click("Replant")
+  expect tab.texts(css(".record")) == ["3 days"]
+}
