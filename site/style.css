@@ -11,14 +11,14 @@
   --salt: #ab3f5e;
 }
 
-body, main.light { background: var(--paper); color: var(--ink); }
+html, body, main.light { background: var(--paper); color: var(--ink); }
 
 /* The page is as wide as it can be while the picture and the cards under it still fit the window. */
 main {
   display: grid;
   grid-template-columns: minmax(0, 1fr);
   gap: 10px;
-  max-width: max(1040px, (100dvh - 262px) * 2.4);
+  max-width: max(1040px, (100dvh - 205px) * 2.4);
   margin: 0 auto;
   padding: 10px 16px 16px;
 }
@@ -46,6 +46,7 @@ h1 { font-size: 1.6rem; margin: 0 auto 0 0; }
 }
 
 .lure.held { cursor: grabbing; z-index: 1; }
+.lure-salt.crowded { bottom: calc(1% + 27px); }
 .lure-water { --lure: var(--water); }
 .lure-salt { --lure: var(--salt); }
 
@@ -72,7 +73,8 @@ h1 { font-size: 1.6rem; margin: 0 auto 0 0; }
 .bar { display: flex; flex-wrap: wrap; align-items: center; gap: 8px 16px; }
 .controls { display: flex; flex-wrap: wrap; gap: 6px; }
 #go { min-width: 9.5rem; }
-button[aria-pressed="true"] { background: #ecd3a0; }
+button:not(.primary, .ghost) { background: #fffaf0; box-shadow: 0 1px 2px rgb(80 50 20 / 0.2); }
+button[aria-pressed="true"]:not(.primary) { background: #ecd3a0; }
 .advice { flex: 1 1 22rem; margin: 0; min-height: 2.6em; display: flex; align-items: center; line-height: 1.3; }
 
 .groves { display: flex; flex-wrap: wrap; gap: 2px; }

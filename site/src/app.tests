@@ -5,6 +5,7 @@ with test_tabs
 
 test "the three trees are painted where they stand, with sky between them" {
   tab = open_game()
+  tab.click("Guides")
   wait(600ms)
   expect [430, 815, 1200, 1585, 1970].map(x => is_leaf(color_in_grove(tab, x, 470)))
     == [true, false, true, false, true]
@@ -70,7 +71,7 @@ test "the cards show each meal, each reach and the umbrella's likeness" {
   tab = open_game()
   expect tab.texts(css(".reach"))
     == ["the tall one, 5.85 m", "the middling one, 4.55 m", "the calf, 2.46 m"]
-  expect tab.texts(css(".likeness")) == ["0% of 90%"]
+  expect tab.texts(css(".likeness")) == ["0/90%"]
 
   // The nine rows below the canopy have 8 + 9 + 8 + 9 + 10 + 9 + 10 + 9 + 10 twigs.
   expect tab.texts(css(".work")) == ["82 twigs to clear, 0 gaps"]
@@ -82,7 +83,7 @@ test "the cards show each meal, each reach and the umbrella's likeness" {
   expect becomes_true(10s, () => tab.texts(css(".doing")) == ["Full", "Full", "Full"])
   expect tab.texts(css(".count")) == ["16/16", "12/12", "8/8"] and tab.count(css(".eaten")) == 36
   expect tab.texts(css(".work")) == ["62 twigs to clear, 0 gaps"]
-  expect tab.texts(css(".likeness")) == ["24% of 90%"]
+  expect tab.texts(css(".likeness")) == ["24/90%"]
   expect becomes_true(10s, () => tab.is_visible("Start day 2"))
   expect tab.texts(css(".reach"))[2] == "the calf, 2.53 m"
 }

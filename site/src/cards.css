@@ -1,7 +1,10 @@
 .cards { display: flex; flex-wrap: wrap; gap: 10px; }
 ul { display: flex; flex-wrap: wrap; gap: 10px; margin: 0; padding: 0; list-style: none; }
-.herd { flex: 3 1 auto; }
-.plots { flex: 1 1 auto; }
+
+/* The widths don't depend on the words, so that the cards keep still as those change. */
+.herd { flex: 3 1 750px; }
+.plots { flex: 1 1 200px; }
+.plots:has(li + li) { flex-basis: 540px; }
 
 li {
   flex: 1 1 0;
@@ -23,7 +26,7 @@ p { margin: 0; font-size: 0.84rem; white-space: nowrap; }
 .giraffe-tall { --tint: #c9a8ff; }
 .giraffe-middling { --tint: #ff9f5a; }
 .giraffe-calf { --tint: #ffe94f; }
-.giraffe { min-width: 236px; }
+.giraffe { min-width: 243px; }
 .giraffe h2 { padding: 0 8px; border-radius: 99px; background: var(--tint); }
 
 .craving { display: flex; margin-left: auto; color: var(--lure); }
@@ -33,7 +36,7 @@ p { margin: 0; font-size: 0.84rem; white-space: nowrap; }
 .leaves i { width: 10px; height: 13px; border-radius: 90% 10%; background: #e8dcc3; transition: background 0.3s; }
 .leaves .eaten { background: #3f8444; }
 
-.plot { min-width: 160px; }
+.plot { min-width: 172px; }
 .plot svg { width: 30px; height: 22px; flex: none; margin-right: -3px; fill: #3f8444; }
 .plot path { stroke: #553a28; stroke-width: 60; }
 .likeness { margin-left: auto; font-size: 0.8rem; color: #715a44; font-variant-numeric: tabular-nums; }

@@ -60,7 +60,7 @@ view PlotCard(plot: Plot) {
         <polygon points={corners}/>
       </svg>
       <h2>{plot.shape.title}</h2>
-      <span class="likeness"><b>"{@verdict.likeness()}%"</b>" of {@passing}%"</span>
+      <span class="likeness"><b>"{@verdict.likeness()}"</b>"/{@passing}%"</span>
     </div>
     <div class="gauge" aria-hidden="true">
       <span style.width="{@verdict.likeness()}%"></span>

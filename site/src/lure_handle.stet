@@ -18,6 +18,11 @@ pub view LureHandle(lure: Lure) {
 
   live place = session.play.place_of(lure)
   live width = session.play.site.width
+  live percent = 100.0 * F64(@place) / F64(@width)
+  live is_crowded = 7 * (session.play.water - session.play.salt).abs() < @width
+
+  // Near an edge of the picture, the tag slides inward so that it isn't cut off.
+  live tag_shift = 5.5 * (@percent.clamp(9.0, 91.0) - @percent)
   live followers = Member.all.filter(member => craving(member, session.play.day) == lure)
 
   fn under_pointer(event: PointerEvent) -> Int {
@@ -43,7 +48,8 @@ pub view LureHandle(lure: Lure) {
     id={lure.name}
     class="lure lure-{lure.name}"
     class.held={@grip is not none}
-    style.left="{100.0 * F64(@place) / F64(@width)}%"
+    class.crowded={@is_crowded}
+    style.left="{@percent}%"
     role="slider"
     tabindex="0"
     aria-label={lure.title}
@@ -61,7 +67,7 @@ pub view LureHandle(lure: Lure) {
     on.pointercancel={@grip = none}
     on.keydown={press_key(event)}
   >
-    <span class="tag">
+    <span class="tag" style.translate="{@tag_shift}%">
       <LureIcon lure={lure}/>
       {@followers.map(member => member.title).join(" & ")}
     </span>

@@ -83,16 +83,17 @@ pub fn Scene.draw(edit self, pen: Pen, play: Game) {
   pen.draw_image(@tree_layer, 0, 0)
 
   use_grove_frame(pen, play.site)
+  lures.draw(pen, play, @seconds)
+  for i, animal in play.herd {
+    giraffes.draw(pen, animal, animal.neck(play.growth), @poses[i], @seconds + 1.3 * F64(i))
+  }
+
   pen.global_alpha = @reach_opacity
   for animal in play.herd {
     guides.draw_reach(pen, play, animal.member, unit_of(play.site))
   }
 
   pen.global_alpha = 1
-  lures.draw(pen, play, @seconds)
-  for i, animal in play.herd {
-    giraffes.draw(pen, animal, animal.neck(play.growth), @poses[i], @seconds + 1.3 * F64(i))
-  }
 
   use_scenery_frame(pen)
   scenery.darken(pen, light)

@@ -62,7 +62,7 @@ fn draw_sky(pen: Pen, light: Light) {
 
 // The sun is the game's clock. It's just up at dawn, and just short of setting at dusk.
 fn draw_sun(pen: Pen, light: Light, hour: F64) {
-  center = at(400.0 + 400.0 * hour, 320.0 - 270.0 * (pi * hour).sin())
+  center = at(400.0 + 400.0 * hour, brush.blend(196.0, 338.0, hour) - 200.0 * (pi * hour).sin())
   for ring in reverse 1..=3 {
     radius = 34.0 + F64(ring * ring) * 9.0
     oval(pen, light.sun.css(opacity: 0.16 * (1.0 - light.darkness)), center, radius, radius)
@@ -99,8 +99,10 @@ fn draw_birds(pen: Pen, light: Light, seconds: F64) {
 
 // Whatever is far off takes on the color of the sky.
 fn draw_distance(pen: Pen, light: Light) {
+  pen.translate(-375, 14)
   shape(pen, hex(0x8583ad).toward(light.horizon, 0.55).css(), mountain)
   shape(pen, hex(0xffffff).toward(light.horizon, 0.4).css(), snow)
+  pen.translate(375, -14)
   shape(pen, hex(0x9a8f78).toward(light.horizon, 0.5).css(), hills)
 
   pen.begin_path()

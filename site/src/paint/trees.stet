@@ -58,7 +58,7 @@ fn draw_limb(pen: Pen, bark: Str, trunk: Curve, tips: [Point]) {
   start_height = max(fork.y - out.abs() * (0.1 + middle.y / 520.0) - 20.0, 30.0)
   start = trunk.point(min(start_height / 600.0, 1.0))
   via = at(start.x + out * 0.3, brush.blend(start.y, fork.y, 0.7))
-  ribbon(pen, bark, Curve { from: start, via, to: fork }, 9.0 + F64(tips.size) * 1.4, 5.0)
+  ribbon(pen, bark, Curve { from: start, via, to: fork }, 3.5 + F64(tips.size) * 2.2, 3.5)
 
   pen.begin_path()
   for tip in tips {

@@ -50,9 +50,9 @@ pub fn Game.new(site: Site) -> Game {
     site,
     grove: Grove(site.plant()),
     herd: [
-      Giraffe { member: :tall, stand: Stand { x: middle + 400, facing: :left } },
-      Giraffe { member: :middling, stand: Stand { x: middle - 430, facing: :right } },
-      Giraffe { member: :calf, stand: Stand { x: middle - 250, facing: :right } },
+      Giraffe { member: :tall, stand: Stand { x: middle + 340, facing: :left } },
+      Giraffe { member: :middling, stand: Stand { x: middle - 300, facing: :right } },
+      Giraffe { member: :calf, stand: Stand { x: middle - 150, facing: :right } },
     ],
     water: site.trunks()[0] + 200,
     salt: site.width - 600,

@@ -12,7 +12,7 @@ pub table Shape | title: Str {
 
 // The right half of each outline, as (distance from the middle, height). The left half mirrors it.
 const umbrella_half: List<(Int, Int)> = [
-  (0, 537), (130, 537), (240, 500), (300, 495), (290, 590), (230, 680), (130, 730), (0, 745),
+  (0, 537), (350, 537), (355, 590), (325, 665), (250, 715), (140, 742), (0, 748),
 ]
 
 const hourglass_half: List<(Int, Int)> = [

@@ -50,9 +50,10 @@ pub fn Site.wild_trunks(self) -> List<Place> {
 
 pub fn Site.next(self) -> Site? { Site.all.get(Int(self) + 1) }
 
-// Twigs grow in staggered rows, and this is how many each row has, from the ground up.
-const row_sizes: List<Int> = [8, 9, 8, 9, 10, 9, 10, 9, 10, 11, 10, 9, 8, 5]
-const wild_row_sizes: List<Int> = [6, 9, 10, 11, 10, 11, 10, 11, 10, 9, 8, 5]
+// Twigs grow in staggered rows, and these are how many each row has, from the ground up.
+const round_rows: List<Int> = [6, 9, 10, 11, 10, 11, 10, 11, 10, 9, 8, 5]
+const upright_rows: List<Int> = [8, 9, 8, 9, 10, 9, 10, 9, 10, 11, 10, 9, 8, 5]
+const spreading_rows: List<Int> = [8, 9, 8, 9, 10, 9, 10, 9, 10, 11, 12, 13, 12, 7]
 const lowest_row = 110
 const row_height = 45
 const twig_spacing = 50
@@ -67,7 +68,7 @@ pub fn Site.plant(self) -> List<Twig> {
   var twigs = List<Twig>()
   for tree, trunk in @trunks() {
     is_wild = @is_wild(tree)
-    for row, size in (if is_wild { wild_row_sizes } else { row_sizes }) {
+    for row, size in @rows_of(tree) {
       for column in 0..size {
         out = (2 * column + 1 - size) * twig_spacing / 2
         twigs.push(Twig {
@@ -83,6 +84,11 @@ pub fn Site.plant(self) -> List<Twig> {
   }
 
   twigs
+}
+
+fn Site.rows_of(self, tree: Int) -> List<Int> {
+  plot = @plots().first_where(plot => plot.trees.has(tree)) else return round_rows
+  if plot.shape == :umbrella { spreading_rows } else { upright_rows }
 }
 
 // Each pair of rows has an inner and an outer branch on either side of the trunk.
