@@ -1,6 +1,6 @@
 import json
 import test_tabs { BrowserTab, css, wait }
-import ./player { move, open_game, place_of, play_day }
+import ./player { color_in_grove, move, open_game, place_of, play_day }
 import ./rules/keeper
 
 with test_tabs
@@ -69,6 +69,13 @@ fn eve_of_triumph() -> Game {
   }
 }
 
+// Whether there's any yellow along a line through the umbrella's canopy.
+fn has_blossom(tab: BrowserTab) -> Bool {
+  List
+    .filled_by(50, i => color_in_grove(tab, 1000 + 8 * i, 650))
+    .any(color => color.r > 190 and color.b < 110)
+}
+
 test "winning shows the banner once, sets a record, and leads on to the next grove" {
   set_time_limit(120s)
   var notes = Journal {}
@@ -77,8 +84,11 @@ test "winning shows the banner once, sets a record, and leads on to the next gro
   tab.store(:local, "topiary", json.encode(notes))
   tab.reload()
   expect tab.count(css(".record")) == 0
+  expect not has_blossom(tab)
   tab.click("Fast")
   play_day(tab)
+  wait(2s)
+  expect has_blossom(tab)
   expect tab.is_visible("First Shade, sculpted in 3 days")
   expect tab.texts(css(".record")) == ["3 days"] and tab.count(css(".finished")) == 1
 

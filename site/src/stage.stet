@@ -26,14 +26,18 @@ fn animate(canvas: HTMLCanvasElement) {
     now = await Window.next_frame()
     seconds = min(now - last_frame, longest_frame_ms) / 1000.0
     last_frame = now
-    _ = session.pass_time(seconds)
-    picture.advance(session.play, seconds, Viewing {
-      pace: session.pace,
-      shows_guides: session.shows_guides,
-    })
-
+    for bite in session.pass_time(seconds) { picture.show_bite(session.play, bite) }
+    picture.advance(session.play, seconds, viewing())
     fit_to_screen(canvas)
     picture.draw(pen, session.play)
+  }
+}
+
+fn viewing() -> Viewing {
+  Viewing {
+    pace: session.pace,
+    shows_guides: session.shows_guides,
+    prefers_stillness: Window.matches_media("(prefers-reduced-motion: reduce)"),
   }
 }
 

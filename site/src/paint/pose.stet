@@ -32,6 +32,10 @@ pub fn Pose.mouth(self, reach: Neck) -> Point {
   at(0.0, @shoulder_height(reach)) + polar(@lift, @stretch * F64(reach.length))
 }
 
+pub fn Pose.mouth_in_grove(self, reach: Neck) -> Point {
+  at(@x + @turn * @mouth(reach).x, @mouth(reach).y)
+}
+
 pub fn Pose.follow(edit self, animal: Giraffe, play: Game, seconds: F64, clock: F64) {
   share = 1.0 - (-13.0 * seconds).exp()
   step = (F64(animal.stand.x) - @x) * share

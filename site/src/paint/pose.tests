@@ -8,9 +8,7 @@ test "a giraffe's mouth is drawn at the very leaves that it bites" {
   play.carry_on()
   while play.phase is :day(_) {
     for bite in play.tick() {
-      stance = poses[Int(bite.member)]
-      mouth = stance.mouth(play.herd[Int(bite.member)].neck(play.growth))
-      drawn = at(stance.x + stance.turn * mouth.x, mouth.y)
+      drawn = poses[Int(bite.member)].mouth_in_grove(play.herd[Int(bite.member)].neck(play.growth))
       expect (drawn - trees.place_of(play.grove.twigs[bite.twig])).length() < 10.0
       bites += 1
     }

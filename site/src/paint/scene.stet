@@ -2,20 +2,21 @@
 import browser
 import ./brush { Pen }
 import ./daylight
+import ./flourishes { Crumbs }
 import ./giraffes
 import ./guides
 import ./lures
 import ./pose { Pose }
 import ./scenery
 import ./trees
-import ../rules/game { Game }
+import ../rules/game { Bite, Game }
 import ../rules/sites { Site }
 import ../rules/twig { Twig }
 
 const clusters_unfolded_a_second = 1.1
 
 // How the player has chosen to watch. `pace` is how fast the game is running, and 0 is paused.
-pub data Viewing { pace: F64, shows_guides: Bool }
+pub data Viewing { pace: F64, shows_guides: Bool, prefers_stillness: Bool }
 
 pub type Scene {
   // The trees have thousands of shapes and seldom change, so they're kept on a canvas of their own.
@@ -26,8 +27,11 @@ pub type Scene {
   has_outlines: Bool = false,
   reach_opacity: F64 = 1.0,
   lure_places: (Int, Int) = (0, 0),
-  lure_moved_at: F64 = 0.0,
+  seconds_since_lure_moved: F64 = 0.0,
   poses: List<Pose> = [],
+  crumbs: List<Crumbs> = [],
+  blossom: F64 = 0.0,
+  // The clock for clouds, birds and tails, which stops if the player prefers less motion.
   seconds: F64 = 0.0,
 }
 
@@ -36,11 +40,18 @@ pub fn Scene.new() -> Scene { Scene { tree_layer: document.create_element("canva
 // Moves everything that's only for show. In a hurried game the poses have to keep up.
 pub fn Scene.advance(edit self, play: Game, seconds: F64, viewing: Viewing) {
   hurried = seconds * max(viewing.pace, 1.0)
-  @seconds += seconds
+  if not viewing.prefers_stillness { @seconds += seconds }
   @unfold_leaves(play.grove.twigs, hurried)
   if @poses.is_empty() { @poses = play.herd.map(animal => Pose(animal)) }
   for i, animal in play.herd { @poses[i].follow(animal, play, hurried, @seconds) }
+  for edit crumbs in @crumbs { crumbs.age += seconds }
+  @crumbs.retain(crumbs => crumbs.is_falling())
+  @blossom = if play.phase == :triumph { min(@blossom + seconds / 1.5, 1.0) } else { 0.0 }
   @fade_guides(play, seconds, viewing)
+}
+
+pub fn Scene.show_bite(edit self, play: Game, bite: Bite) {
+  @crumbs.push(Crumbs { place: trees.place_of(play.grove.twigs[bite.twig]) })
 }
 
 // The reaches show while the player is planning, and get out of the way once the eating starts.
@@ -49,12 +60,13 @@ fn Scene.fade_guides(edit self, play: Game, seconds: F64, viewing: Viewing) {
   if has_outlines != @has_outlines { @is_stale = true }
   @has_outlines = has_outlines
 
-  if @lure_places != (play.water, play.salt) { @lure_moved_at = @seconds }
+  @seconds_since_lure_moved += seconds
+  if @lure_places != (play.water, play.salt) { @seconds_since_lure_moved = 0.0 }
   @lure_places = (play.water, play.salt)
 
   wanted = match play.phase {
     _ if not has_outlines => 0.0
-    :day(_) if viewing.pace > 0.0 and @seconds > @lure_moved_at + 1.5 => 0.0
+    :day(_) if viewing.pace > 0.0 and @seconds_since_lure_moved > 1.5 => 0.0
     :night(_) => 0.0
     else => 1.0
   }
@@ -83,20 +95,35 @@ pub fn Scene.draw(edit self, pen: Pen, play: Game) {
   pen.draw_image(@tree_layer, 0, 0)
 
   use_grove_frame(pen, play.site)
+  if @blossom > 0.0 { flourishes.draw_blossom(pen, play.grove.twigs, @blossom) }
   lures.draw(pen, play, @seconds)
+  @draw_herd(pen, play)
+
+  use_scenery_frame(pen)
+  scenery.darken(pen, light)
+}
+
+fn Scene.draw_herd(self, pen: Pen, play: Game) {
+  unit = unit_of(play.site)
   for i, animal in play.herd {
     giraffes.draw(pen, animal, animal.neck(play.growth), @poses[i], @seconds + 1.3 * F64(i))
   }
 
-  pen.global_alpha = @reach_opacity
-  for animal in play.herd {
-    guides.draw_reach(pen, play, animal.member, unit_of(play.site))
-  }
+  for crumbs in @crumbs { flourishes.draw_crumbs(pen, crumbs) }
 
+  pen.global_alpha = @reach_opacity
+  for animal in play.herd { guides.draw_reach(pen, play, animal.member, unit) }
   pen.global_alpha = 1
 
-  use_scenery_frame(pen)
-  scenery.darken(pen, light)
+  for i, animal in play.herd {
+    flourishes.draw_thought(
+      pen,
+      play,
+      animal,
+      @poses[i].mouth_in_grove(animal.neck(play.growth)),
+      unit,
+    )
+  }
 }
 
 fn Scene.refresh_trees(edit self, canvas: HTMLCanvasElement, play: Game) {
