@@ -27,7 +27,7 @@ main > header { display: flex; flex-wrap: wrap; align-items: center; gap: 8px 14
 h1 { font-size: 1.6rem; margin: 0 auto 0 0; }
 
 .window { overflow: auto hidden; border-radius: 14px; box-shadow: 0 2px 12px rgb(80 50 20 / 0.25); }
-.stage { position: relative; min-width: 860px; overflow: hidden; user-select: none; }
+.stage { position: relative; min-width: 660px; overflow: hidden; user-select: none; }
 .stage canvas { display: block; width: 100%; aspect-ratio: 12 / 5; }
 
 /* A lure's handle covers the lure in the picture as well as the tag below it. */
@@ -101,3 +101,32 @@ button[aria-pressed="true"]:not(.primary) { background: #ecd3a0; }
 }
 
 .triumph h2 { margin: 0; font-size: 1.25rem; }
+
+.field-guide { width: min(52rem, 100vw - 24px); max-width: none; background: #fffaf0; }
+.field-guide header { display: flex; flex-wrap: wrap; justify-content: space-between; align-items: center; gap: 8px; }
+.field-guide h2 { margin: 0; }
+.field-guide ol { display: grid; gap: 6px; margin: 0; padding-left: 1.3em; }
+.field-guide p, .field-guide li { margin: 0; }
+
+.specimens, .field-guide dl.shortcuts {
+  display: grid;
+  grid-template-columns: repeat(auto-fit, minmax(min(19rem, 100%), 1fr));
+  gap: 8px 20px;
+  margin: 18px 0 0;
+  padding: 0;
+}
+
+.specimens li { display: flex; align-items: center; gap: 10px; }
+.specimens canvas { flex: none; width: 64px; border-radius: 10px; background: #a9cfdf; }
+
+@media (max-width: 700px) {
+  main { padding-inline: 10px; }
+  h1 { font-size: 1.35rem; }
+  .groves { order: 1; width: 100%; flex-wrap: nowrap; overflow-x: auto; }
+  .groves button { flex: none; padding-inline: 8px; }
+  .frame { margin-inline: -10px; }
+  .window { border-radius: 0; }
+  .controls button { flex: 1 1 auto; }
+  .tag { padding: 1px 7px; font-size: 0.75rem; }
+  .triumph { position: static; margin-top: 8px; box-shadow: none; }
+}

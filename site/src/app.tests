@@ -87,3 +87,40 @@ test "the cards show each meal, each reach and the umbrella's likeness" {
   expect becomes_true(10s, () => tab.is_visible("Start day 2"))
   expect tab.texts(css(".reach"))[2] == "the calf, 2.53 m"
 }
+
+test "opening the field guide pauses a day, but doesn't hold up one that hasn't begun" {
+  tab = open_game()
+  tab.click("How to play")
+  expect tab.count(css(".specimens li")) == 6
+  tab.press("p")
+  tab.press("escape")
+  tab.click("Start day 1")
+  expect tab.is_visible("Pause")
+  tab.click("How to play")
+  tab.click("Back to the grove")
+  expect tab.is_visible("Resume") and tab.count(css("dialog")) == 0
+}
+
+test "the game can be played by the keys alone" {
+  tab = open_game()
+  for key in ["s", "left", "w", "right", "f", "g", "p"] { tab.press(key) }
+  expect place_of(tab, "Salt") == 1780 and place_of(tab, "Water") == 650
+  expect tab.texts(css(".controls [aria-pressed=true]")) == ["Fast"]
+  expect tab.is_visible("Pause")
+  tab.press("u")
+  expect tab.is_visible("Start day 1")
+}
+
+test "on a phone the page fits, and a finger drags a lure" {
+  tab = open_game()
+  tab.resize(390, 800)
+  tab.click("The Long Skyline")
+  expect not tab.overflows_horizontally(css("html"))
+  tab.click("First Shade")
+  tab.finger_down("Water", 38.0, 30.0)
+  tab.finger_move("Water", 38.0 + 66.0, 30.0)
+  tab.finger_up()
+
+  // The picture is 660 pixels wide here, so that was a tenth of the grove.
+  expect (place_of(tab, "Water") - 870).abs() <= 3
+}

@@ -39,6 +39,8 @@ pub fn start_or_pause() {
   @play.carry_on()
 }
 
+pub fn pause() { @is_paused = not @play.is_waiting() }
+
 // Goes back to the last time that the game was waiting, with the lures as they were then.
 pub fn undo_day() {
   if not @dawns.undo(edit @play) { return }

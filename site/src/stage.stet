@@ -9,12 +9,22 @@ import ./session
 // A hidden tab gets no frames, so a long gap counts as a short one.
 const longest_frame_ms = 250.0
 
+// On a narrow screen the picture scrolls sideways, and starts in the middle.
 pub view Stage() {
-  <div class="stage" id="stage">
-    <canvas role="img" aria-label="An acacia grove" on.mount={await animate(element)}></canvas>
-    if session.play.phase != :triumph {
-      for lure in Lure.all { <LureHandle lure={lure}/> }
-    }
+  <div
+    class="window"
+    on.mount={element.scroll_left = F64(element.scroll_width - element.client_width) / 2.0}
+  >
+    <div class="stage" id="stage">
+      <canvas
+        role="img"
+        aria-label="{session.play.site.title}: three giraffes in an acacia grove"
+        on.mount={await animate(element)}
+      ></canvas>
+      if session.play.phase != :triumph {
+        for lure in Lure.all { <LureHandle lure={lure}/> }
+      }
+    </div>
   </div>
 }
 

@@ -151,3 +151,17 @@ fn draw_bud_and_thorns(pen: Pen, twig: Twig) {
     oval(pen, "#ff9db8", place + at(0.0, 1.0), 5.5, 5.5)
   }
 }
+
+// One twig by itself at the origin, for the field guide.
+pub fn draw_sample(pen: Pen, twig: Twig) {
+  ribbon(
+    pen,
+    bark_of(twig),
+    Curve { from: at(-50.0, -42.0), via: at(-10.0, -36.0), to: at(0.0, 0.0) },
+    8.0,
+    3.0,
+  )
+  draw_shade(pen, twig, F64(twig.clusters))
+  draw_leaves(pen, twig, F64(twig.clusters))
+  draw_bud_and_thorns(pen, twig)
+}
