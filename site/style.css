@@ -71,7 +71,7 @@ h1 { font-size: 1.6rem; margin: 0 auto 0 0; }
 .lure:focus-visible .tag { outline: 2px solid white; outline-offset: 1px; }
 
 .bar { display: flex; flex-wrap: wrap; align-items: center; gap: 8px 16px; }
-.controls { display: flex; flex-wrap: wrap; gap: 6px; }
+.controls, .extras { display: flex; flex-wrap: wrap; gap: 6px; }
 #go { min-width: 9.5rem; }
 button:not(.primary, .ghost) { background: #fffaf0; box-shadow: 0 1px 2px rgb(80 50 20 / 0.2); }
 button[aria-pressed="true"]:not(.primary) { background: #ecd3a0; }

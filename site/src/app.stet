@@ -1,11 +1,14 @@
 import icons { Icon }
 import widgets/shortcuts
+import widgets/tooltips
 import ./cards { Cards }
 import ./controls { Controls }
 import ./field_guide { FieldGuide }
 import ./groves { GrovePicker, Triumph }
 import ./keys { Action }
+import ./postcard
 import ./session
+import ./sound
 import ./stage { Stage }
 import ./words
 
@@ -41,7 +44,7 @@ view Page() {
     <header>
       <h1>"Topiary by Giraffe"</h1>
       <GrovePicker/>
-      <button on.click={open_guide()}><Icon name={icons.book_open}/>"How to play"</button>
+      <Extras/>
     </header>
     <div class="frame">
       <Stage key={session.play.site}/>
@@ -52,6 +55,32 @@ view Page() {
       <p class="advice" role="status">{words.advice(session.play)}</p>
     </div>
     <Cards/>
+    <tooltips.Tooltips/>
     if @is_reading_guide { <FieldGuide on.close={@is_reading_guide = false}/> }
   </main>
+}
+
+view Extras() {
+  <div class="extras">
+    <button
+      class="icon"
+      aria-label="Sound"
+      data-tip="Sound"
+      aria-pressed={sound.is_on}
+      on.click={sound.toggle()}
+    >
+      <Icon name={if sound.is_on { icons.volume_2 } else { icons.volume_x }}/>
+    </button>
+    <button
+      class="icon"
+      aria-label="Postcard"
+      data-tip="Save a postcard"
+      on.click={postcard.download()}
+    >
+      <Icon name={icons.camera}/>
+    </button>
+    <button aria-label="How to play" on.click={open_guide()}>
+      <Icon name={icons.book_open}/><span class="wide-only">"How to play"</span>
+    </button>
+  </div>
 }

@@ -124,3 +124,26 @@ test "on a phone the page fits, and a finger drags a lure" {
   // The picture is 660 pixels wide here, so that was a tenth of the grove.
   expect (place_of(tab, "Water") - 870).abs() <= 3
 }
+
+test "a postcard is a PNG that's named for the grove and the day" {
+  tab = open_game()
+  tab.click("The Gateway")
+  tab.click("Postcard")
+  expect becomes_true(5s, () => tab.downloads().size == 1)
+  card = tab.downloads()[0]
+  expect card.name == "The Gateway, day 1.png"
+
+  // A PNG's header gives its width and height, and a blank one would be far smaller than this.
+  expect card.body.be32(16) == 1872 and card.body.be32(20) == 870
+  expect card.body.size > 200_000
+}
+
+test "the giraffes go on eating with the sound on" {
+  set_time_limit(120s)
+  tab = open_game()
+  tab.click("Sound")
+  expect tab.attribute("Sound", "aria-pressed") == "true"
+  tab.click("Fast")
+  tab.click("Start day 1")
+  expect becomes_true(3s, () => tab.count(css(".eaten")) > 5)
+}

@@ -1,5 +1,6 @@
 // Choosing a grove, and the banner for one that has just been won.
 import icons { Icon }
+import ./postcard
 import ./rules/sites { Site }
 import ./session
 
@@ -26,6 +27,7 @@ pub view Triumph() {
 
   <section class="triumph" aria-label="Finished">
     <h2>"{site.title}, sculpted in {session.play.day.with_noun("day", "days")}"</h2>
+    <button on.click={postcard.download()}><Icon name={icons.camera}/>"Save a postcard"</button>
     if site.next() is some(next) {
       <button class="primary" on.click={session.visit(next)}>"On to {next.title}"</button>
     }

@@ -5,6 +5,7 @@ import ./paint/scene { Scene, Viewing }
 import ./paint/scenery
 import ./rules/game { Lure }
 import ./session
+import ./sound
 
 // A hidden tab gets no frames, so a long gap counts as a short one.
 const longest_frame_ms = 250.0
@@ -36,7 +37,11 @@ fn animate(canvas: HTMLCanvasElement) {
     now = await Window.next_frame()
     seconds = min(now - last_frame, longest_frame_ms) / 1000.0
     last_frame = now
-    for bite in session.pass_time(seconds) { picture.show_bite(session.play, bite) }
+    for bite in session.pass_time(seconds) {
+      picture.show_bite(session.play, bite)
+      sound.pluck(session.play.grove.twigs[bite.twig].y)
+    }
+
     picture.advance(session.play, seconds, viewing())
     fit_to_screen(canvas)
     picture.draw(pen, session.play)

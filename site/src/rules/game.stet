@@ -1,7 +1,7 @@
 // A grove, its herd and their lures, from one dawn to the next.
 import json { Json }
 import ./giraffe { Giraffe, Outlook, Ticks }
-import ./grove { Grove }
+import ./grove { Grove, foliage }
 import ./herd { Growth, Member, full_growth }
 import ./neck { Neck, Place, Stand }
 import ./sites { Site }
@@ -128,6 +128,17 @@ pub fn Game.carry_on(edit self) {
 
 // Lets a thirtieth of a second pass, and returns the bites that were taken in it.
 pub fn Game.tick(edit self) -> List<Bite> {
+  claim @growth >= old @growth
+
+  // Until night falls nothing grows, and the trees lose just one cluster for each bite.
+  claim if @day == old @day {
+    foliage(@grove.twigs) == foliage(old @grove.twigs) - result.size
+      and @grove.meals.total() == (old @grove).meals.total() + result.size
+  }
+
+  // Nobody wins while a giraffe goes hungry, or with a shape unfinished.
+  claim if @won_on != old @won_on { (old self).is_everyone_fed() and (old self).is_sculpted() }
+
   match @phase {
     :day(elapsed) if elapsed < day_ticks => return @pass_daylight(elapsed)
     :day(_) => @end_day()
@@ -142,6 +153,9 @@ pub fn Game.tick(edit self) -> List<Bite> {
 fn Game.pass_daylight(edit self, elapsed: Ticks) -> List<Bite> {
   var bites = List<Bite>()
   for i in 0..@herd.size {
+    invariant @grove.meals.total() == (old @grove).meals.total() + bites.size
+    invariant @grove.grown == old @grove.grown and @grove.digested == old @grove.digested
+
     member = @herd[i].member
     outlook = @outlook(member)
     if @herd[i].act(edit @grove, outlook) is some(twig) { bites.push(Bite { member, twig }) }
@@ -153,9 +167,6 @@ fn Game.pass_daylight(edit self, elapsed: Ticks) -> List<Bite> {
 }
 
 fn Game.end_day(edit self) {
-  // Nobody wins while a giraffe goes hungry, or with a shape unfinished.
-  claim if @won_on != old @won_on { (old self).is_everyone_fed() and (old self).is_sculpted() }
-
   if @won_on is none and @is_everyone_fed() and @is_sculpted() {
     @won_on = @day
     @phase = :triumph
@@ -167,7 +178,7 @@ fn Game.end_day(edit self) {
 fn Game.begin_night(edit self) {
   // The calf grows after each full meal, until it's grown, and never shrinks.
   claim @growth == min(old @growth + (if (old @grove).is_fed(:calf) { 1 } else { 0 }), full_growth)
-  claim @won_on == old @won_on
+  claim @won_on == old @won_on and @day == old @day + 1
 
   if @grove.is_fed(:calf) { @growth = min(@growth + 1, full_growth) }
   @herd = @herd.map(animal => animal.woken(was_fed: @grove.is_fed(animal.member)))

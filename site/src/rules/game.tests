@@ -1,5 +1,4 @@
 import json
-import ./grove { foliage }
 import ./keeper
 import ./twig { Twig }
 

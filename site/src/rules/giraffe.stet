@@ -72,7 +72,10 @@ pub fn Giraffe.act(edit self, edit grove: Grove, outlook: Outlook) -> Int? {
       and result == (old grove).favorite(@member, @neck(outlook.growth))
       and not (old grove).is_fed(@member)
       and grove.meals.of(@member) == (old grove).meals.of(@member) + 1
+      and grove.meals.total() == (old grove).meals.total() + 1
   }
+
+  claim grove.grown == old grove.grown and grove.digested == old grove.digested
 
   match @activity {
     :idle | :sulking => @decide(grove, outlook)

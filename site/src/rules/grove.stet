@@ -6,7 +6,7 @@ import ./neck { Neck }
 import ./twig { Twig }
 
 // The clusters that each giraffe has eaten today.
-pub data Meals { tall: Int = 0, middling: Int = 0, calf: Int = 0 }
+pub data Meals { tall: Size = 0, middling: Size = 0, calf: Size = 0 }
 pub Meals is Json
 
 pub fn Meals.of(self, member: Member) -> Int {

@@ -28,16 +28,17 @@ pub fn Neck.lowest(self) -> Int { @shoulder - @length / 3 }
 pub fn Neck.highest(self) -> Int { @shoulder + @length }
 
 pub fn Neck.reaches(self, x: Place, y: Place) -> Bool {
+  spec squared_gap = (x - @stand.x) * (x - @stand.x) + (y - @shoulder) * (y - @shoulder)
+  spec is_ahead = if @stand.facing == :right { x >= @stand.x } else { x <= @stand.x }
+
   // The neck never stretches, and never bends back over the body.
   claim if result {
-    (x - @stand.x).pow(2) + (y - @shoulder).pow(2) <= @length.pow(2)
+    squared_gap <= @length * @length and is_ahead and y <= @shoulder + @length
   }
 
-  claim if result {
-    if @stand.facing == :right { x >= @stand.x } else { x <= @stand.x }
-  }
-
-  claim if result { @lowest() <= y <= @highest() }
+  // Short of that, it reaches everything that's neither too close nor too low.
+  claim result
+    == (is_ahead and @nearest() * @nearest() <= squared_gap <= @length * @length and y >= @lowest())
 
   ahead = if @stand.facing == :right { x - @stand.x } else { @stand.x - x }
   if ahead < 0 or ahead > @length or y < @lowest() or y > @highest() { return false }
