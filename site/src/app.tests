@@ -70,7 +70,7 @@ test "the cards show each meal, each reach and the umbrella's likeness" {
   set_time_limit(120s)
   tab = open_game()
   expect tab.texts(css(".reach"))
-    == ["the tall one, 5.85 m", "the middling one, 4.55 m", "the calf, 2.46 m"]
+    == ["tall, reaches 5.85 m", "middling, reaches 4.55 m", "calf, reaches 2.46 m"]
   expect tab.texts(css(".likeness")) == ["0/90%"]
 
   // The nine rows below the canopy have 8 + 9 + 8 + 9 + 10 + 9 + 10 + 9 + 10 twigs.
@@ -85,7 +85,7 @@ test "the cards show each meal, each reach and the umbrella's likeness" {
   expect tab.texts(css(".work")) == ["62 twigs to clear, 0 gaps"]
   expect tab.texts(css(".likeness")) == ["24/90%"]
   expect becomes_true(10s, () => tab.is_visible("Start day 2"))
-  expect tab.texts(css(".reach"))[2] == "the calf, 2.53 m"
+  expect tab.texts(css(".reach"))[2] == "calf, reaches 2.53 m"
 }
 
 test "opening the field guide pauses a day, but doesn't hold up one that hasn't begun" {
@@ -146,4 +146,22 @@ test "the giraffes go on eating with the sound on" {
   tab.click("Fast")
   tab.click("Start day 1")
   expect becomes_true(3s, () => tab.count(css(".eaten")) > 5)
+}
+
+test "nothing spills out of the six cards of the last grove" {
+  tab = open_game()
+  tab.click("The Long Skyline")
+  for width in [1366, 1100, 390] {
+    tab.resize(width, 768)
+    for card in [".giraffe-tall", ".giraffe-middling", ".plot:first-child", ".plot:last-child"] {
+      expect not tab.overflows_horizontally(css(card))
+    }
+  }
+}
+
+test "clicking about at random breaks nothing" {
+  set_time_limit(120s)
+  tab = open_game()
+  tab.run_random_steps(40)
+  expect tab.count(css(".giraffe")) == 3
 }

@@ -9,6 +9,7 @@ ul { display: flex; flex-wrap: wrap; gap: 10px; margin: 0; padding: 0; list-styl
 li {
   flex: 1 1 0;
   display: grid;
+  grid-template-columns: minmax(0, 1fr);
   gap: 5px;
   margin: 0;
   padding: 9px 12px;
@@ -17,10 +18,10 @@ li {
   box-shadow: 0 1px 3px rgb(80 50 20 / 0.18);
 }
 
-.heading, .meal { display: flex; align-items: center; gap: 7px; white-space: nowrap; }
+.heading, .progress { display: flex; align-items: center; gap: 7px; white-space: nowrap; }
 h2 { margin: 0; font-size: 1.05rem; }
 p { margin: 0; font-size: 0.84rem; white-space: nowrap; }
-.reach, .work { color: #715a44; }
+.reach, .work { min-width: 0; overflow: hidden; text-overflow: ellipsis; font-size: 0.78rem; color: #715a44; }
 
 /* These match the reaches that paint/guides.stet draws. */
 .giraffe-tall { --tint: #c9a8ff; }
@@ -37,11 +38,11 @@ p { margin: 0; font-size: 0.84rem; white-space: nowrap; }
 .leaves .eaten { background: #3f8444; }
 
 .plot { min-width: 172px; }
-.plot svg { width: 30px; height: 22px; flex: none; margin-right: -3px; fill: #3f8444; }
+.plot svg { width: 30px; height: 22px; flex: none; fill: #3f8444; }
 .plot path { stroke: #553a28; stroke-width: 60; }
 .likeness { margin-left: auto; font-size: 0.8rem; color: #715a44; font-variant-numeric: tabular-nums; }
-.likeness b { font-size: 1rem; color: var(--ink); }
-.gauge { position: relative; height: 9px; margin: 4px 0; border-radius: 9px; background: #e8dcc3; }
+.likeness b { font-size: 1rem; line-height: 1; color: var(--ink); }
+.gauge { flex: 1; position: relative; height: 9px; margin: 4px 0; border-radius: 9px; background: #e8dcc3; }
 .gauge span { display: block; height: 100%; border-radius: inherit; background: #d39a3a; transition: width 0.3s; }
 .gauge i { position: absolute; top: -3px; bottom: -3px; width: 2px; background: var(--ink); }
 .finished { background: #eef6dc; }

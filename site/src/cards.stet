@@ -31,13 +31,13 @@ view GiraffeCard(animal: Giraffe) {
     <div class="heading">
       <h2>{member.title}</h2>
       <small class="reach">
-        "{member.role}, {words.meters(animal.neck(session.play.growth).highest())}"
+        "{member.role}, reaches {words.meters(animal.neck(session.play.growth).highest())}"
       </small>
       <span class="craving lure-{lure.name}" role="img" aria-label="Wants {lure.name}">
         <LureIcon lure={lure}/>
       </span>
     </div>
-    <div class="meal">
+    <div class="progress">
       <span class="leaves" aria-hidden="true">
         for bite in 0..member.meal { <i class.eaten={bite < eaten}></i> }
       </span>
@@ -60,11 +60,13 @@ view PlotCard(plot: Plot) {
         <polygon points={corners}/>
       </svg>
       <h2>{plot.shape.title}</h2>
-      <span class="likeness"><b>"{@verdict.likeness()}"</b>"/{@passing}%"</span>
     </div>
-    <div class="gauge" aria-hidden="true">
-      <span style.width="{@verdict.likeness()}%"></span>
-      <i style.left="{@passing}%"></i>
+    <div class="progress">
+      <div class="gauge" aria-hidden="true">
+        <span style.width="{@verdict.likeness()}%"></span>
+        <i style.left="{@passing}%"></i>
+      </div>
+      <span class="likeness"><b>"{@verdict.likeness()}"</b>"/{@passing}%"</span>
     </div>
     <p class="work">{words.work_left(@verdict)}</p>
   </li>

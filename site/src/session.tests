@@ -1,5 +1,5 @@
 import json
-import test_tabs { BrowserTab, css, wait }
+import test_tabs { BrowserTab, TestColor, css, wait }
 import ./player { color_in_grove, move, open_game, place_of, play_day }
 import ./rules/keeper
 
@@ -69,6 +69,63 @@ fn eve_of_triumph() -> Game {
   }
 }
 
+fn open_saved(saved_game: Game) -> BrowserTab {
+  var notes = Journal {}
+  notes.note(saved_game)
+  tab = open_game()
+  tab.store(:local, "topiary", json.encode(notes))
+  tab.reload()
+  tab
+}
+
+fn is_red(color: TestColor) -> Bool { color.r > 150 and color.r > color.g + 80 and color.b < 110 }
+
+test "once few twigs are left to clear, those and no others are crossed" {
+  set_time_limit(120s)
+  var dawn = eve_of_triumph()
+  for lure in Lure.all { dawn.move_lure(lure, 0) }
+  tab = open_saved(dawn)
+  wait(1s)
+
+  // The umbrella's underside is at 537, and twigs within 28 of that aren't judged.
+  twigs = dawn.grove.twigs.filter(twig => twig.tree == 1 and (twig.x - 1200).abs() < 180)
+  crossed = twigs.filter(twig => is_red(color_in_grove(tab, twig.x, twig.y)))
+  expect crossed.size > 5 and crossed == twigs.filter(twig => twig.clusters > 0 and twig.y < 509)
+}
+
+test "eaten leaves are gone from the picture, and their surviving buds are shown" {
+  set_time_limit(120s)
+  tab = after_one_day()
+  tab.click("Guides")
+  wait(1s)
+
+  var model = Game(:shade)
+  model.move_lure(:water, 990)
+  keeper.play_day(edit model)
+  twigs = model.grove.twigs.filter(twig => twig.tree == 1)
+  pink = twigs.filter(twig => {
+    color = color_in_grove(tab, twig.x, twig.y)
+    color.r > 230 and color.b > color.g + 10
+  })
+
+  expect pink.size > 3 and pink == twigs.filter(twig => twig.clusters == 0 and twig.has_bud)
+}
+
+test "two tabs in different groves keep each other's progress" {
+  set_time_limit(120s)
+  other = open_game()
+  other.click("The Gateway")
+  other.hide()
+  tab = open_game()
+  tab.click("First Shade")
+  tab.click("Fast")
+  play_day(tab)
+  other.show()
+  other.click("Replant")
+  other.click("First Shade")
+  expect other.is_visible("Start day 2")
+}
+
 // Whether there's any yellow along a line through the umbrella's canopy.
 fn has_blossom(tab: BrowserTab) -> Bool {
   List
@@ -78,11 +135,7 @@ fn has_blossom(tab: BrowserTab) -> Bool {
 
 test "winning shows the banner once, sets a record, and leads on to the next grove" {
   set_time_limit(120s)
-  var notes = Journal {}
-  notes.note(eve_of_triumph())
-  tab = open_game()
-  tab.store(:local, "topiary", json.encode(notes))
-  tab.reload()
+  tab = open_saved(eve_of_triumph())
   expect tab.count(css(".record")) == 0
   expect not has_blossom(tab)
   tab.click("Fast")

@@ -115,3 +115,16 @@ test "a game reads back from its saved form" {
   keeper.play_day(edit play)
   expect json.decode<Game>(json.encode(play)) == play
 }
+
+test "a giraffe's menu has what it could reach by shuffling at its lure, and would eat" {
+  // Juma stands from 920 to 1080 and faces right, and his 250 cm neck starts 335 cm up.
+  twigs = [
+    Twig { x: 1330, y: 335 },
+    Twig { x: 1331, y: 335 },
+    Twig { x: 920, y: 585 },
+    Twig { x: 919, y: 560 },
+    Twig { x: 1200, y: 400, bitterness: 5 },
+    Twig { x: 1200, y: 400, clusters: 0 },
+  ]
+  expect Game { ..Game(:shade), grove: Grove(twigs), salt: 1000 }.menu(:tall) == [0, 2]
+}

@@ -4,10 +4,10 @@ import ./neck { Neck, Stand }
 
 // `meal` is how many leaf clusters it needs in a day, and `thorn_cost` is how much each thorn puts
 // it off. The calf has the softest mouth.
-pub table Member | title: Str | role: Str          | meal: Int | thorn_cost: Int {
-  tall           | "Juma"     | "the tall one"     | 16        | 1
-  middling       | "Amara"    | "the middling one" | 12        | 2
-  calf           | "Toto"     | "the calf"         | 8         | 3
+pub table Member | title: Str | role: Str  | meal: Int | thorn_cost: Int {
+  tall           | "Juma"     | "tall"     | 16        | 1
+  middling       | "Amara"    | "middling" | 12        | 2
+  calf           | "Toto"     | "calf"     | 8         | 3
 }
 
 pub Member is Json
