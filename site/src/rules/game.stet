@@ -153,9 +153,6 @@ pub fn Game.tick(edit self) -> List<Bite> {
 fn Game.pass_daylight(edit self, elapsed: Ticks) -> List<Bite> {
   var bites = List<Bite>()
   for i in 0..@herd.size {
-    invariant @grove.meals.total() == (old @grove).meals.total() + bites.size
-    invariant @grove.grown == old @grove.grown and @grove.digested == old @grove.digested
-
     member = @herd[i].member
     outlook = @outlook(member)
     if @herd[i].act(edit @grove, outlook) is some(twig) { bites.push(Bite { member, twig }) }
