@@ -27,8 +27,8 @@ tabs play the same grove, the later save wins.
 
 These are **proved**, in site/src/rules/, for every call that returns:
 
-- **A giraffe takes the tastiest leaves that its neck can reach** from where it stands. It passes
-  only if nothing there tastes good, and more thorns or more bitterness always tastes worse. A neck
+- **A giraffe takes the tastiest leaves that its neck can reach** from where it stands. It refuses
+  them all only if none tastes good, and more thorns or more bitterness always tastes worse. A neck
   never stretches or bends back over the body, and nothing out of reach loses a leaf or a bud.
 - **Each cluster that's eaten leaves its twig and counts toward one meal,** which is the eater's.
   Every cluster that ever grew is on a twig, in one of today's meals or in an earlier one. A full
@@ -37,7 +37,7 @@ These are **proved**, in site/src/rules/, for every call that returns:
   tree. No leaf grows by day, or is lost in the night's growing.
 - **A browsed branch fights back.** Each bite makes the whole branch more bitter, and it gains a
   thorn that night, each up to a limit. Bitterness fades every night. A thorny twig's bud that has
-  rested for three nights carries at least two clusters, where an untouched twig has one.
+  rested for three nights carries at least two clusters.
 - **There are no shears.** Moving a lure changes no tree.
 - **The calf grows** on each night after a full meal, for twelve such nights. Its reach rises each
   time, and stays below Amara's.
@@ -49,7 +49,8 @@ These are **only tested**:
   shuffles up to 80 cm each way. With nothing tasty there, it waits a few seconds and wanders off.
   If it missed yesterday's meal, it eats half of today's before it comes to a lure.
 - Which buds survive. Stripping a bitter or thorny twig takes its bud, except on the pale wild trees.
-  A neighbor's shoot fills a hole after 4 nights, and creeps over an edge after 12. Thorns wear off.
+  A neighbor's shoot fills a hole after 4 nights, and creeps over an edge after 12. Thorns wear off,
+  and a twig that's never browsed keeps its one cluster.
 - Judging a shape. Likeness is the share of twigs cleared outside the outline times the share kept
   inside it, and twigs within 28 cm of the line don't count. That a win needs the judge's word is
   proved, but not that the judge is right.
@@ -57,7 +58,8 @@ These are **only tested**:
 - The page: dragging, keys, undo, saving, the cards' figures, sampled pixels of the picture, and
   that a giraffe's mouth is at the leaves that it bites.
 
-Nothing tests how the sound sounds, or the thought bubbles and falling leaflets.
+Nothing tests how the sound sounds, the thought bubbles, the falling leaflets, or a drag that the
+browser cancels.
 
 ## The code
 

@@ -1,4 +1,4 @@
-import test_tabs { becomes_true, css, open_tab, wait }
+import test_tabs { BrowserTab, TestColor, becomes_true, css, open_tab, wait }
 import ./player { color_in_grove, is_leaf, move, open_game, place_of, point_at_ground }
 
 with test_tabs
@@ -164,4 +164,20 @@ test "clicking about at random breaks nothing" {
   tab = open_game()
   tab.run_random_steps(40)
   expect tab.count(css(".giraffe")) == 3
+}
+
+// The colors of a square of pixels in the middle of one of the field guide's pictures.
+fn specimen_colors(tab: BrowserTab, number: Int) -> List<TestColor> {
+  picture = css(".specimens li:nth-child({number}) canvas")
+  List.filled_by(49, i => tab.color_at(picture, F64(23 + i % 7 * 3), F64(19 + i / 7 * 3)))
+}
+
+test "bitter leaves are painted red, and only thorny ones have white spikes" {
+  set_time_limit(120s)
+  tab = open_game()
+  tab.click("How to play")
+  pictures = [1, 2, 3].map(number => specimen_colors(tab, number))
+  expect pictures.map(colors => colors.count(color => color.r > color.g + 80) > 5)
+    == [false, true, false]
+  expect pictures.map(colors => colors.any(color => color.b > 200)) == [false, false, true]
 }

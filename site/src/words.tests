@@ -34,3 +34,21 @@ test "a lure with no leaves beside it is reported, and so is the wandering that 
   ]
   expect diary(play)[5] == "Has wandered off to feed"
 }
+
+test "the advice names who is about to wander off, and the next dawn who went hungry" {
+  var play = Game(:gateway)
+  expect advice(play).starts_with("Two trees make one arch.")
+  play.move_lure(:water, 2070)
+  play.carry_on()
+  while play.herd[2].activity != :sulking { _ = play.tick() }
+  expect advice(play).contains("Toto will wander off") and not advice(play).contains("Juma")
+
+  // Amara and Toto are led back and forth until the day is over.
+  while not play.is_waiting() {
+    if play.phase is :day(elapsed) { play.move_lure(:water, elapsed / 40 % 2 * 2900) }
+    _ = play.tick()
+  }
+
+  expect advice(play).starts_with("Amara and Toto went hungry")
+  expect doing(play, play.herd[2]) == "Too hungry to come for water"
+}

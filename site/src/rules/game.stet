@@ -137,7 +137,10 @@ pub fn Game.tick(edit self) -> List<Bite> {
   }
 
   // Nobody wins while a giraffe goes hungry, or with a shape unfinished.
-  claim if @won_on != old @won_on { (old self).is_everyone_fed() and (old self).is_sculpted() }
+  claim if @won_on != old @won_on {
+    (old self).is_sculpted()
+      and every member: Member { (old @grove).meals.of(member) >= member.meal }
+  }
 
   match @phase {
     :day(elapsed) if elapsed < day_ticks => return @pass_daylight(elapsed)

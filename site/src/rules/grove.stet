@@ -140,6 +140,14 @@ pub fn Grove.pass_night(edit self) {
       and (if before.was_browsed_today { @twigs[i].thorns == min(before.thorns + 1, 3) })
   }
 
+  // Bitterness fades, and a thorny twig's bud sprouts densely once it has rested.
+  claim every i, before in old @twigs {
+    @twigs[i].bitterness == max(before.bitterness - 3, 0)
+      and (if before.has_bud and before.rest >= 2 and @twigs[i].thorns > 0 {
+        @twigs[i].clusters >= 2
+      })
+  }
+
   // A new leaf or bud comes from a bud that survived the day, on that twig or on one next to it.
   claim every i, before in old @twigs {
     if @twigs[i].clusters > before.clusters or @twigs[i].has_bud {
