@@ -69,8 +69,7 @@ test "a giraffe's reach is shaded on the side of its lure that faces the tree" {
 test "the cards show each meal, each reach and the umbrella's likeness" {
   set_time_limit(120s)
   tab = open_game()
-  expect tab.texts(css(".reach"))
-    == ["tall, reaches 5.85 m", "middling, reaches 4.55 m", "calf, reaches 2.46 m"]
+  expect tab.texts(css(".reach")) == ["tall, to 5.85 m", "middling, to 4.55 m", "calf, to 2.46 m"]
   expect tab.texts(css(".likeness")) == ["0/90%"]
 
   // The nine rows below the canopy have 8 + 9 + 8 + 9 + 10 + 9 + 10 + 9 + 10 twigs.
@@ -85,7 +84,7 @@ test "the cards show each meal, each reach and the umbrella's likeness" {
   expect tab.texts(css(".work")) == ["62 twigs to clear, 0 gaps"]
   expect tab.texts(css(".likeness")) == ["24/90%"]
   expect becomes_true(10s, () => tab.is_visible("Start day 2"))
-  expect tab.texts(css(".reach"))[2] == "calf, reaches 2.53 m"
+  expect tab.texts(css(".reach"))[2] == "calf, to 2.53 m"
 }
 
 test "opening the field guide pauses a day, but doesn't hold up one that hasn't begun" {

@@ -31,7 +31,7 @@ view GiraffeCard(animal: Giraffe) {
     <div class="heading">
       <h2>{member.title}</h2>
       <small class="reach">
-        "{member.role}, reaches {words.meters(animal.neck(session.play.growth).highest())}"
+        "{member.role}, to {words.meters(animal.neck(session.play.growth).highest())}"
       </small>
       <span class="craving lure-{lure.name}" role="img" aria-label="Wants {lure.name}">
         <LureIcon lure={lure}/>

@@ -44,8 +44,10 @@ pub type Game {
 
 pub Game is Json
 
+// The lures start by wild trees, where a hasty first day can do no harm.
 pub fn Game.new(site: Site) -> Game {
   middle = site.width / 2
+  wild = site.wild_trunks()
   Game {
     site,
     grove: Grove(site.plant()),
@@ -54,8 +56,8 @@ pub fn Game.new(site: Site) -> Game {
       Giraffe { member: :middling, stand: Stand { x: middle - 300, facing: :right } },
       Giraffe { member: :calf, stand: Stand { x: middle - 150, facing: :right } },
     ],
-    water: site.trunks()[0] + 200,
-    salt: site.width - 600,
+    water: wild[0] + 200,
+    salt: wild[wild.size - 1] - 170,
   }
 }
 
