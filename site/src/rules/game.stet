@@ -3,6 +3,7 @@ import json { Json }
 import ./giraffe { Giraffe, Outlook, Ticks }
 import ./grove { Grove, foliage }
 import ./herd { Growth, Member, full_growth }
+import ./laws
 import ./neck { Neck, Place, Stand }
 import ./sites { Site }
 import ./stands
@@ -41,6 +42,8 @@ pub type Game {
   pub readonly phase: Phase = :dawn,
   pub readonly won_on: Day? = none,
 }
+  // There's one giraffe of each size, tallest first.
+  claim @herd.size == 3 and every place, animal in @herd { Int(animal.member) == place }
 
 pub Game is Json
 
@@ -94,6 +97,9 @@ fn Game.outlook(self, member: Member) -> Outlook {
 
 // The positions that a giraffe's neck can take while it stays by today's lure.
 pub fn Game.necks_at_lure(self, member: Member) -> List<Neck> {
+  // The fan that the player aims by is of the neck that will do the biting.
+  claim every reach in result { reach == member.neck(@growth, reach.stand) }
+
   stands.patch(@site, @outlook(member).lure).map(stand => member.neck(@growth, stand))
 }
 
@@ -132,6 +138,25 @@ pub fn Game.carry_on(edit self) {
 pub fn Game.tick(edit self) -> List<Bite> {
   claim @growth >= old @growth
 
+  // Each bite is the tastiest in reach of the neck that's drawn, and by day the trees and the meals
+  // change by just those bites.
+  claim laws.are_tastiest(old self, result)
+  claim if @day == old @day { @grove == laws.after_bites(old self, result) }
+
+  // A bite counts toward the eater's meal and no other, and nobody eats more than its fill.
+  claim if @day == old @day {
+    every member: Member {
+      eaten = (old @grove).meals.of(member)
+      @grove.meals.of(member) == eaten + result.count(bite => bite.member == member)
+        and @grove.meals.of(member) <= max(eaten, member.meal)
+    }
+  }
+
+  // The giraffe is still standing where it bit, for the next frame to draw.
+  claim every bite in result {
+    laws.neck_of(self, bite.member) == laws.neck_of(old self, bite.member)
+  }
+
   // Until night falls nothing grows, and the trees lose just one cluster for each bite.
   claim if @day == old @day {
     foliage(@grove.twigs) == foliage(old @grove.twigs) - result.size
@@ -158,6 +183,12 @@ pub fn Game.tick(edit self) -> List<Bite> {
 fn Game.pass_daylight(edit self, elapsed: Ticks) -> List<Bite> {
   var bites = List<Bite>()
   for i in 0..@herd.size {
+    invariant @grove == laws.after_bites(old self, bites) and laws.are_tastiest(old self, bites)
+    invariant every later in i..3 { @herd[later] == (old @herd)[later] }
+    invariant every bite in bites {
+      Int(bite.member) < i and @herd[Int(bite.member)].stand == (old @herd)[Int(bite.member)].stand
+    }
+
     member = @herd[i].member
     outlook = @outlook(member)
     if @herd[i].act(edit @grove, outlook) is some(twig) { bites.push(Bite { member, twig }) }

@@ -75,6 +75,11 @@ pub fn Giraffe.act(edit self, edit grove: Grove, outlook: Outlook) -> Int? {
       and grove.meals.total() == (old grove).meals.total() + 1
   }
 
+  // That bite is all that it does to the grove.
+  claim if result is not none {
+    grove == (old grove).after_bite(@member, @member.neck(outlook.growth, @stand))
+  }
+
   claim grove.grown == old grove.grown and grove.digested == old grove.digested
 
   match @activity {

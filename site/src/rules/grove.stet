@@ -129,6 +129,13 @@ pub fn Grove.bite(edit self, member: Member, neck: Neck) -> Int? {
   index
 }
 
+// What one bite would leave. This is for claims: one that names it takes on all of `bite`'s.
+pub fn Grove.after_bite(self, member: Member, neck: Neck) -> Grove {
+  var after = self
+  _ = after.bite(member, neck)
+  after
+}
+
 // The trees grow, and the giraffes digest.
 pub fn Grove.pass_night(edit self) {
   claim @twigs.size == old @twigs.size and @meals == Meals {}

@@ -1,7 +1,6 @@
 // What's kept between visits: each grove as it last stood, and the fewest days it has been won in.
 import json { Json }
 import ./game { Day, Game }
-import ./herd { Member }
 import ./sites { Site }
 
 pub data Journal {
@@ -26,10 +25,7 @@ pub fn Journal.note(edit self, play: Game) {
 pub fn Journal.open(self, site: Site) -> Game {
   fresh = Game(site)
   saved = @games.get(site) else return fresh
-  fits = saved.site == site
-    and saved.is_waiting()
-    and saved.herd.map(animal => animal.member) == Member.all
-    and layout(saved) == layout(fresh)
+  fits = saved.site == site and saved.is_waiting() and layout(saved) == layout(fresh)
   if fits { saved } else { fresh }
 }
 

@@ -42,3 +42,8 @@ test "a saved game whose leaves don't add up can't be read" {
   forged = json.encode(Game(:shade)).replace(`"digested":0`, `"digested":1`)
   expect json.try_decode<Game>(forged) is none
 }
+
+test "a saved game that hasn't one giraffe of each size can't be read" {
+  forged = json.encode(Game(:shade)).replace(`"member":"calf"`, `"member":"tall"`)
+  expect json.try_decode<Game>(forged) is none
+}
