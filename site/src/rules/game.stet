@@ -45,6 +45,24 @@ pub type Game {
   // There's one giraffe of each size, tallest first.
   claim @herd.size == 3 and every place, animal in @herd { Int(animal.member) == place }
 
+  // There are no shears. Whatever is done to a game, only a tick's bites or a night changes a tree.
+  claim every pub method except [tick] { @day != old @day or identical(@grove, old @grove) }
+
+  // However a night begins, it's one whole night, and the only time that the calf grows.
+  claim every pub method {
+    if laws.does_night_fall(old self, self) {
+      laws.is_one_night_later(old self, self)
+    } else {
+      @day == old @day
+        and @growth == old @growth
+        and (every place, animal in @herd { animal.is_hungry == (old @herd)[place].is_hungry })
+    }
+  }
+
+  // Only the player moves a lure, and a game stays at its site.
+  claim every pub method except [move_lure] { @water == old @water and @salt == old @salt }
+  claim every pub method { @site == old @site }
+
 pub Game is Json
 
 // The lures start by wild trees, where a hasty first day can do no harm.
@@ -127,6 +145,12 @@ pub fn Game.is_waiting(self) -> Bool { @phase is :dawn | :triumph }
 
 // Ends the wait at dawn or after a triumph, and does nothing at other times.
 pub fn Game.carry_on(edit self) {
+  claim match old @phase {
+    :dawn => identical(self, Game { ..old self, phase: :day(0) })
+    :triumph => @phase == :night(0)
+    else => identical(self, old self)
+  }
+
   match @phase {
     :dawn => @phase = :day(0)
     :triumph => @begin_night()
@@ -137,6 +161,15 @@ pub fn Game.carry_on(edit self) {
 // Lets a thirtieth of a second pass, and returns the bites that were taken in it.
 pub fn Game.tick(edit self) -> List<Bite> {
   claim @growth >= old @growth
+
+  // Time runs from dawn through dusk to the next dawn, and the giraffes eat only by day.
+  claim match old @phase {
+    :dawn | :triumph => identical(self, old self) and result.is_empty()
+    :day(elapsed) if elapsed < day_ticks => @phase is :day(later) and elapsed < later <= day_ticks
+    :day(_) => @phase is :triumph | :night(0) and result.is_empty()
+    :night(elapsed) => result.is_empty()
+      and @phase == if elapsed < night_ticks { Phase.night(elapsed + 1) } else { Phase.dawn }
+  }
 
   // Each bite is the tastiest in reach of the neck that's drawn, and by day the trees and the meals
   // change by just those bites.

@@ -32,21 +32,34 @@ test "a calf that's led back and forth all day goes hungry, and doesn't grow" {
   expect play.herd.map(animal => animal.is_hungry) == [false, true, true]
 }
 
-test "a finished skyline wins only if everyone is fed" {
-  has_fodder = each(true, false)
+// The umbrella's leaves are too bitter to touch, so only the wild trees can feed the herd.
+fn finished_umbrella(has_fodder: Bool) -> Game {
   plot = Site.shade.plots()[0]
-
-  // The umbrella's leaves are too bitter to touch, so only the wild trees can feed the herd.
   twigs = Site.shade.plant().filter(twig => if twig.is_wild { has_fodder } else { true })
   trimmed = twigs.map(twig => {
     if twig.is_wild { return twig }
     Twig { ..twig, clusters: if plot.is_stray(twig) { 0 } else { 1 }, bitterness: 9 }
   })
 
-  var play = Game { ..Game(:shade), grove: Grove(trimmed) }
+  Game { ..Game(:shade), grove: Grove(trimmed) }
+}
+
+test "a finished skyline wins only if everyone is fed" {
+  has_fodder = each(true, false)
+  var play = finished_umbrella(has_fodder)
   keeper.play_until_dusk(edit play)
   expect play.is_sculpted()
   expect (play.won_on == 1) == has_fodder
+}
+
+test "the night after a win is like any other" {
+  var play = finished_umbrella(has_fodder: true)
+  keeper.play_until_dusk(edit play)
+  expect play.phase == :triumph and play.growth == 0
+  keeper.play_day(edit play)
+  expect play.phase == :dawn and play.day == 2 and play.growth == 1 and play.won_on == 1
+  expect play.grove.meals.total() == 0 and play.grove.digested == 16 + 12 + 8
+  expect play.herd.all(animal => animal.activity == :idle and not animal.has_sipped)
 }
 
 test "every grove can be won by a player who only moves the lures at dawn" {

@@ -63,7 +63,7 @@ pub fn Giraffe.woken(self, was_fed: Bool) -> Giraffe {
 
 // Returns the index of the twig that it bit, if it did.
 pub fn Giraffe.act(edit self, edit grove: Grove, outlook: Outlook) -> Int? {
-  claim @member == old @member
+  claim @member == old @member and @is_hungry == old @is_hungry
   claim if result is none { identical(grove, old grove) }
 
   // It bites only from where it stands, only its favorite, and only while it has room.

@@ -174,6 +174,13 @@ pub fn Grove.pass_night(edit self) {
   @twigs = morning
 }
 
+// What one night would leave, for claims, as with `after_bite`.
+pub fn Grove.after_night(self) -> Grove {
+  var after = self
+  after.pass_night()
+  after
+}
+
 fn count_parents(twig: Twig, twigs: [Twig]) -> Int {
   if twig.has_bud { 0 } else { twigs.count(parent => parent.can_seed(twig)) }
 }

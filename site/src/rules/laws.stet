@@ -1,6 +1,7 @@
 // The words that game.stet's claims are written in. None of this runs. It stays apart from the code
 // that it judges, and calls none of game.stet's helpers, so that one slip can't change both.
 import ./game { Bite, Game }
+import ./giraffe { full_patience }
 import ./grove { Grove }
 import ./herd { Member }
 import ./neck { Neck }
@@ -24,4 +25,28 @@ pub spec fn are_tastiest(play: Game, bites: [Bite]) -> Bool {
     left.meals.of(bite.member) < bite.member.meal
       and left.favorite(bite.member, neck_of(play, bite.member)) == bite.twig
   }
+}
+
+pub spec fn had_full_meal(play: Game, member: Member) -> Bool {
+  play.grove.meals.of(member) >= member.meal
+}
+
+pub spec fn does_night_fall(before: Game, after: Game) -> Bool {
+  before.phase is not :night(_) and after.phase is :night(_)
+}
+
+// The trees have had one night's growing, the calf has grown if it was full and has fewer than
+// twelve such nights behind it, and each giraffe will wake where it stood, hungry if it was short.
+pub spec fn is_one_night_later(dusk: Game, night: Game) -> Bool {
+  does_calf_grow = had_full_meal(dusk, :calf) and dusk.growth < 12
+  night.day == dusk.day + 1
+    and night.grove == dusk.grove.after_night()
+    and night.growth == dusk.growth + (if does_calf_grow { 1 } else { 0 })
+    and every place, animal in night.herd {
+      animal.stand == dusk.herd[place].stand
+        and animal.is_hungry == not had_full_meal(dusk, animal.member)
+        and animal.activity == :idle
+        and animal.patience == full_patience
+        and not animal.has_sipped
+    }
 }
