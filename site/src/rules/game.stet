@@ -59,6 +59,11 @@ pub type Game {
     }
   }
 
+  // Only time can bring a win, and nothing takes one away.
+  claim every pub method except [tick] {
+    @won_on == old @won_on and (@phase != :triumph or old @phase == :triumph)
+  }
+
   // Only the player moves a lure, and a game stays at its site.
   claim every pub method except [move_lure] { @water == old @water and @salt == old @salt }
   claim every pub method { @site == old @site }
@@ -196,8 +201,16 @@ pub fn Game.tick(edit self) -> List<Bite> {
       and @grove.meals.total() == (old @grove).meals.total() + result.size
   }
 
+  // The banner follows the phase, and the record follows `won_on`. Both come at the first dusk that
+  // earns them, and at no other time.
+  claim if laws.earns_win(old self) {
+    identical(self, Game { ..old self, phase: :triumph, won_on: old @day })
+  } else {
+    @won_on == old @won_on and (@phase != :triumph or old @phase == :triumph)
+  }
+
   // Nobody wins while a giraffe goes hungry, or with a shape unfinished.
-  claim if @won_on != old @won_on {
+  claim if @won_on != old @won_on or (@phase == :triumph and old @phase != :triumph) {
     (old self).is_sculpted()
       and every member: Member { (old @grove).meals.of(member) >= member.meal }
   }

@@ -52,6 +52,39 @@ test "a finished skyline wins only if everyone is fed" {
   expect (play.won_on == 1) == has_fodder
 }
 
+test "a win comes on any day, but only once" {
+  day = each(1, 21, 100_000)
+  var play = Game { ..finished_umbrella(has_fodder: true), day }
+  var replay = Game { ..play, won_on: 1 }
+  keeper.play_until_dusk(edit play)
+  keeper.play_until_dusk(edit replay)
+  expect play.phase == :triumph and play.won_on == day
+  expect replay.is_sculpted() and replay.phase == :night(0) and replay.won_on == 1
+}
+
+test "one unfinished shape, or one giraffe that's a cluster short, is enough to stop a win" {
+  // In each of these, 3 stands for none.
+  (neglected, short) = (each(0..=3), each(0..=3))
+  plots = Site.skyline.plots()
+  twigs = Site.skyline.plant().map(twig => {
+    is_trimmed = plots.any(plot => plot.is_stray(twig) and plot != plots.get(neglected))
+    Twig { ..twig, clusters: if is_trimmed { 0 } else { 1 } }
+  })
+
+  // The meals come from a bush outside the grove, with each twig on a branch of its own.
+  var eaten = Grove(twigs + List.filled_by(36, branch => Twig { tree: 9, branch, x: -800, y: 300 }))
+  reach = Neck { stand: Stand { x: -1000, facing: :right }, shoulder: 300, length: 200 }
+  for member in Member.all {
+    for _ in 0..member.meal - (if Int(member) == short { 1 } else { 0 }) {
+      expect eaten.bite(member, reach) is not none
+    }
+  }
+
+  var play = Game { ..Game(:skyline), grove: eaten, phase: :day(day_ticks) }
+  _ = play.tick()
+  expect play.phase == if neglected == 3 and short == 3 { Phase.triumph } else { Phase.night(0) }
+}
+
 test "the night after a win is like any other" {
   var play = finished_umbrella(has_fodder: true)
   keeper.play_until_dusk(edit play)

@@ -1,6 +1,6 @@
 // The words that game.stet's claims are written in. None of this runs. It stays apart from the code
 // that it judges, and calls none of game.stet's helpers, so that one slip can't change both.
-import ./game { Bite, Game }
+import ./game { Bite, Game, day_ticks }
 import ./giraffe { full_patience }
 import ./grove { Grove }
 import ./herd { Member }
@@ -29,6 +29,17 @@ pub spec fn are_tastiest(play: Game, bites: [Bite]) -> Bool {
 
 pub spec fn had_full_meal(play: Game, member: Member) -> Bool {
   play.grove.meals.of(member) >= member.meal
+}
+
+// Whether it's dusk in a grove that hasn't been won yet, with every shape at its mark and all three
+// giraffes full.
+pub spec fn earns_win(play: Game) -> Bool {
+  play.won_on is none
+    and (play.phase is :day(elapsed) and elapsed >= day_ticks)
+    and (every member: Member { had_full_meal(play, member) })
+    and every plot in play.site.plots() {
+      plot.judge(play.grove.twigs).likeness() >= play.site.passing
+    }
 }
 
 pub spec fn does_night_fall(before: Game, after: Game) -> Bool {
