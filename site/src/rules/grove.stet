@@ -52,6 +52,12 @@ spec fn is_on_offer(twig: Twig, member: Member, neck: Neck) -> Bool {
   twig.clusters > 0 and twig.taste(member) > 0 and neck.reaches(twig.x, twig.y)
 }
 
+// What a twig keeps for life.
+spec fn is_same_wood(twig: Twig, other: Twig) -> Bool {
+  (twig.tree, twig.branch, twig.x, twig.y) == (other.tree, other.branch, other.x, other.y)
+    and (twig.sweetness, twig.is_wild) == (other.sweetness, other.is_wild)
+}
+
 // The index of the tastiest leafy twig in reach, or none if the giraffe would refuse them all.
 pub fn Grove.favorite(self, member: Member, neck: Neck) -> Int? {
   claim (result is none) == every twig in @twigs { not is_on_offer(twig, member, neck) }
@@ -103,7 +109,7 @@ pub fn Grove.bite(edit self, member: Member, neck: Neck) -> Int? {
   // The whole branch turns more bitter, and is marked to grow thorns tonight.
   claim if result is some(index) {
     every i, before in old @twigs {
-      if before.shares_branch((old @twigs)[index]) {
+      if before.tree == (old @twigs)[index].tree and before.branch == (old @twigs)[index].branch {
         @twigs[i].was_browsed_today and @twigs[i].bitterness == min(before.bitterness + 1, 9)
       } else {
         @twigs[i] == before
@@ -119,6 +125,22 @@ pub fn Grove.bite(edit self, member: Member, neck: Neck) -> Int? {
       and (before.has_bud or not after.has_bud)
       and (neck.reaches(before.x, before.y)
         or (after.clusters == before.clusters and after.has_bud == before.has_bud))
+  }
+
+  // A bite changes nothing else about a twig, and thorns wait for the night.
+  claim every i, before in old @twigs {
+    is_same_wood(@twigs[i], before)
+      and @twigs[i].thorns == before.thorns
+      and @twigs[i].rest == (if result == i { 0 } else { before.rest })
+  }
+
+  // A bud is lost only when its own twig is stripped while bitter or thorny, and never a wild one.
+  claim every i, before in old @twigs {
+    is_torn_off = result == i
+      and before.clusters == 1
+      and before.bitterness + before.thorns > 0
+      and not before.is_wild
+    @twigs[i].has_bud == (before.has_bud and not is_torn_off)
   }
 
   index = try @favorite(member, neck)
@@ -145,6 +167,24 @@ pub fn Grove.pass_night(edit self) {
   claim every i, before in old @twigs {
     @twigs[i].clusters >= before.clusters
       and (if before.was_browsed_today { @twigs[i].thorns == min(before.thorns + 1, 3) })
+  }
+
+  // No twig moves or loses its bud, and only a branch that was browsed that day gains a thorn.
+  claim every i, before in old @twigs {
+    is_same_wood(@twigs[i], before)
+      and (@twigs[i].has_bud or not before.has_bud)
+      and (before.was_browsed_today or @twigs[i].thorns <= before.thorns)
+      and not @twigs[i].was_browsed_today
+  }
+
+  // Each night counts toward a twig's rest, until it sprouts. No twig sprouts before its third.
+  claim every i, before in old @twigs {
+    has_sprouted = @twigs[i].clusters > before.clusters or @twigs[i].has_bud != before.has_bud
+    if has_sprouted {
+      before.rest >= 2 and @twigs[i].rest == 0
+    } else {
+      @twigs[i].rest == min(before.rest + 1, 30)
+    }
   }
 
   // Bitterness fades, and a thorny twig's bud sprouts densely once it has rested.

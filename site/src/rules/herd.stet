@@ -18,11 +18,19 @@ pub const full_growth = 12
 pub type Growth = Int where 0 <= it <= full_growth
 
 pub fn Member.neck(self, growth: Growth, stand: Stand) -> Neck {
+  claim result.stand == stand
+
   match self {
     :tall => Neck { stand, shoulder: 335, length: 250 }
     :middling => Neck { stand, shoulder: 265, length: 190 }
     :calf => Neck { stand, shoulder: 132 + 4 * growth, length: 114 + 3 * growth }
   }
+}
+
+// Only the calf grows.
+pub proof fn grown_necks_stay(member: Member, growth: Growth, stand: Stand) {
+  require member != :calf
+  claim member.neck(growth, stand) == member.neck(0, stand)
 }
 
 // The calf's reach rises with every day's growth, but it never catches up with the others.

@@ -27,6 +27,13 @@ pub fn Neck.lowest(self) -> Int { @shoulder - @length / 3 }
 
 pub fn Neck.highest(self) -> Int { @shoulder + @length }
 
+// The reach that a card shows is one that the neck has, straight up, and it has none higher. So no
+// limit on curling or stooping can leave a giraffe with nothing in reach.
+pub proof fn reaches_its_height(neck: Neck, x: Place, y: Place) {
+  claim neck.reaches(neck.stand.x, neck.highest())
+  claim if y > neck.highest() { not neck.reaches(x, y) }
+}
+
 pub fn Neck.reaches(self, x: Place, y: Place) -> Bool {
   spec squared_gap = (x - @stand.x) * (x - @stand.x) + (y - @shoulder) * (y - @shoulder)
   spec is_ahead = if @stand.facing == :right { x >= @stand.x } else { x <= @stand.x }

@@ -56,6 +56,14 @@ pub proof fn defenses_repel(mild: Twig, armed: Twig, member: Member) {
   claim armed.taste(member) < mild.taste(member)
 }
 
+// Taste depends on nothing else: sweeter is always tastier, and an undefended twig is never
+// refused.
+pub proof fn sweetness_attracts(plain: Twig, sweet: Twig, member: Member) {
+  require sweet.thorns == plain.thorns and sweet.bitterness == plain.bitterness
+  claim (sweet.taste(member) > plain.taste(member)) == (sweet.sweetness > plain.sweetness)
+  claim if plain.thorns == 0 and plain.bitterness == 0 { plain.taste(member) > 0 }
+}
+
 pub fn Twig.is_appetizing(self, member: Member) -> Bool { @clusters > 0 and @taste(member) > 0 }
 
 pub fn Twig.shares_branch(self, other: Twig) -> Bool {
