@@ -61,6 +61,10 @@ pub fn Giraffe.woken(self, was_fed: Bool) -> Giraffe {
   Giraffe { member: @member, stand: @stand, is_hungry: not was_fed }
 }
 
+spec fn is_barren(choices: [Stand], grove: Grove, member: Member, growth: Growth) -> Bool {
+  every stand in choices { grove.favorite(member, member.neck(growth, stand)) is none }
+}
+
 // Returns the index of the twig that it bit, if it did.
 pub fn Giraffe.act(edit self, edit grove: Grove, outlook: Outlook) -> Int? {
   claim @member == old @member and @is_hungry == old @is_hungry
@@ -73,6 +77,23 @@ pub fn Giraffe.act(edit self, edit grove: Grove, outlook: Outlook) -> Int? {
       and not (old grove).is_fed(@member)
       and grove.meals.of(@member) == (old grove).meals.of(@member) + 1
       and grove.meals.total() == (old grove).meals.total() + 1
+  }
+
+  // Once it has stretched out to its favorite, it does bite, unless it's full.
+  spec reach = (old @member).neck(outlook.growth, old @stand)
+  claim if old @activity is :stretching(twig, 0) and (old grove).favorite(@member, reach) == twig {
+    result == twig or (old grove).meals.of(@member) >= @member.meal
+  }
+
+  // Short of its meal, it starts to sulk only if there's nothing tasty from any stand by its lure,
+  // and gives up for the day only if there's nothing from any stand that it would wander to.
+  claim if @activity != old @activity and grove.meals.of(@member) < @member.meal {
+    match @activity {
+      :sulking =>
+        is_barren(stands.patch(outlook.site, outlook.lure), grove, @member, outlook.growth)
+      :resting => is_barren(stands.everywhere(outlook.site), grove, @member, outlook.growth)
+      else => true
+    }
   }
 
   // That bite is all that it does to the grove.

@@ -25,6 +25,12 @@ pub fn facing_at(site: Site, x: Place) -> Facing {
 
 // The stands from which a giraffe browses while it stays by its lure.
 pub fn patch(site: Site, lure: Place) -> List<Stand> {
+  // There's a stand every 20 cm, up to 80 cm to either side, and all of them face the same way.
+  claim result.size == 9
+  claim every i, stand in result {
+    stand.x == lure - 80 + 20 * i and stand.facing == result[0].facing
+  }
+
   facing = facing_at(site, lure)
   var stands = List<Stand>()
   for offset in -patch_radius..=patch_radius by shuffle_step {
@@ -46,6 +52,12 @@ pub fn everywhere(site: Site) -> List<Stand> {
 
 // The stand with the best leaves for the walk, or none if there's nothing to eat from any.
 pub fn best(stands: [Stand], grove: Grove, member: Member, growth: Growth, from: Place) -> Stand? {
+  claim match result {
+    some(chosen) =>
+      stands.has(chosen) and grove.favorite(member, member.neck(growth, chosen)) is not none
+    none => every stand in stands { grove.favorite(member, member.neck(growth, stand)) is none }
+  }
+
   offers = stands.filter_map(stand => {
     index = try grove.favorite(member, member.neck(growth, stand))
     (stand, grove.twigs[index].taste(member) * walk_per_taste - (stand.x - from).abs())
