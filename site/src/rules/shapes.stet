@@ -77,6 +77,8 @@ pub fn Plot.contains(self, x: Int, y: Int) -> Bool {
 pub type Wish = leafy | bare | either
 
 pub fn Plot.wish(self, twig: Twig) -> Wish {
+  claim if not @trees.has(twig.tree) { result == :either }
+
   if not @trees.has(twig.tree) { return :either }
   probes = [(-leeway, 0), (leeway, 0), (0, -leeway), (0, leeway)]
   match probes.count(((dx, dy)) => @contains(twig.x + dx, twig.y + dy)) {
@@ -96,6 +98,11 @@ pub fn Plot.is_gap(self, twig: Twig) -> Bool { twig.clusters == 0 and @wish(twig
 pub data Verdict { outside: Size, strays: Size, inside: Size, gaps: Size }
 
 pub fn Plot.judge(self, twigs: [Twig]) -> Verdict {
+  spec outside = twigs.filter(twig => @wish(twig) == :bare)
+  spec inside = twigs.filter(twig => @wish(twig) == :leafy)
+  claim result.outside == outside.size and result.strays == outside.count(twig => twig.clusters > 0)
+  claim result.inside == inside.size and result.gaps == inside.count(twig => twig.clusters == 0)
+
   Verdict {
     outside: twigs.count(twig => @wish(twig) == :bare),
     strays: twigs.count(twig => @is_stray(twig)),
@@ -107,6 +114,19 @@ pub fn Plot.judge(self, twigs: [Twig]) -> Verdict {
 // The share that's been cleared outside, times the share that's been kept inside. So a wild tree
 // and a bare one both score nothing.
 pub fn Verdict.likeness(self) -> Int {
+  spec is_possible = @strays <= @outside and @gaps <= @inside
+  spec score = (@outside - @strays) * (@inside - @gaps)
+  spec best = @outside * @inside
+
+  // It's a percentage that's rounded down, so no mark is reached by rounding.
+  claim if is_possible and best > 0 { result * best <= 100 * score < (result + 1) * best }
+
+  // Doing nothing scores nothing, as does eating everything, and only a perfect trim scores 100.
+  claim if @strays == @outside or @gaps == @inside { result == 0 }
+  claim if is_possible {
+    0 <= result <= 100 and (result == 100) == (best > 0 and @strays == 0 and @gaps == 0)
+  }
+
   if @outside == 0 or @inside == 0 { return 0 }
   100 * (@outside - @strays) * (@inside - @gaps) / (@outside * @inside)
 }

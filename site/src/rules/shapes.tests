@@ -46,3 +46,36 @@ test "a wild tree and a bare one score nothing, and a perfect trim scores 100" {
     expect plot.judge(trimmed).likeness() == 100
   }
 }
+
+// The angle that the whole outline turns through, seen from a point, is a full turn only inside it.
+fn winds_round(shape: Shape, x: F64, y: F64) -> Bool {
+  right = shape.half_outline()
+  corners = right + right.reversed().map(((out, up)) => (-out, up))
+  var angle = 0.0
+  for i in 1..corners.size {
+    (x1, y1) = (F64(corners[i - 1].0) - x, F64(corners[i - 1].1) - y)
+    (x2, y2) = (F64(corners[i].0) - x, F64(corners[i].1) - y)
+    angle += (x1 * y2 - y1 * x2).atan2(x1 * x2 + y1 * y2)
+  }
+
+  angle.abs() > 3.0
+}
+
+test "the judge and the dotted line agree, to within two centimeters of the line" {
+  plot = plot_of(each(Shape.all))
+  for x in -560..=560 by 14 {
+    for y in 0..800 by 11 {
+      near = [(-2.0, -2.0), (-2.0, 2.0), (2.0, -2.0), (2.0, 2.0)]
+      inside = near.count(((dx, dy)) => winds_round(plot.shape, F64(x) + dx, F64(y) + dy))
+      if inside is 0 | 4 { expect plot.contains(1000 + x, y) == (inside == 4) }
+    }
+  }
+}
+
+test "the band that isn't judged is 28 cm wide on each side of the line" {
+  // The inner edge of an arch's leg is upright, 235 from the middle.
+  expect [1206, 1207, 1262, 1263].map(x => plot_of(:arch).wish(Twig { x, y: 200 }))
+    == [:bare, :either, :either, :leafy]
+  expect [508, 509, 564, 565].map(y => plot_of(:umbrella).wish(Twig { x: 1000, y }))
+    == [:bare, :either, :either, :leafy]
+}

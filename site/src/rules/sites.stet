@@ -33,6 +33,9 @@ pub fn Site.plots(self) -> List<Plot> {
   }
 }
 
+// No grove is won for nothing, and no mark is beyond a perfect trim.
+claim every site: Site { site.plots().size > 0 and 0 < site.passing <= 100 }
+
 fn Site.plot(self, shape: Shape, trees: [Int]) -> Plot {
   Plot { shape, x: trees.sum(tree => Int(@trunks()[tree])) / trees.size, trees }
 }
