@@ -12,6 +12,9 @@ import ./sound
 import ./stage { Stage }
 import ./words
 
+// Only `save` writes the journal, so no other handler can erase a record or a game.
+claim never uses Storage.set except [session.save]
+
 var listener = shortcuts.Listener()
 var is_reading_guide = false
 

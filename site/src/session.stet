@@ -8,7 +8,7 @@ import ./rules/sites { Site }
 const hurried_pace = 3.0
 const days_to_undo = 30
 
-live saved = storage.slot("topiary", Journal {})
+live saved = storage.slot("topiary", Journal())
 
 pub var play = @saved.value.open(@saved.value.last_site)
 pub var is_paused = false

@@ -70,7 +70,7 @@ fn eve_of_triumph() -> Game {
 }
 
 fn open_saved(saved_game: Game) -> BrowserTab {
-  var notes = Journal {}
+  var notes = Journal()
   notes.note(saved_game)
   tab = open_game()
   tab.store(:local, "topiary", json.encode(notes))

@@ -72,6 +72,9 @@ pub Game is Json
 
 // The lures start by wild trees, where a hasty first day can do no harm.
 pub fn Game.new(site: Site) -> Game {
+  claim result.site == site and result.day == 1 and result.phase == :dawn
+  claim result.growth == 0 and result.won_on is none and result.grove.meals.total() == 0
+
   middle = site.width / 2
   wild = site.wild_trunks()
   Game {
