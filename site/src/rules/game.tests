@@ -1,5 +1,7 @@
 import json
+import random
 import ./keeper
+import ./referee { Referee }
 import ./twig { Twig }
 
 test "each giraffe has the salt to itself on every third day" {
@@ -118,42 +120,72 @@ test "a grove that's left to itself feeds the herd for a month, and sculpts noth
   expect short_meals <= 9 and play.growth == full_growth and play.won_on is none
 }
 
-type Step = move(Lure, i16) | wait(u8)
+test "whole games keep to the referee's rules, through the win and the nights after it" {
+  set_time_limit(120s)
+  var play = Game(each(Site.all))
+  var judge = Referee(play)
+  while play.day <= 22 {
+    if play.won_on is none { keeper.place_lures(edit play) }
+    judge.watch_until_waiting(edit play)
+  }
+
+  seen = judge.seen
+  expect play.won_on is not none and seen.grown_calf_bites > 0 and seen.shared_ticks > 0
+  expect seen.lost_buds > 0 and seen.filled_holes > 0 and seen.crept_edges > 0
+}
+
+// A grove that has been browsed for weeks, so that any of a night's rules may apply at once.
+fn worn_grove(site: Site, seed: Int) -> Grove {
+  var rng = random.new(seed)
+  var twigs = site.plant()
+  for edit twig in twigs {
+    twig.has_bud = twig.is_wild or rng.below(3) > 0
+    twig.clusters = if twig.has_bud { rng.below(4) } else { 0 }
+    (twig.thorns, twig.bitterness, twig.rest) = (rng.below(4), rng.below(7), rng.below(14))
+  }
+
+  Grove(twigs)
+}
+
+// A lure that's moved by `move` usually ends up at an edge, so `place` gives a share of the width.
+type Step = move(Lure, i16) | place(Lure, u8) | wait(u8) | finish_day
 
 test "however the lures are moved, each bite is the tastiest in reach and is counted once" (
+  site: Site,
+  growth: Growth,
+  wear: u8?,
   steps: [Step; 8],
 ) {
   set_time_limit(120s)
-  var play = Game(:shade)
+  var play = Game { ..Game(site), growth }
+  if wear is some(seed) { play.grove = worn_grove(site, seed) }
+  var judge = Referee(play)
   for step in steps {
     match step {
       :move(lure, x) => play.move_lure(lure, x)
-      :wait(ticks) => for _ in 0..ticks { check_tick(edit play) }
+      :place(lure, share) => play.move_lure(lure, Int(site.width) * share / 255)
+      :wait(ticks) => for _ in 0..ticks { judge.watch(edit play) }
+      :finish_day => judge.watch_until_waiting(edit play)
     }
   }
+
+  judge.watch_until_waiting(edit play)
 }
 
-// This works out the reach in its own way, from the distance and the side.
-fn could_reach(reach: Neck, twig: Twig) -> Bool {
-  ahead = (twig.x - reach.stand.x) * reach.stand.facing.sign
-  distance = F64(ahead * ahead + (twig.y - reach.shoulder).pow(2)).sqrt()
-  is_high_enough = 3 * (reach.shoulder - twig.y) <= reach.length
-  ahead >= 0 and is_high_enough and F64(reach.length * 3 / 5) <= distance <= F64(reach.length)
-}
-
-fn check_tick(edit play: Game) {
+test "a giraffe that keeps its patience eats by the lure that it craves, and not the other" {
+  day = each(1, 2, 3)
+  var play = Game { ..Game(:shade), day }
+  var bites = 0
   play.carry_on()
-  before = copy play.grove
-  bites = play.tick()
-  first = bites.first() else return
-  expect foliage(play.grove.twigs) == foliage(before.twigs) - bites.size
-  expect play.grove.meals.total() == before.meals.total() + bites.size
+  while play.phase is :day(_) {
+    for bite in play.tick() {
+      lure = if Int(bite.member) == day - 1 { 1800 } else { 630 }
+      expect (play.herd[Int(bite.member)].stand.x - lure).abs() <= 80
+      bites += 1
+    }
+  }
 
-  reach = play.herd[Int(first.member)].neck(play.growth)
-  offered = before.twigs.filter(twig => twig.clusters > 0 and could_reach(reach, twig))
-  expect offered.has(before.twigs[first.twig])
-  expect offered.map(twig => twig.taste(first.member)).max()
-    == before.twigs[first.twig].taste(first.member)
+  expect bites == 36
 }
 
 test "a game reads back from its saved form" {
