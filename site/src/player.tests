@@ -1,11 +1,23 @@
 // The steps and questions that the page tests share.
+import json
 import test_tabs { BrowserTab, TestColor, becomes_true, css, open_tab }
+import ./rules/game { Game }
+import ./rules/journal { Journal }
 
 // Painting is what makes these tests slow, so they take few frames, in a small window.
 pub fn open_game() -> BrowserTab {
   tab = open_tab("/")
   tab.set_frame_rate(4)
   tab.resize(900, 800)
+  tab
+}
+
+pub fn open_saved(saved_game: Game) -> BrowserTab {
+  var notes = Journal()
+  notes.note(saved_game)
+  tab = open_game()
+  tab.store(:local, "topiary", json.encode(notes))
+  tab.reload()
   tab
 }
 

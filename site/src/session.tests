@@ -1,6 +1,5 @@
-import json
 import test_tabs { BrowserTab, TestColor, css, wait }
-import ./player { color_in_grove, move, open_game, place_of, play_day }
+import ./player { color_in_grove, move, open_game, open_saved, place_of, play_day }
 import ./rules/keeper
 
 with test_tabs
@@ -67,15 +66,6 @@ fn eve_of_triumph() -> Game {
     if dusk.won_on is not none { return dawn }
     dawn = dusk
   }
-}
-
-fn open_saved(saved_game: Game) -> BrowserTab {
-  var notes = Journal()
-  notes.note(saved_game)
-  tab = open_game()
-  tab.store(:local, "topiary", json.encode(notes))
-  tab.reload()
-  tab
 }
 
 fn is_red(color: TestColor) -> Bool { color.r > 150 and color.r > color.g + 80 and color.b < 110 }

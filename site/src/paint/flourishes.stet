@@ -2,8 +2,9 @@
 import browser
 import math { tau }
 import ./brush { Pen, Point, add_oval, at, fill, noise, oval, polar, shape }
+import ./thoughts { thought_of }
 import ./trees { place_of }
-import ../rules/game { Game, craving }
+import ../rules/game { Game }
 import ../rules/giraffe { Giraffe, full_patience }
 import ../rules/twig { Twig }
 
@@ -53,24 +54,17 @@ pub fn draw_blossom(pen: Pen, twigs: [Twig], openness: F64) {
 
 // A bubble over a giraffe's head, if it has something on its mind that the player should know.
 pub fn draw_thought(pen: Pen, play: Game, animal: Giraffe, head: Point, unit: F64) {
-  is_hungry = animal.is_raiding(play.grove)
-  is_bored = animal.activity == :sulking
-  is_craving = play.phase is :day(_) and not animal.has_sipped and animal.activity is :walking(_)
-  if not (is_hungry or is_bored or (is_craving and not play.grove.is_fed(animal.member))) { return }
-
+  thought = thought_of(play, animal) else return
   pen.save()
   pen.translate(head.x, head.y + 50.0 + 22.0 * unit)
   pen.scale(unit, unit)
   oval(pen, "white", at(0.0, -19.0), 3.0, 3.0)
   oval(pen, "white", at(0.0, 0.0), 14.0, 14.0)
-  if is_hungry {
-    shape(pen, "#3f8444", "M-8-8C-10 4-2 9 8 8C9-2 4-10-8-8Z")
-  } else if is_bored {
-    draw_impatience(pen, F64(animal.patience) / F64(full_patience))
-  } else if craving(animal.member, play.day) == :water {
-    shape(pen, "#2b8fcb", "M0 10C4 4 7 1 7-3A7 7 0 0 0-7-3C-7 1-4 4 0 10Z")
-  } else {
-    shape(pen, "#d9738c", "M-5 7H5L9 2L0-9L-9 2Z")
+  match thought {
+    :hunger => shape(pen, "#3f8444", "M-8-8C-10 4-2 9 8 8C9-2 4-10-8-8Z")
+    :impatience(left) => draw_impatience(pen, F64(left) / F64(full_patience))
+    :craving(:water) => shape(pen, "#2b8fcb", "M0 10C4 4 7 1 7-3A7 7 0 0 0-7-3C-7 1-4 4 0 10Z")
+    :craving(:salt) => shape(pen, "#d9738c", "M-5 7H5L9 2L0-9L-9 2Z")
   }
 
   pen.restore()

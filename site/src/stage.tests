@@ -1,0 +1,68 @@
+import json
+import test_tabs { BrowserTab, TestColor, wait }
+import ./player { color_in_grove, move, open_game, open_saved }
+import ./rules/game { Game }
+
+with test_tabs
+
+// The first dawn of First Shade, with a change to its saved form. The heads are kept from bobbing.
+fn open_edited(was: Str, now: Str) -> BrowserTab {
+  tab = open_saved(json.decode<Game>(json.encode(Game(:shade)).replace(was, now)))
+  tab.set_reduced_motion(true)
+  tab.reload()
+  wait(1s)
+  tab
+}
+
+table Ink | code: Int {
+  paper   | 0xffffff
+  leaf    | 0x3f8444
+  alarm   | 0xb3261e
+  drop    | 0x2b8fcb
+  crystal | 0xd9738c
+}
+
+fn is_ink(color: TestColor, ink: Ink) -> Bool {
+  (color.r - (ink.code >> 16)).abs() <= 4
+    and (color.g - ((ink.code >> 8) & 255)).abs() <= 4
+    and (color.b - (ink.code & 255)).abs() <= 4
+}
+
+// Which of the bubbles' inks are on a level line through the grove. The middle of a bubble is 94 cm
+// above the mouth.
+fn inks_along(tab: BrowserTab, y: Int, from: Int, to: Int, step: Int = 4) -> List<Ink> {
+  colors = List.filled_by((to - from) / step, i => color_in_grove(tab, from + step * i, y))
+  Ink.all.filter(ink => colors.any(color => is_ink(color, ink)))
+}
+
+test "a hungry giraffe has a leaf in a bubble over its head, and a fed one has nothing" {
+  set_time_limit(120s)
+  is_hungry = each(true, false)
+  tab = open_edited(`"is_hungry":false`, `"is_hungry":` + "{is_hungry}")
+
+  // Juma's mouth is at 1409 and 493 up, and Toto's is at 1109 and 205 up.
+  expected: List<Ink> = if is_hungry { [:paper, :leaf] } else { [] }
+  expect inks_along(tab, 587, 1377, 1441) == expected
+    and inks_along(tab, 299, 1077, 1141) == expected
+}
+
+test "a sulking giraffe has an exclamation mark over its head" {
+  set_time_limit(120s)
+  tab = open_edited(`"activity":"idle"`, `"activity":"sulking"`)
+
+  // Juma's head droops to 1348 and 421 up.
+  expect inks_along(tab, 521, 1316, 1380) == [:paper, :alarm]
+}
+
+test "on the way to its lure, a giraffe thinks of salt or of water" {
+  set_time_limit(120s)
+  tab = open_game()
+  move(tab, "Water", 130)
+  move(tab, "Salt", 2280)
+  tab.click("Start day 1")
+  wait(500ms)
+  tab.click("Pause")
+  wait(1s)
+  expect inks_along(tab, 577, 1700, 2100, step: 8).filter(ink => ink != :paper) == [:crystal]
+  expect inks_along(tab, 472, 400, 800, step: 8).filter(ink => ink != :paper) == [:drop]
+}
