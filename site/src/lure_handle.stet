@@ -31,6 +31,10 @@ pub view LureHandle(lure: Lure) {
       .to_int_clamped(-@width, 2 * @width)
   }
 
+  fn let_go(event: PointerEvent) {
+    if @grip is some((pointer, _)) and pointer == event.id { @grip = none }
+  }
+
   fn press_key(event: KeyEvent) {
     step = if event.shift { long_key_step } else { key_step }
     match event.key {
@@ -63,8 +67,8 @@ pub view LureHandle(lure: Lure) {
         session.move_lure(lure, under_pointer(event) - offset)
       }
     }
-    on.pointerup={@grip = none}
-    on.pointercancel={@grip = none}
+    on.pointerup={let_go(event)}
+    on.pointercancel={let_go(event)}
     on.keydown={press_key(event)}
   >
     <span class="tag" style.translate="{@tag_shift}%">

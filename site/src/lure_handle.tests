@@ -1,0 +1,58 @@
+import test_tabs { BrowserTab, css }
+import ./player { open_game, place_of }
+
+with test_tabs
+
+// The picture is 660 pixels wide on a phone, so 66 of them are 240 cm of the first grove.
+fn open_on_phone() -> BrowserTab {
+  tab = open_game()
+  tab.resize(390, 800)
+  tab
+}
+
+fn is_near(place: Int, expected: Int) -> Bool { (place - expected).abs() <= 3 }
+
+test "a drag that the browser cancels leaves the lure where it was, and free to be taken again" {
+  tab = open_on_phone()
+  tab.finger_down("Water", 38.0, 30.0)
+  tab.finger_move("Water", 38.0 + 66.0, 30.0)
+  expect tab.count(css(".held")) == 1
+  tab.cancel_touch()
+  expect tab.count(css(".held")) == 0 and is_near(place_of(tab, "Water"), 870)
+
+  tab.point_at("Water", 70.0, 30.0)
+  expect is_near(place_of(tab, "Water"), 870)
+  tab.finger_down("Water", 38.0, 30.0)
+  tab.finger_move("Water", 38.0 + 66.0, 30.0)
+  tab.finger_up()
+  expect tab.count(css(".held")) == 0 and is_near(place_of(tab, "Water"), 1110)
+}
+
+test "two fingers drag the two lures at once" {
+  tab = open_on_phone()
+  tab.finger_down("Water", 38.0, 30.0, finger: 1)
+  tab.finger_down("Salt", 8.0, 30.0, finger: 2)
+  tab.finger_move("Water", 38.0 + 66.0, 30.0, finger: 1)
+  tab.finger_up(finger: 1)
+  tab.finger_move("Salt", 8.0 - 66.0, 30.0, finger: 2)
+  tab.finger_up(finger: 2)
+  expect is_near(place_of(tab, "Water"), 870) and is_near(place_of(tab, "Salt"), 1560)
+}
+
+test "a second finger takes a lure over, and keeps it when the first one lifts" {
+  tab = open_on_phone()
+  tab.finger_down("Water", 20.0, 30.0, finger: 1)
+  tab.finger_down("Water", 60.0, 30.0, finger: 2)
+  tab.finger_up(finger: 1)
+  tab.finger_move("Water", 60.0 + 66.0, 30.0, finger: 2)
+  tab.finger_up(finger: 2)
+  expect tab.count(css(".held")) == 0 and is_near(place_of(tab, "Water"), 870)
+}
+
+test "Home and End take a lure to the edges of the grove" {
+  tab = open_game()
+  tab.click("The Gateway")
+  tab.press_in("Water", "end")
+  tab.press_in("Salt", "home")
+  expect place_of(tab, "Water") == 2780 and place_of(tab, "Salt") == 120
+}
