@@ -1,6 +1,9 @@
-import test_tabs { BrowserTab, TestColor, css, wait }
+import json
+import test_tabs { BrowserTab, TestColor, becomes_true, css, wait }
 import ./player { color_in_grove, move, open_game, open_saved, place_of, play_day }
+import ./rules/grove { Grove }
 import ./rules/keeper
+import ./rules/twig { Twig }
 
 with test_tabs
 
@@ -143,4 +146,22 @@ test "winning shows the banner once, sets a record, and leads on to the next gro
   expect tab.is_visible("Start day 4") and tab.count(css(".triumph")) == 0
   tab.click("Replant")
   expect tab.texts(css(".record")) == ["3 days"]
+}
+
+test "a finished shape brings no banner and no record while a giraffe goes hungry" {
+  set_time_limit(120s)
+
+  // Every twig that's left is too bitter to eat.
+  var won = eve_of_triumph()
+  keeper.play_day(edit won)
+  twigs = won.grove.twigs.map(twig => Twig { ..twig, bitterness: 9, thorns: 3 })
+  fresh = Game(:shade)
+  forged = json.encode(fresh).replace(json.encode(fresh.grove), json.encode(Grove(twigs)))
+  tab = open_saved(json.decode<Game>(forged))
+  tab.click("Fast")
+  tab.click("Start day 1")
+  wait(500ms)
+  expect tab.count(css(".finished")) == 1
+  expect becomes_true(15s, () => tab.texts(css(".doing")) == List.filled(3, "Went hungry"))
+  expect tab.count(css(".triumph")) == 0 and tab.count(css(".record")) == 0
 }

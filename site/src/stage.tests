@@ -1,5 +1,5 @@
 import json
-import test_tabs { BrowserTab, TestColor, wait }
+import test_tabs { BrowserTab, TestColor, css, wait }
 import ./player { color_in_grove, move, open_game, open_saved }
 import ./rules/game { Game }
 
@@ -65,4 +65,30 @@ test "on the way to its lure, a giraffe thinks of salt or of water" {
   wait(1s)
   expect inks_along(tab, 577, 1700, 2100, step: 8).filter(ink => ink != :paper) == [:crystal]
   expect inks_along(tab, 472, 400, 800, step: 8).filter(ink => ink != :paper) == [:drop]
+}
+
+test "the calf is painted at its present size, which is the size on its card" {
+  set_time_limit(120s)
+  (growth, mouth_x, mouth_y, reach) = each((0, 1109, 205, "2.46"), (12, 1128, 276, "3.30"))
+  tab = open_edited(`"growth":0`, `"growth":` + "{growth}")
+  expect tab.texts(css(".reach"))[2] == "calf, to {reach} m"
+
+  // Its muzzle is the only pale thing in front of the middle tree. A day's growth lifts it 6 cm.
+  heights = List.filled_by(60, i => 160 + 3 * i)
+  muzzle = heights.filter(y => color_in_grove(tab, mouth_x - 8, y).r > 150)
+  expect muzzle.size > 2 and (muzzle.sum() / muzzle.size - mouth_y).abs() <= 5
+}
+
+test "a grown calf's fan is shaded as far as its grown neck reaches" {
+  set_time_limit(120s)
+  tab = open_edited(`"growth":0`, `"growth":12`)
+
+  // Toto faces left from 550 at the farthest, with a 150 cm neck that starts 180 cm up. Amara's fan
+  // is all above 200.
+  places = [(408, 180), (390, 180), (460, 138), (460, 120)]
+  shaded = places.map(((x, y)) => color_in_grove(tab, x, y))
+  tab.click("Guides")
+  wait(1s)
+  plain = places.map(((x, y)) => color_in_grove(tab, x, y))
+  expect List.filled_by(4, i => (shaded[i].r - plain[i].r).abs() > 8) == [true, false, true, false]
 }

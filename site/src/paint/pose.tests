@@ -1,8 +1,11 @@
 import ../rules/game { ticks_a_second }
+import ../rules/keeper
 import ./trees
 
 test "a giraffe's mouth is drawn at the very leaves that it bites" {
   var play = Game(:shade)
+  growth = each(0, 12)
+  while play.growth < growth { keeper.play_day(edit play) }
   var poses = play.herd.map(animal => Pose(animal))
   var bites = 0
   play.carry_on()

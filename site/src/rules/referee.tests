@@ -25,7 +25,9 @@ pub type Referee {
 const full_meals = [16, 12, 8]
 
 // The game has to be at a dawn, with nobody hungry.
-pub fn Referee.new(play: Game) -> Referee { Referee { twigs: play.grove.twigs, growth: play.growth } }
+pub fn Referee.new(play: Game) -> Referee {
+  Referee { twigs: play.grove.twigs, growth: play.growth }
+}
 
 // Carries on if the game is waiting, and otherwise lets one tick pass.
 pub fn Referee.watch(edit self, edit play: Game) {
