@@ -124,7 +124,7 @@ fn Game.outlook(self, member: Member) -> Outlook {
 // The positions that a giraffe's neck can take while it stays by today's lure.
 pub fn Game.necks_at_lure(self, member: Member) -> List<Neck> {
   // The fan that the player aims by is of the neck that will do the biting.
-  claim every reach in result { reach == member.neck(@growth, reach.stand) }
+  claim result.size == 9 and every reach in result { reach == member.neck(@growth, reach.stand) }
 
   stands.patch(@site, @outlook(member).lure).map(stand => member.neck(@growth, stand))
 }
