@@ -25,46 +25,75 @@ tabs play the same grove, the later save wins.
 
 ## The rules
 
-These are **proved**, in site/src/rules/, for every call that returns:
+These are **proved**, in site/src/rules/. The rules about a game hold for all of its methods,
+including any that's added later.
 
-- **A giraffe takes the tastiest leaves that its neck can reach** from where it stands. It refuses
-  them all only if none tastes good, and more thorns or more bitterness always tastes worse. A neck
-  never stretches or bends back over the body, and nothing out of reach loses a leaf or a bud.
+- **A giraffe takes the tastiest leaves that its neck can reach** from where it stands, at the calf's
+  present size. That's so of every bite in a tick, given what the earlier ones left. Sweeter always
+  tastes better, and more thorns or more bitterness always worse. A neck never stretches or bends
+  back over the body, and nothing out of reach loses a leaf or a bud.
+- **It doesn't refuse good food.** Once it has stretched out to its favorite, it bites, unless it's
+  full. Short of its meal, it starts to sulk only if there's nothing tasty from any stand by its
+  lure, and gives up for the day only if there's none from any stand that it would wander to.
 - **Each cluster that's eaten leaves its twig and counts toward one meal,** which is the eater's.
   Every cluster that ever grew is on a twig, in one of today's meals or in an earlier one. A full
   giraffe takes no more.
 - **New shoots come only from surviving buds,** on the same twig or on a twig beside it on the same
-  tree. No leaf grows by day, or is lost in the night's growing.
+  tree. A bud is lost just when its twig is stripped while bitter or thorny, and never on the pale
+  wild trees. No leaf grows by day, or is lost in the night's growing.
 - **A browsed branch fights back.** Each bite makes the whole branch more bitter, and it gains a
-  thorn that night, each up to a limit. Bitterness fades every night. A thorny twig's bud that has
-  rested for three nights carries at least two clusters.
-- **There are no shears.** Moving a lure changes no tree.
-- **The calf grows** on each night after a full meal, for twelve such nights. Its reach rises each
-  time, and stays below Amara's.
-- **Nobody wins while a giraffe is short of its meal,** and a grove's record is never made worse.
+  thorn that night, each up to a limit. No other branch does. Bitterness fades every night. A thorny
+  twig's bud that has rested for three nights carries at least two clusters.
+- **There are no shears.** A tree changes only by those bites, and by one night's growing as each
+  night falls. Moving a lure or starting a day changes none, and only the player moves a lure.
+- **Every night is a whole night,** including the one after a win. The day goes up by one, and each
+  giraffe wakes where it stood, hungry just if it was short of its meal.
+- **The calf grows** on each night after a full meal, for twelve such nights, and at no other time.
+  Its reach rises each time, and stays below Amara's.
+- **A grove is won at the first dusk that earns it,** with all three giraffes full and the judge
+  giving every shape its mark. The game enters its triumph then, and at no other time.
+- **Likeness** is the share of twigs cleared outside the outline times the share kept inside it,
+  rounded down. Clearing nothing scores 0, as does keeping nothing, and only a perfect trim scores
+  100. Which twigs count as inside or outside is only tested.
+- **A record comes only from a win in that grove.** Noting a won game in the journal always counts
+  it, and noting any game never loses a record or makes one worse.
+
+Where those proofs stop:
+
+- They're about calls that return, and assume that the code which a claim calls returns too. They
+  don't rule out a panic, and indexes and ranges that aren't proved are checked at run time.
+- They're about one game or one journal. Undo, Replant and going to another grove swap the whole
+  game for another. The compiler checks that only `session.save` writes to the browser's storage, but
+  what it writes is only tested.
+- A save is checked as it's read: its leaves have to add up, and it has to have one giraffe of each
+  size. One that fails is set aside whole, records and all. Other edits by hand go unnoticed.
+- They say nothing of what's drawn, or that a giraffe gets to its food before dusk.
 
 These are **only tested**:
 
-- Where a giraffe chooses to stand. It sips at its lure, faces the middle of the nearest crown and
-  shuffles up to 80 cm each way. With nothing tasty there, it waits a few seconds and wanders off.
-  If it missed yesterday's meal, it eats half of today's before it comes to a lure.
-- Which buds survive. Stripping a bitter or thorny twig takes its bud, except on the pale wild trees.
-  A neighbor's shoot fills a hole after 4 nights, and creeps over an edge after 12. Thorns wear off,
-  and a twig that's never browsed keeps its one cluster.
-- Judging a shape. Likeness is the share of twigs cleared outside the outline times the share kept
-  inside it, and twigs within 28 cm of the line don't count. That a win needs the judge's word is
-  proved, but not that the judge is right.
+- Which stands a giraffe chooses among, and which it takes. It sips at the lure that it craves, faces
+  the middle of the nearest crown and shuffles up to 80 cm each way. With nothing tasty there, it
+  waits a few seconds and wanders off. If it missed yesterday's meal, it eats half of today's before
+  it comes to a lure.
+- The sizes of the necks, and how much a thorn or bitterness takes from a twig's taste.
+- That a neighbor's shoot does come. It fills a hole after 4 nights, and creeps over an edge after
+  12. Thorns wear off, and a twig that's never browsed keeps its one cluster.
+- Which side of an outline a twig is on, and that twigs within 28 cm of the line don't count.
 - That every grove can be won, which a simple test player does by moving the lures only at dawn.
-- The page: dragging, keys, undo, saving, the cards' figures, sampled pixels of the picture, and
-  that a giraffe's mouth is at the leaves that it bites.
+- The page: dragging, with two fingers or canceled by the browser too, keys, undo, saving, the banner,
+  the cards' figures, the thought bubbles, sampled pixels of the picture, that the calf and its fan
+  are painted at its present size, and that a giraffe's mouth is at the leaves that it bites.
 
-Nothing tests how the sound sounds, the thought bubbles, the falling leaflets, or a drag that the
-browser cancels.
+A referee with its own plain copy of the rules for bites and nights checks every twig after every
+tick. It watches 22 days of each grove, and drawn lure moves in drawn groves, with a calf of any size.
+
+Nothing tests how the sound sounds, the falling leaflets, or the rings that mark gaps.
 
 ## The code
 
 - site/src/rules/ has the game, in whole centimeters and ticks, with no vars or views. Start with
-  grove.stet. keeper.tests is the test player.
+  grove.stet. laws.stet has the words that a game's claims are written in. keeper.tests is the test
+  player, and referee.tests is the referee.
 - site/src/paint/ draws a game on a canvas, and can't change it.
 - site/src/session.stet has the page's state, and the files beside it have the views.
 
