@@ -233,7 +233,6 @@ fn Game.pass_daylight(edit self, elapsed: Ticks) -> List<Bite> {
   var bites = List<Bite>()
   for i in 0..@herd.size {
     invariant @grove == laws.after_bites(old self, bites) and laws.are_tastiest(old self, bites)
-    invariant every later in i..3 { @herd[later] == (old @herd)[later] }
     invariant every bite in bites {
       Int(bite.member) < i and @herd[Int(bite.member)].stand == (old @herd)[Int(bite.member)].stand
     }
