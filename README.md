@@ -25,8 +25,8 @@ tabs play the same grove, the later save wins.
 
 ## The rules
 
-These are **proved**, in site/src/rules/. The rules about a game hold for all of its methods,
-including any that's added later.
+These are **proved**, in site/src/rules/. The rules about a game cover every method that other files
+can change it by, including any that's added later.
 
 - **A giraffe takes the tastiest leaves that its neck can reach** from where it stands, at the calf's
   present size. That's so of every bite in a tick, given what the earlier ones left. Sweeter always
@@ -66,8 +66,10 @@ Where those proofs stop:
   game for another. The compiler checks that only `session.save` writes to the browser's storage, but
   what it writes is only tested.
 - A save is checked as it's read: its leaves have to add up, and it has to have one giraffe of each
-  size. One that fails is set aside whole, records and all. Other edits by hand go unnoticed.
-- They say nothing of what's drawn, or that a giraffe gets to its food before dusk.
+  size. One that fails is set aside whole, records and all. Most other edits by hand go
+  unnoticed.
+- They say nothing of what's drawn. That each giraffe gets its turn in every tick, and gets to its
+  food before dusk, is only tested.
 
 These are **only tested**:
 

@@ -59,6 +59,9 @@ pub type Game {
     }
   }
 
+  // Nothing else can move the clock, and so skip a dusk that would have won.
+  claim every pub method except [tick, carry_on] { @phase == old @phase }
+
   // Only time can bring a win, and nothing takes one away.
   claim every pub method except [tick] {
     @won_on == old @won_on and (@phase != :triumph or old @phase == :triumph)
