@@ -119,6 +119,17 @@ test "two tabs in different groves keep each other's progress" {
   expect other.is_visible("Start day 2")
 }
 
+test "a tab that was left open doesn't undo the days that another has played" {
+  set_time_limit(120s)
+  forgotten = open_game()
+  forgotten.hide()
+  after_one_day().close()
+  forgotten.show()
+  forgotten.click("The Gateway")
+  forgotten.click("First Shade")
+  expect forgotten.is_visible("Start day 2") and work(forgotten) == ["62 twigs to clear, 0 gaps"]
+}
+
 // Whether there's any yellow along a line through the umbrella's canopy.
 fn has_blossom(tab: BrowserTab) -> Bool {
   List
