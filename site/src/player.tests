@@ -14,7 +14,7 @@ pub fn open_game() -> BrowserTab {
 
 pub fn open_saved(saved_game: Game) -> BrowserTab {
   var notes = Journal()
-  notes.note(saved_game)
+  notes.note(saved_game, saved_game)
   tab = open_game()
   tab.store(:local, "topiary", json.encode(notes))
   tab.reload()

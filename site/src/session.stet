@@ -11,6 +11,10 @@ const days_to_undo = 30
 live saved = storage.slot("topiary", Journal())
 
 pub var play = @saved.value.open(@saved.value.last_site)
+
+// This grove's game as this tab last read or saved it.
+var seen = @saved.value.open(@saved.value.last_site)
+
 pub var is_paused = false
 pub var is_hurried = false
 pub var shows_guides = true
@@ -60,6 +64,7 @@ pub fn visit(site: Site) {
   if site == @play.site { return }
   save()
   @play = @saved.value.open(site)
+  @seen = @play
   @dawns.clear()
   @is_paused = false
   save()
@@ -86,6 +91,7 @@ pub fn pass_time(seconds: F64) -> List<Bite> {
 // Only a game that's waiting is saved, so a day that's left half played begins again from its dawn.
 fn save() {
   if not @play.is_waiting() { return }
-  waiting = copy @play
-  @saved.change(it => it.note(waiting))
+  (waiting, known) = (copy @play, copy @seen)
+  @saved.change(it => it.note(waiting, known))
+  @seen = waiting
 }

@@ -130,6 +130,23 @@ test "a tab that was left open doesn't undo the days that another has played" {
   expect forgotten.is_visible("Start day 2") and work(forgotten) == ["62 twigs to clear, 0 gaps"]
 }
 
+test "a tab takes up what another has played, whatever it was doing, and can't undo it" {
+  set_time_limit(120s)
+  behind = open_game()
+  for button in each<List<Text>>([], ["Start day 1"], ["Start day 1", "Pause"]) {
+    behind.click(button)
+  }
+
+  behind.hide()
+  after_one_day().close()
+  behind.show()
+  wait(1s)
+  expect behind.is_visible("Start day 2") and work(behind) == ["62 twigs to clear, 0 gaps"]
+  expect behind.is_disabled("Undo")
+  behind.click("Start day 2")
+  expect behind.is_visible("Pause")
+}
+
 // Whether there's any yellow along a line through the umbrella's canopy.
 fn has_blossom(tab: BrowserTab) -> Bool {
   List

@@ -17,15 +17,23 @@ pub Journal is Json
 
 pub fn Journal.new() -> Journal { Journal {} }
 
-pub fn Journal.note(edit self, play: Game) {
+// `seen` is the grove's game as the caller last read or noted it.
+pub fn Journal.note(edit self, play: Game, seen: Game) {
   // Every win counts toward its grove's record, and a record only ever comes from a win there.
   claim if play.won_on is some(days) { @records.get(play.site) is some(best) and best <= days }
   claim every site, days in @records {
     (old @records).get(site) == days or (site == play.site and play.won_on == days)
   }
 
-  // The game is kept, and no other grove's is touched.
-  claim @last_site == play.site and @games.get(play.site) == play
+  // Nobody replaces a game that they haven't seen. Short of that the game is kept, and no other
+  // grove's is touched.
+  claim if (old self).find(play.site) is some(kept) and kept != seen {
+    @games == old @games
+  } else {
+    @games.get(play.site) == play
+  }
+
+  claim @last_site == play.site
   claim every site: Site {
     site == play.site or @games.get(site) == (old @games).get(site)
   }
@@ -36,15 +44,27 @@ pub fn Journal.note(edit self, play: Game) {
   @records[play.site] = min(days, @records.get(play.site) else days)
 }
 
-// The game to carry on with at a site, which is a new one unless the saved one fits its trees.
+// The game that's kept for a site, unless it doesn't fit the site's trees.
+pub fn Journal.find(self, site: Site) -> Game? {
+  // A game that can be carried on with is never passed over.
+  claim match @games.get(site) {
+    some(kept) if kept.site == site and kept.phase is :dawn | :triumph => result
+      == if layout(kept) == layout(Game(site)) { some(kept) } else { none }
+    else => result is none
+  }
+
+  saved = try @games.get(site)
+  fits = saved.site == site and saved.is_waiting() and layout(saved) == layout(Game(site))
+  if fits { saved } else { none }
+}
+
+// The game to carry on with at a site.
 pub fn Journal.open(self, site: Site) -> Game {
   // It's never another grove's game, or one that's in the middle of a day.
   claim result.site == site and result.phase is :dawn | :triumph
+  claim if @find(site) is some(kept) { result == kept }
 
-  fresh = Game(site)
-  saved = @games.get(site) else return fresh
-  fits = saved.site == site and saved.is_waiting() and layout(saved) == layout(fresh)
-  if fits { saved } else { fresh }
+  @find(site) else Game(site)
 }
 
 fn layout(play: Game) -> List<(Int, Int)> {

@@ -17,7 +17,7 @@ test "the quickest win is the record, whichever came first" {
   (quick, slow) = (won_after(0), won_after(2))
   expect quick.day < slow.day
   var journal = Journal {}
-  for play in [slow, quick, slow, Game(:shade)] { journal.note(play) }
+  for play in [slow, quick, slow, Game(:shade)] { journal.note(play, journal.open(:shade)) }
   expect journal.records.get(:shade) == quick.day and journal.records.size == 1
 }
 
@@ -25,8 +25,8 @@ test "each grove is picked up where it was left" {
   var play = Game(:gateway)
   keeper.play_day(edit play)
   var journal = Journal {}
-  journal.note(play)
-  journal.note(Game(:noon))
+  journal.note(play, Game(:gateway))
+  journal.note(Game(:noon), Game(:noon))
   expect journal.open(:gateway) == play and journal.open(:skyline) == Game(:skyline)
   expect journal.last_site == :noon
 }
@@ -34,8 +34,14 @@ test "each grove is picked up where it was left" {
 test "a saved game of other trees is set aside" {
   moved = json.encode(Game(:shade)).replace(`"shade"`, `"gateway"`)
   var journal = Journal {}
-  journal.note(json.decode<Game>(moved))
+  journal.note(json.decode<Game>(moved), Game(:gateway))
   expect journal.open(:gateway) == Game(:gateway)
+
+  // It doesn't stand in the way of the next save.
+  var play = Game(:gateway)
+  play.move_lure(:water, 900)
+  journal.note(play, Game(:gateway))
+  expect journal.open(:gateway) == play
 }
 
 test "a saved game whose leaves don't add up can't be read" {
