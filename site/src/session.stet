@@ -8,7 +8,7 @@ import ./rules/sites { Site }
 const hurried_pace = 3.0
 const days_to_undo = 30
 
-live saved = storage.slot("topiary", Journal())
+live saved = storage.slot("topiary", Journal(), on.outside_change: catch_up())
 
 pub var play = @saved.value.open(@saved.value.last_site)
 
@@ -63,11 +63,22 @@ pub fn start_over() {
 pub fn visit(site: Site) {
   if site == @play.site { return }
   save()
-  @play = @saved.value.open(site)
-  @seen = @play
+  take_up(@saved.value.open(site))
+  save()
+}
+
+// Undo is cleared, since its steps lead back through some other game.
+fn take_up(take other: Game) {
+  @seen = other
+  @play = other
   @dawns.clear()
   @is_paused = false
-  save()
+}
+
+// If another tab has saved this grove, this one carries on from there.
+fn catch_up() {
+  newest = @saved.value.find(@play.site) else return
+  if newest == @seen or newest == @play { @seen = newest } else { take_up(newest) }
 }
 
 pub fn toggle_hurry() { @is_hurried = not @is_hurried }
@@ -93,5 +104,5 @@ fn save() {
   if not @play.is_waiting() { return }
   (waiting, known) = (copy @play, copy @seen)
   @saved.change(it => it.note(waiting, known))
-  @seen = waiting
+  catch_up()
 }

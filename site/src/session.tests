@@ -147,6 +147,41 @@ test "a tab takes up what another has played, whatever it was doing, and can't u
   expect behind.is_visible("Pause")
 }
 
+test "a day goes on, and can be undone, while another tab looks in and plays elsewhere" {
+  set_time_limit(120s)
+  tab = open_game()
+  tab.click("Start day 1")
+  other = open_game()
+  other.click("The Gateway")
+  other.click("Start day 1")
+  other.click("First Shade")
+  wait(1s)
+  expect tab.is_visible("Pause") and tab.is_enabled("Undo")
+}
+
+test "two tabs that play one day at once both end it with the grove that finished first" {
+  set_time_limit(120s)
+  (slow, quick) = (open_game(), open_game())
+  slow.click("Start day 1")
+  quick.click("Fast")
+  quick.click("Start day 1")
+  move(quick, "Water", 990)
+  expect becomes_true(15s, () => quick.is_visible("Start day 2"))
+  expect slow.is_visible("Start day 2") and place_of(slow, "Water") == 990
+  expect work(slow) == work(quick) and work(slow) != ["82 twigs to clear, 0 gaps"]
+}
+
+test "when the browser can't save, the player is told, and the days still add up" {
+  set_time_limit(120s)
+  tab = after_one_day()
+  tab.set_storage_full(true)
+  play_day(tab)
+  expect tab.is_visible("Your changes couldn't be saved on this device.")
+  tab.click("The Gateway")
+  tab.click("First Shade")
+  expect tab.is_visible("Start day 3")
+}
+
 // Whether there's any yellow along a line through the umbrella's canopy.
 fn has_blossom(tab: BrowserTab) -> Bool {
   List

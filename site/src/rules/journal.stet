@@ -38,8 +38,9 @@ pub fn Journal.note(edit self, play: Game, seen: Game) {
     site == play.site or @games.get(site) == (old @games).get(site)
   }
 
+  is_overtaken = @find(play.site) is some(kept) and kept != seen
+  if not is_overtaken { @games[play.site] = play }
   @last_site = play.site
-  @games[play.site] = play
   days = play.won_on else return
   @records[play.site] = min(days, @records.get(play.site) else days)
 }

@@ -31,6 +31,15 @@ test "each grove is picked up where it was left" {
   expect journal.last_site == :noon
 }
 
+test "a game that another tab has overtaken isn't kept, though its win counts" {
+  var ahead = Game(:shade)
+  keeper.play_day(edit ahead)
+  var journal = Journal {}
+  journal.note(ahead, Game(:shade))
+  journal.note(won_after(0), Game(:shade))
+  expect journal.open(:shade) == ahead and journal.records.get(:shade) == 3
+}
+
 test "a saved game of other trees is set aside" {
   moved = json.encode(Game(:shade)).replace(`"shade"`, `"gateway"`)
   var journal = Journal {}
