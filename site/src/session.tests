@@ -52,6 +52,35 @@ test "a reload or a visit to another grove comes back to the last dawn" {
   expect tab.is_visible("Start day 2") and work(tab) == ["62 twigs to clear, 0 gaps"]
 }
 
+type Leaving = reload | visit | replant
+
+fn leave_and_return(tab: BrowserTab, way: Leaving) {
+  match way {
+    :reload => tab.reload()
+    :visit => for button in ["The Gateway", "First Shade"] { tab.click(button) }
+    :replant => for button in ["Replant", "Undo"] { tab.click(button) }
+  }
+}
+
+test "a day that has been played to its end isn't lost by leaving in the night" {
+  set_time_limit(120s)
+  tab = open_game()
+  tab.click("Fast")
+  move(tab, "Water", 990)
+  tab.click("Start day 1")
+  expect becomes_true(15s, () => tab.texts(css(".doing")) == List.filled(3, "Digesting"))
+  leave_and_return(tab, each(Leaving.all))
+  expect tab.is_visible("Start day 2") and work(tab) == ["62 twigs to clear, 0 gaps"]
+}
+
+test "a lure that's moved at dawn is still there on coming back" {
+  set_time_limit(120s)
+  tab = open_game()
+  move(tab, "Water", 990)
+  leave_and_return(tab, each(Leaving.all))
+  expect place_of(tab, "Water") == 990
+}
+
 test "a damaged save starts a new game" {
   tab = open_game()
   tab.store(:local, "topiary", `{"games": 7`)
