@@ -29,6 +29,9 @@ pub live pace = if @is_paused { 0.0 } else if @is_hurried { hurried_pace } else 
 pub live can_undo = @dawns.can_undo()
 pub live records = @saved.value.records
 
+// Leaving never loses more than a half-played day.
+tested claim if @play.settled() is some(kept) { @saved.value.open(@play.site) == kept }
+
 pub fn move_lure(lure: Lure, x: Int) { @play.move_lure(lure, x) }
 
 // The one main button starts a day, and pauses or resumes one that has started.

@@ -154,6 +154,22 @@ pub fn Game.is_everyone_fed(self) -> Bool { Member.all.all(member => @grove.is_f
 
 pub fn Game.is_waiting(self) -> Bool { @phase is :dawn | :triumph }
 
+// The game as a player who left now would come back to it, or none in the middle of a day. The
+// trees do all their growing as night falls, so the rest of a night is only for show.
+pub fn Game.settled(self) -> Game? {
+  claim (result is none) == (@phase is :day(_))
+  claim if result is some(kept) {
+    kept.phase == (if @phase == :triumph { Phase.triumph } else { Phase.dawn })
+      and identical(self, Game { ..kept, phase: @phase })
+  }
+
+  match @phase {
+    :dawn | :triumph => self
+    :day(_) => none
+    :night(_) => Game { ..self, phase: :dawn }
+  }
+}
+
 // Ends the wait at dawn or after a triumph, and does nothing at other times.
 pub fn Game.carry_on(edit self) {
   claim match old @phase {

@@ -97,6 +97,18 @@ test "the night after a win is like any other" {
   expect play.herd.all(animal => animal.activity == :idle and not animal.has_sipped)
 }
 
+test "a game that's left at any time of night settles to the dawn that it would have reached" {
+  var play = Game(:shade)
+  keeper.play_until_dusk(edit play)
+  var left = List<Game?>()
+  while not play.is_waiting() {
+    left.push(play.settled())
+    _ = play.tick()
+  }
+
+  expect left.size > 1 and left.all(kept => kept == play)
+}
+
 test "every grove can be won by a player who only moves the lures at dawn" {
   set_time_limit(120s)
   var play = Game(each(Site.all))
