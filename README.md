@@ -22,8 +22,9 @@ lure at any time. You win at a dusk when every shape is at its mark and all thre
 back a day or a replanting, until you reload, go to another grove or play this one in another tab.
 The camera saves a postcard.
 
-Each grove is saved in the browser at dawn, so a day that you leave half played begins again. If
-another tab plays the same grove, this one drops what it was doing and carries on from that save.
+Each grove is saved in the browser, lures and all, except between dawn and dusk. So a day that you
+leave half played begins again. If another tab plays the same grove, this one drops what it was
+doing and carries on from that save.
 
 ## The rules
 

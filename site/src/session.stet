@@ -32,7 +32,10 @@ pub live records = @saved.value.records
 // Leaving never loses more than a half-played day.
 tested claim if @play.settled() is some(kept) { @saved.value.open(@play.site) == kept }
 
-pub fn move_lure(lure: Lure, x: Int) { @play.move_lure(lure, x) }
+pub fn move_lure(lure: Lure, x: Int) {
+  @play.move_lure(lure, x)
+  save()
+}
 
 // The one main button starts a day, and pauses or resumes one that has started.
 pub fn start_or_pause() {
@@ -41,9 +44,9 @@ pub fn start_or_pause() {
     return
   }
 
-  save()
   @dawns.record(@play)
   @play.carry_on()
+  save()
 }
 
 pub fn pause() { @is_paused = not @play.is_waiting() }
@@ -57,7 +60,7 @@ pub fn undo_day() {
 
 // This needs no "Are you sure?", since it can be undone.
 pub fn start_over() {
-  if @play.is_waiting() { @dawns.record(@play) }
+  if @play.settled() is some(kept) { @dawns.record(kept) }
   @play = Game(@play.site)
   @is_paused = false
   save()
@@ -65,7 +68,6 @@ pub fn start_over() {
 
 pub fn visit(site: Site) {
   if site == @play.site { return }
-  save()
   take_up(@saved.value.open(site))
   save()
 }
@@ -81,7 +83,7 @@ fn take_up(take other: Game) {
 // If another tab has saved this grove, this one carries on from there.
 fn catch_up() {
   newest = @saved.value.find(@play.site) else return
-  if newest == @seen or newest == @play { @seen = newest } else { take_up(newest) }
+  if newest == @seen or newest == @play.settled() { @seen = newest } else { take_up(newest) }
 }
 
 pub fn toggle_hurry() { @is_hurried = not @is_hurried }
@@ -92,20 +94,21 @@ pub fn pass_time(seconds: F64) -> List<Bite> {
   var bites = List<Bite>()
   if @play.is_waiting() or @is_paused { return bites }
 
+  day = @play.day
   @spare_ticks += seconds * @pace * F64(ticks_a_second)
   while @spare_ticks >= 1.0 {
     @spare_ticks -= 1.0
     bites.append(@play.tick())
   }
 
-  save()
+  if @play.day != day or @play.phase == :triumph { save() }
   bites
 }
 
-// Only a game that's waiting is saved, so a day that's left half played begins again from its dawn.
+// Nothing is saved by day, so a day that's left half played begins again from its dawn.
 fn save() {
-  if not @play.is_waiting() { return }
-  (waiting, known) = (copy @play, copy @seen)
-  @saved.change(it => it.note(waiting, known))
+  kept = @play.settled() else return
+  known = copy @seen
+  @saved.change(it => it.note(kept, known))
   catch_up()
 }
