@@ -38,6 +38,20 @@ test "Undo takes back a day, even a paused one, and a replanting" {
   expect tab.is_visible("Pause")
 }
 
+fn second_dawn() -> Game {
+  var dawn = Game(:shade)
+  keeper.play_day(edit dawn)
+  dawn
+}
+
+test "one Undo brings a grove back, however many times Replant was pressed" {
+  set_time_limit(120s)
+  tab = open_saved(second_dawn())
+  for _ in 0..each(2, days_to_undo + 1) { tab.click("Replant") }
+  tab.click("Undo")
+  expect tab.is_visible("Start day 2")
+}
+
 test "a reload or a visit to another grove comes back to the last dawn" {
   set_time_limit(120s)
   tab = after_one_day()
