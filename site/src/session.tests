@@ -52,6 +52,30 @@ test "one Undo brings a grove back, however many times Replant was pressed" {
   expect tab.is_visible("Start day 2")
 }
 
+fn outward_state(tab: BrowserTab) -> (List<Text>, Int) {
+  (tab.texts(css("#go")), place_of(tab, "Water"))
+}
+
+test "whatever was pressed, each Undo takes something back, and the last restores the grove" {
+  set_time_limit(240s)
+  tab = open_saved(second_dawn())
+  first = outward_state(tab)
+  for _ in 0..3 {
+    match each("Replant", "p", "left") {
+      "Replant" => tab.click("Replant")
+      key => tab.press_in("Water", key)
+    }
+  }
+
+  while tab.is_enabled("Undo") {
+    before = outward_state(tab)
+    tab.click("Undo")
+    expect outward_state(tab) != before
+  }
+
+  expect outward_state(tab).0 == first.0
+}
+
 test "a reload or a visit to another grove comes back to the last dawn" {
   set_time_limit(120s)
   tab = after_one_day()
