@@ -19,8 +19,8 @@ to reach. Start the day, and have them eat what's outside the dotted line. You c
 lure at any time. You win at a dusk when every shape is at its mark and all three giraffes are full.
 
 **How to play** on the page has a key to the leaves, and the keyboard's shortcuts. **Undo** takes
-back a day or a replanting, until you reload, go to another grove or play this one in another tab.
-The camera saves a postcard.
+back up to 30 days or replantings, until you reload, go to another grove or play this one in
+another tab. The camera saves a postcard.
 
 Each grove is saved in the browser, lures and all, except between dawn and dusk. So a day that you
 leave half played begins again. If another tab plays the same grove, this one drops what it was

@@ -60,8 +60,9 @@ pub fn undo_day() {
 
 // This needs no "Are you sure?", since it can be undone.
 pub fn start_over() {
-  if @play.settled() is some(kept) { @dawns.record(kept) }
-  @play = Game(@play.site)
+  // Undo comes back to a half-played day at its dawn, and gets no step if nothing has changed.
+  if @play.settled() is some(kept) { @play = kept } else { @dawns.undo(edit @play) }
+  @dawns.change(edit @play, (edit grove) => grove = Game(grove.site))
   @is_paused = false
   save()
 }

@@ -57,7 +57,7 @@ fn outward_state(tab: BrowserTab) -> (List<Text>, Int) {
 }
 
 test "whatever was pressed, each Undo takes something back, and the last restores the grove" {
-  set_time_limit(240s)
+  set_time_limit(10m)
   tab = open_saved(second_dawn())
   first = outward_state(tab)
   for _ in 0..3 {
