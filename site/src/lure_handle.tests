@@ -56,3 +56,14 @@ test "Home and End take a lure to the edges of the grove" {
   tab.press_in("Salt", "home")
   expect place_of(tab, "Water") == 2780 and place_of(tab, "Salt") == 120
 }
+
+fn is_in_view(tab: BrowserTab, lure: Str) -> Bool {
+  (handle, view_port) = (tab.bounding_box(lure), tab.bounding_box(css(".window")))
+  view_port.x < handle.x + handle.width / 2.0 < view_port.x + view_port.width
+}
+
+test "in a narrow window, the picture follows a lure that End sends to the far edge" {
+  tab = open_on_phone()
+  for key in ["w", "end"] { tab.press(key) }
+  expect is_in_view(tab, "Water")
+}
