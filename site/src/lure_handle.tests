@@ -67,3 +67,19 @@ test "in a narrow window, the picture follows a lure that End sends to the far e
   for key in ["w", "end"] { tab.press(key) }
   expect is_in_view(tab, "Water")
 }
+
+test "every key keeps the lure in view across the widest grove, and the picture fills its frame" {
+  set_time_limit(120s)
+  tab = open_on_phone()
+  tab.click("The Long Skyline")
+  lure = each("Water", "Salt")
+  for (key, presses) in [
+    ("home", 1), ("shift+right", 20), ("shift+down", 11), ("left", 12), ("end", 1),
+  ] {
+    for _ in 0..presses {
+      tab.press_in(lure, key)
+      expect is_in_view(tab, lure)
+      expect tab.bounding_box(css(".stage canvas")) == tab.bounding_box(css(".stage"))
+    }
+  }
+}
