@@ -27,7 +27,7 @@ main > header { display: flex; flex-wrap: wrap; align-items: center; gap: 8px 14
 h1 { font-size: 1.6rem; margin: 0 auto 0 0; }
 
 .window { overflow: auto hidden; border-radius: 14px; box-shadow: 0 2px 12px rgb(80 50 20 / 0.25); }
-.stage { position: relative; min-width: 660px; overflow: hidden; user-select: none; }
+.stage { position: relative; min-width: 660px; overflow: clip; user-select: none; }
 .stage canvas { display: block; width: 100%; aspect-ratio: 12 / 5; }
 
 /* A lure's handle covers the lure in the picture as well as the tag below it. */
@@ -40,6 +40,7 @@ h1 { font-size: 1.6rem; margin: 0 auto 0 0; }
   display: flex;
   align-items: end;
   justify-content: center;
+  scroll-margin-inline: 70px;
   cursor: grab;
   touch-action: none;
   outline: none;

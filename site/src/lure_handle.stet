@@ -46,6 +46,7 @@ pub view LureHandle(lure: Lure) {
     }
 
     event.prevent_default()
+    Window.scroll_into_view(lure.name)
   }
 
   <div
