@@ -59,6 +59,14 @@ pub type Game {
     }
   }
 
+  // Only a tick moves a giraffe, or has it sulk or give up.
+  claim every pub method except [tick] {
+    every place, animal in @herd {
+      animal.stand == (old @herd)[place].stand
+        and (animal.activity == (old @herd)[place].activity or animal.activity == :idle)
+    }
+  }
+
   // Nothing else can move the clock, and so skip a dusk that would have won.
   claim every pub method except [tick, carry_on] { @phase == old @phase }
 
@@ -212,6 +220,11 @@ pub fn Game.tick(edit self) -> List<Bite> {
     }
   }
 
+  // No giraffe starts to sulk, or gives up for the day, with food that it could have.
+  claim every place, animal in @herd {
+    animal.activity == (old @herd)[place].activity or not laws.refuses_food(self, animal)
+  }
+
   // The giraffe is still standing where it bit, for the next frame to draw.
   claim every bite in result {
     laws.neck_of(self, bite.member) == laws.neck_of(old self, bite.member)
@@ -254,6 +267,11 @@ fn Game.pass_daylight(edit self, elapsed: Ticks) -> List<Bite> {
     invariant @grove == laws.after_bites(old self, bites) and laws.are_tastiest(old self, bites)
     invariant every bite in bites {
       Int(bite.member) < i and @herd[Int(bite.member)].stand == (old @herd)[Int(bite.member)].stand
+    }
+
+    invariant every place, animal in @herd {
+      animal.activity == (old @herd)[place].activity
+        or (place < i and not laws.refuses_food(self, animal))
     }
 
     member = @herd[i].member

@@ -101,6 +101,13 @@ pub fn Giraffe.act(edit self, edit grove: Grove, outlook: Outlook) -> Int? {
     grove == (old grove).after_bite(@member, @member.neck(outlook.growth, @stand))
   }
 
+  // It makes no food for a giraffe that had none.
+  claim every other: Member {
+    every its_neck: Neck {
+      if (old grove).favorite(other, its_neck) is none { grove.favorite(other, its_neck) is none }
+    }
+  }
+
   claim grove.grown == old grove.grown and grove.digested == old grove.digested
 
   match @activity {

@@ -1,10 +1,11 @@
 // The words that game.stet's claims are written in. None of this runs. It stays apart from the code
 // that it judges, and calls none of game.stet's helpers, so that one slip can't change both.
 import ./game { Bite, Game, day_ticks }
-import ./giraffe { full_patience }
+import ./giraffe { Giraffe, full_patience }
 import ./grove { Grove }
 import ./herd { Member }
-import ./neck { Neck }
+import ./neck { Neck, Stand }
+import ./stands
 
 // A giraffe's neck as the player sees it: where it stands now, and at the calf's present size.
 pub spec fn neck_of(play: Game, member: Member) -> Neck {
@@ -29,6 +30,23 @@ pub spec fn are_tastiest(play: Game, bites: [Bite]) -> Bool {
 
 pub spec fn had_full_meal(play: Game, member: Member) -> Bool {
   play.grove.meals.of(member) >= member.meal
+}
+
+// Whether a giraffe that's short of its meal is sulking with food by the lure that it craves, or
+// resting with food at some stand that it would wander to. The salt goes to each in turn.
+pub spec fn refuses_food(play: Game, animal: Giraffe) -> Bool {
+  lure = if (play.day - 1) % 3 == Int(animal.member) { play.salt } else { play.water }
+  not had_full_meal(play, animal.member) and match animal.activity {
+    :sulking => has_food(play, animal.member, stands.patch(play.site, lure))
+    :resting => has_food(play, animal.member, stands.everywhere(play.site))
+    else => false
+  }
+}
+
+spec fn has_food(play: Game, member: Member, choices: [Stand]) -> Bool {
+  any stand in choices {
+    play.grove.favorite(member, member.neck(play.growth, stand)) is not none
+  }
 }
 
 // Whether it's dusk in a grove that hasn't been won yet, with every shape at its mark and all three
