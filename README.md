@@ -92,7 +92,7 @@ These are **only tested**:
 A referee with its own plain copy of the rules for bites and nights checks every twig after every
 tick. It watches 22 days of each grove, and drawn lure moves in drawn groves, with a calf of any size.
 
-Nothing tests how the sound sounds, the falling leaflets, or the rings that mark gaps.
+Nothing tests how the sound sounds, or the falling leaflets.
 
 ## The code
 

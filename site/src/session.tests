@@ -153,6 +153,36 @@ test "once few twigs are left to clear, those and no others are crossed" {
   expect crossed.size > 5 and crossed == twigs.filter(twig => twig.clusters > 0 and twig.y < 509)
 }
 
+test "bare twigs inside the outline are ringed, and no others" {
+  set_time_limit(120s)
+
+  // Every third twig of the middle tree is bare. The umbrella's underside is at 537.
+  fresh = Game(:shade)
+  var twigs = copy fresh.grove.twigs
+  for index, edit twig in twigs {
+    if twig.tree == 1 and index % 3 == 0 { twig.clusters = 0 }
+  }
+
+  forged = json.encode(fresh).replace(json.encode(fresh.grove), json.encode(Grove(twigs)))
+  tab = open_saved(json.decode<Game>(forged))
+  tab.set_reduced_motion(true)
+  wait(1s)
+
+  // The sky behind a bare twig is as pale as a ring, so look for what goes with the guides.
+  near = twigs.filter(
+    twig => (twig.x - 1200).abs() < 180 and 400 < twig.y < 670 and (twig.y - 537).abs() > 28
+  )
+  guided = near.map(twig => color_in_grove(tab, twig.x + 14, twig.y))
+  tab.click("Guides")
+  wait(1s)
+  var ringed = List<Twig>()
+  for i, twig in near {
+    if (color_in_grove(tab, twig.x + 14, twig.y).r - guided[i].r).abs() > 8 { ringed.push(twig) }
+  }
+
+  expect ringed.size > 3 and ringed == near.filter(twig => twig.clusters == 0 and twig.y > 537)
+}
+
 test "eaten leaves are gone from the picture, and their surviving buds are shown" {
   set_time_limit(120s)
   tab = after_one_day()
