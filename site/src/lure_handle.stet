@@ -32,7 +32,10 @@ pub view LureHandle(lure: Lure) {
   }
 
   fn let_go(event: PointerEvent) {
-    if @grip is some((pointer, _)) and pointer == event.id { @grip = none }
+    if @grip is some((pointer, _)) and pointer == event.id {
+      @grip = none
+      session.put_lure_down()
+    }
   }
 
   fn press_key(event: KeyEvent) {
@@ -71,6 +74,8 @@ pub view LureHandle(lure: Lure) {
     on.pointerup={let_go(event)}
     on.pointercancel={let_go(event)}
     on.keydown={press_key(event)}
+    on.keyup={session.put_lure_down()}
+    on.blur={session.put_lure_down()}
   >
     <span class="tag" style.translate="{@tag_shift}%">
       <LureIcon lure={lure}/>

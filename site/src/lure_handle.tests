@@ -83,3 +83,30 @@ test "every key keeps the lure in view across the widest grove, and the picture 
     }
   }
 }
+
+type Ending = lift | cancel | release_key | leave_handle
+
+test "a move is saved as it ends, however it ends, and not before" {
+  set_time_limit(120s)
+  tab = open_on_phone()
+  ending = each(Ending.all)
+  if ending is :lift | :cancel {
+    tab.finger_down("Water", 38.0, 30.0)
+    tab.finger_move("Water", 38.0 + 66.0, 30.0)
+  } else {
+    tab.focus("Water")
+    tab.key_down("right")
+    for _ in 0..11 { tab.key_repeat("right") }
+  }
+
+  expect tab.stored(:local, "topiary") is none
+  match ending {
+    :lift => tab.finger_up()
+    :cancel => tab.cancel_touch()
+    :release_key => tab.key_up("right")
+    :leave_handle => tab.focus("Fast")
+  }
+
+  tab.reload()
+  expect is_near(place_of(tab, "Water"), 870)
+}

@@ -21,6 +21,9 @@ pub var shows_guides = true
 
 var dawns = undo.History<Game>.new(max_steps: days_to_undo)
 
+// Whether a lure has moved since the last save, and the player has yet to let go of it.
+var is_carrying = false
+
 // Time that has passed but doesn't yet make up a whole tick.
 var spare_ticks = 0.0
 
@@ -29,12 +32,20 @@ pub live pace = if @is_paused { 0.0 } else if @is_hurried { hurried_pace } else 
 pub live can_undo = @dawns.can_undo()
 pub live records = @saved.value.records
 
-// Leaving never loses more than a half-played day.
-tested claim if @play.settled() is some(kept) { @saved.value.open(@play.site) == kept }
+// Leaving never loses more than a half-played day, or a move that's still being made.
+tested claim if not @is_carrying and @play.settled() is some(kept) {
+  @saved.value.open(@play.site) == kept
+}
 
 pub fn move_lure(lure: Lure, x: Int) {
   @play.move_lure(lure, x)
-  save()
+  @is_carrying = true
+}
+
+// A move is saved only as it ends. The browser's storage has no lock, so saving all the way through
+// a drag could write over another tab's save.
+pub fn put_lure_down() {
+  if @is_carrying { save() }
 }
 
 // The one main button starts a day, and pauses or resumes one that has started.
@@ -108,6 +119,7 @@ pub fn pass_time(seconds: F64) -> List<Bite> {
 
 // Nothing is saved by day, so a day that's left half played begins again from its dawn.
 fn save() {
+  @is_carrying = false
   kept = @play.settled() else return
   known = copy @seen
   @saved.change(it => it.note(kept, known))
