@@ -11,6 +11,19 @@ It's written in Stet, whose pages are experimental. It has only been tried in Ch
     stet test           # runs the tests, which need Node 22.15 or later, and Chromium
     stet release        # writes the site to site/dist
 
+## Open questions
+
+The spec doesn't settle these.
+
+- **Should Replant ask first?** It doesn't, and only Undo brings the old grove back. So a reload or a
+  visit to another grove makes it final. Undo has no Redo either.
+- **Should the page say when a twig is out of everyone's reach?** After five to seven full meals Toto
+  is too tall for the lowest row, whose twigs still count and get crosses. If all eight are left in
+  First Shade, only an otherwise perfect trim reaches its 90%. Only The Long Skyline warns of this.
+- **Should the page say when a save can't be read?** Every grove and record starts again without a
+  word, even if only one grove is damaged. The old text is kept in the browser, as "topiary.unread".
+- **Should the keys have a finer step?** They move a lure by 20 cm or 2 m, and a drag by a pixel.
+
 ## How to play
 
 At dawn, drag the **water** and the **salt** along the ground, or move them with the arrow keys.
@@ -60,17 +73,21 @@ can change it by, including any that's added later.
   100. Which twigs count as inside or outside is only tested.
 - **A record comes only from a win in that grove.** Noting a won game in the journal always counts
   it, and noting any game never loses a record or makes one worse.
+- **The journal doesn't lose a grove.** A tab can't replace a saved game that it hasn't seen, and a
+  saved game that fits the grove's trees is the one that's opened.
 
 Where those proofs stop:
 
 - They're about calls that return, and assume that the code which a claim calls returns too. They
   don't rule out a panic, and indexes and ranges that aren't proved are checked at run time.
 - They're about one game or one journal. Undo, Replant and going to another grove swap the whole
-  game for another. The compiler checks that only `session.save` writes to the browser's storage, but
-  what it writes is only tested.
+  game for another. The rules about records and saved games are proved of `Journal.note`, which is
+  the only way to change a journal today. A new method could break them, short of losing a record.
+- The compiler checks that only `session.save` writes to the browser's storage, but what it writes,
+  and when, is only tested. If two tabs save within a few milliseconds, one save may be lost.
 - A save is checked as it's read: its leaves have to add up, and it has to have one giraffe of each
   size. One that fails is set aside whole, records and all. Most other edits by hand go
-  unnoticed.
+  unnoticed, and some make the page panic, such as a lure that's put far outside the grove.
 - They say nothing of what's drawn. That each giraffe gets its turn in every tick, and gets to its
   food before dusk, is only tested.
 
@@ -85,9 +102,11 @@ These are **only tested**:
   12. Thorns wear off, and a twig that's never browsed keeps its one cluster.
 - Which side of an outline a twig is on, and that twigs within 28 cm of the line don't count.
 - That every grove can be won, which a simple test player does by moving the lures only at dawn.
-- The page: dragging, with two fingers or canceled by the browser too, keys, undo, saving, the banner,
-  the cards' figures, the thought bubbles, sampled pixels of the picture, that the calf and its fan
-  are painted at its present size, and that a giraffe's mouth is at the leaves that it bites.
+- The page: dragging, with two fingers or canceled by the browser too, keys, undo, the banner, the
+  cards' figures, the thought bubbles, sampled pixels of the picture, that the calf and its fan are
+  painted at its present size, and that a giraffe's mouth is at the leaves that it bites.
+- Saving, with two tabs or a full browser too. After every event of every page test, the save has to
+  match the game, unless a day or a lure's move is under way.
 
 A referee with its own plain copy of the rules for bites and nights checks every twig after every
 tick. It watches 22 days of each grove, and drawn lure moves in drawn groves, with a calf of any size.
