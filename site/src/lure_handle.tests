@@ -110,3 +110,14 @@ test "a move is saved as it ends, however it ends, and not before" {
   tab.reload()
   expect is_near(place_of(tab, "Water"), 870)
 }
+
+test "a lure that's still held as the day starts is where that day begins again" {
+  tab = open_on_phone()
+  tab.finger_down("Water", 38.0, 30.0)
+  tab.finger_move("Water", 38.0 + 66.0, 30.0)
+  tab.press("p")
+  tab.finger_up()
+  expect tab.is_visible("Pause")
+  tab.reload()
+  expect tab.is_visible("Start day 1") and is_near(place_of(tab, "Water"), 870)
+}
