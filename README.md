@@ -82,7 +82,7 @@ Where those proofs stop:
   don't rule out a panic, and indexes and ranges that aren't proved are checked at run time.
 - They're about one game or one journal. Undo, Replant and going to another grove swap the whole
   game for another. The rules about records and saved games are proved of `Journal.note`, which is
-  the only way to change a journal today. A new method could break them, short of losing a record.
+  the only way to change a journal today. Of a new method, only "no record is lost" would be proved.
 - The compiler checks that only `session.save` writes to the browser's storage, but what it writes,
   and when, is only tested. If two tabs save within a few milliseconds, one save may be lost.
 - A save is checked as it's read: its leaves have to add up, and it has to have one giraffe of each

@@ -55,6 +55,7 @@ pub fn start_or_pause() {
     return
   }
 
+  put_lure_down()
   @dawns.record(@play)
   @play.carry_on()
   save()
@@ -80,6 +81,7 @@ pub fn start_over() {
 
 pub fn visit(site: Site) {
   if site == @play.site { return }
+  put_lure_down()
   take_up(@saved.value.open(site))
   save()
 }
