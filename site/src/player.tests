@@ -15,8 +15,12 @@ pub fn open_game() -> BrowserTab {
 pub fn open_saved(saved_game: Game) -> BrowserTab {
   var notes = Journal()
   notes.note(saved_game, saved_game)
+  open_text(json.encode(notes))
+}
+
+pub fn open_text(save: Str) -> BrowserTab {
   tab = open_game()
-  tab.store(:local, "topiary", json.encode(notes))
+  tab.store(:local, "topiary", save)
   tab.reload()
   tab
 }

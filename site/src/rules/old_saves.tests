@@ -1,0 +1,34 @@
+// Saves for tests to damage, in the form that the page has always written.
+import json
+import ./game { Game }
+import ./keeper
+import ./sites { Site }
+
+// The dawn of a day, with the lures never moved.
+pub fn idle_until(site: Site, day: Int) -> Game {
+  var play = Game(site)
+  while play.day < day { keeper.play_day(edit play) }
+  play
+}
+
+pub fn three_games() -> List<Game> {
+  [idle_until(:shade, 4), idle_until(:gateway, 3), idle_until(:noon, 2)]
+}
+
+// A save with `text` in place of one grove's game. It was last played in The Gateway, and has a
+// record of 3 days in First Shade.
+pub fn save_with(games: [Game], site: Site, text: Str) -> Text {
+  entries = games.map(play => {
+    "[\"{play.site.name}\",{if play.site == site { Text(text) } else { json.encode(play) }}]"
+  })
+
+  `{"last_site":"gateway","games":[` + entries.join(",") + `],"records":[["shade",3]]}`
+}
+
+// The save of the three games, with a piece of one's text replaced.
+pub fn edited(site: Site, was: Str, now: Str) -> Text {
+  games = three_games()
+  text = json.encode(games[Int(site)])
+  expect text.contains(was)
+  save_with(games, site, text.replace(was, now))
+}
