@@ -8,7 +8,7 @@ import ./rules/sites { Site }
 const hurried_pace = 3.0
 const days_to_undo = 30
 
-live saved = storage.slot("topiary", Journal(), on.outside_change: catch_up())
+live saved = storage.slot("topiary", Journal(), from_text: journal.from_text, on.outside_change: catch_up())
 
 pub var play = @saved.value.open(@saved.value.last_site)
 

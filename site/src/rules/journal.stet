@@ -17,6 +17,8 @@ pub Journal is Json
 
 pub fn Journal.new() -> Journal { Journal {} }
 
+pub fn from_text(text: Str) -> Journal? { json.try_decode<Journal>(text) }
+
 // `seen` is the grove's game as the caller last read or noted it.
 pub fn Journal.note(edit self, play: Game, seen: Game) {
   // Every win counts toward its grove's record, and a record only ever comes from a win there.

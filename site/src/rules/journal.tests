@@ -1,5 +1,6 @@
 import json
 import ./keeper
+import ./old_saves { save_with }
 
 // A game of the first grove that's won after some days of neglect.
 fn won_after(idle_days: Int) -> Game {
@@ -61,4 +62,47 @@ test "a saved game whose leaves don't add up can't be read" {
 test "a saved game that hasn't one giraffe of each size can't be read" {
   forged = json.encode(Game(:shade)).replace(`"member":"calf"`, `"member":"tall"`)
   expect json.try_decode<Game>(forged) is none
+}
+
+// Each differs from a new game, so that starting it again would show.
+fn four_games() -> List<Game> {
+  var games = Site.all.map(site => Game(site))
+  for edit play in games { play.move_lure(:water, 900) }
+  games
+}
+
+fn expect_others_to_outlast(site: Site, damaged: Str) {
+  games = four_games()
+  journal = from_text(save_with(games, site, damaged)) else Journal()
+  expect journal.last_site == :gateway and journal.records.get(:shade) == 3
+  expect games.all(play => play.site == site or journal.open(play.site) == play)
+}
+
+test "no value in place of a grove's game costs another grove or a record" (value: json.Sample) {
+  set_time_limit(120s)
+  for site in Site.all { expect_others_to_outlast(site, value.tree().json()) }
+}
+
+table Typo | text: Str {
+  nothing  | ""
+  digits   | "99"
+  letter   | "x"
+  quote    | `"`
+  comma    | ","
+  opening  | "["
+  closing  | "]"
+  brace    | "}"
+}
+
+// The place counts from the end, where a game has everything but its twigs.
+test "no slip in a grove's text costs another grove or a record" (
+  site: Site,
+  place: u16,
+  lost: u8,
+  typo: Typo,
+) {
+  set_time_limit(120s)
+  text = json.encode(four_games()[Int(site)])
+  end = text.size - place % text.size
+  expect_others_to_outlast(site, text[..max(end - lost, 0)] + typo.text + text[end..])
 }
