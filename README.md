@@ -20,8 +20,6 @@ The spec doesn't settle these.
 - **Should the page say when a twig is out of everyone's reach?** After five to seven full meals Toto
   is too tall for the lowest row, whose twigs still count and get crosses. If all eight are left in
   First Shade, only an otherwise perfect trim reaches its 90%. Only The Long Skyline warns of this.
-- **Should the page say when a save can't be read?** Every grove and record starts again without a
-  word, even if only one grove is damaged. The old text is kept in the browser, as "topiary.unread".
 - **Should the keys have a finer step?** They move a lure by 20 cm or 2 m, and a drag by a pixel.
 
 ## How to play
@@ -38,6 +36,10 @@ another tab. The camera saves a postcard.
 Each grove is saved in the browser, lures and all, except between dawn and dusk. So a day that you
 leave half played begins again. If another tab plays the same grove, this one drops what it was
 doing and carries on from that save.
+
+A grove whose save is damaged starts again at day 1. Every other grove stays, and so does every
+record, its own too. Damage outside the groves' games, such as text that's cut short, starts
+everything again. Either way the last damaged text is kept in the browser, as "topiary.unread".
 
 ## The rules
 

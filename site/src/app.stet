@@ -13,7 +13,7 @@ import ./stage { Stage }
 import ./words
 
 // Only `save` writes the journal, so no other handler can erase a record or a game.
-claim never uses Storage.set except [session.save]
+claim never uses Storage.set except [session.save, session.keep_damaged_text]
 
 var listener = shortcuts.Listener()
 var is_reading_guide = false

@@ -27,3 +27,13 @@ test "a damaged grove costs no other grove, and no record" {
   expect tour(tab)
     == ["First Shade: Start day 4", "The Timekeeper: Start day 1", "The Gateway: Start day 3"]
 }
+
+const cut_short = `{"games": 7`
+
+test "the damaged text is still in the browser after later saves" {
+  set_time_limit(120s)
+  text = if each(true, false) { overgrown_calf() } else { cut_short }
+  tab = open_text(text)
+  _ = tour(tab)
+  expect tab.stored(:local, "topiary") != text and tab.stored(:local, "topiary.unread") == text
+}

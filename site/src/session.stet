@@ -2,13 +2,15 @@
 import storage
 import extra/undo
 import ./rules/game { Bite, Game, Lure, ticks_a_second }
-import ./rules/journal { Journal }
+import ./rules/journal { Journal, Losses }
 import ./rules/sites { Site }
 
 const hurried_pace = 3.0
 const days_to_undo = 30
+const save_key = "topiary"
 
-live saved = storage.slot("topiary", Journal(), from_text: journal.from_text, on.outside_change: catch_up())
+live saved =
+  storage.slot(save_key, Journal(), from_text: journal.from_text, on.outside_change: catch_up())
 
 pub var play = @saved.value.open(@saved.value.last_site)
 
@@ -31,6 +33,7 @@ var spare_ticks = 0.0
 pub live pace = if @is_paused { 0.0 } else if @is_hurried { hurried_pace } else { 1.0 }
 pub live can_undo = @dawns.can_undo()
 pub live records = @saved.value.records
+pub live losses = @saved.value.losses
 
 // Leaving never loses more than a half-played day, or a move that's still being made.
 tested claim if not @is_carrying and @play.settled() is some(kept) {
@@ -124,6 +127,14 @@ fn save() {
   @is_carrying = false
   kept = @play.settled() else return
   known = copy @seen
+  keep_damaged_text()
   @saved.change(it => it.note(kept, known))
   catch_up()
+}
+
+// This comes before each change to the journal, which writes over whatever couldn't be read.
+fn keep_damaged_text() {
+  if @losses == Losses {} { return }
+  text = Storage.get(:local, save_key) else return
+  if journal.intact(text) is none { _ = Storage.set(:local, "{save_key}.unread", text) }
 }

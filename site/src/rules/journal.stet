@@ -3,10 +3,17 @@ import json { Json }
 import ./game { Day, Game }
 import ./sites { Site }
 
+// What damage to a save has cost: the groves that had to start again, or all that it held.
+pub data Losses { groves: List<Site> = [], is_total: Bool = false }
+pub Losses is Json
+
+pub fn Losses.has(self, site: Site) -> Bool { @is_total or @groves.has(site) }
+
 pub type Journal {
   pub readonly last_site: Site = :shade,
   games: Map<Site, Game> = Map(),
   pub readonly records: Map<Site, Day> = Map(),
+  pub readonly losses: Losses = Losses {},
 }
   // A record is never lost or made worse, even by starting a grove over.
   claim every pub method {
@@ -16,8 +23,6 @@ pub type Journal {
 pub Journal is Json
 
 pub fn Journal.new() -> Journal { Journal {} }
-
-pub fn from_text(text: Str) -> Journal? { json.try_decode<Journal>(text) }
 
 // `seen` is the grove's game as the caller last read or noted it.
 pub fn Journal.note(edit self, play: Game, seen: Game) {
@@ -57,8 +62,7 @@ pub fn Journal.find(self, site: Site) -> Game? {
   }
 
   saved = try @games.get(site)
-  fits = saved.site == site and saved.is_waiting() and layout(saved) == layout(Game(site))
-  if fits { saved } else { none }
+  if is_sound(saved, site) { saved } else { none }
 }
 
 // The game to carry on with at a site.
@@ -70,6 +74,79 @@ pub fn Journal.open(self, site: Site) -> Game {
   @find(site) else Game(site)
 }
 
+fn is_sound(play: Game, site: Site) -> Bool {
+  play.site == site and play.is_waiting() and layout(play) == layout(Game(site))
+}
+
 fn layout(play: Game) -> List<(Int, Int)> {
   play.grove.twigs.map(twig => (Int(twig.x), Int(twig.y)))
+}
+
+// A saved journal whose games are still text, so that each can be read by itself.
+data Pages {
+  last_site: Site = :shade,
+  games: Map<Site, json.RawJson> = Map(),
+  records: Map<Site, Day> = Map(),
+  losses: Losses = Losses {},
+}
+
+Pages is Json
+
+// A save that has no damage.
+pub fn intact(text: Str) -> Journal? {
+  whole = try json.try_decode<Journal>(text)
+  if whole.games.all((site, play) => is_sound(play, site)) { whole } else { none }
+}
+
+// All that can be read of a save.
+pub fn from_text(text: Str) -> Journal {
+  if intact(text) is some(whole) { return whole }
+  pages = json.try_decode<Pages>(text)
+    else json.try_decode<Pages>(without_garbled_games(text))
+    else return Journal { losses: Losses { is_total: true } }
+  pages.mended()
+}
+
+fn Pages.game(self, site: Site) -> Game? {
+  play = try json.try_decode<Game>((try @games.get(site)).text())
+  if is_sound(play, site) { play } else { none }
+}
+
+fn Pages.mended(self) -> Journal {
+  // Damage to a grove costs no record and no other grove.
+  claim result.records == @records and result.last_site == @last_site
+  claim every site: Site { result.games.get(site) == @game(site) }
+
+  // No grove starts again without a word, and none is named that didn't.
+  claim result.losses.is_total == @losses.is_total
+  claim every site: Site {
+    result.losses.groves.has(site)
+      == (@losses.groves.has(site) or (@games.has(site) and not result.games.has(site)))
+  }
+
+  var games = Map<Site, Game>()
+  for site in Site.all {
+    if @game(site) is some(play) { games[site] = play }
+  }
+
+  groves =
+    Site.all.filter(site => @losses.groves.has(site) or (@games.has(site) and not games.has(site)))
+  Journal { last_site: @last_site, games, records: @records, losses: Losses { ..@losses, groves } }
+}
+
+// The text with a null for each game that isn't even JSON. Such a game's own brackets can't be
+// trusted, so its ends are found by what the page writes on either side of it.
+fn without_garbled_games(text: Str) -> Text {
+  (games, some(_)) = text.cut_text(`]],"records":`) else return text
+  openings = Site.all.map(site => "[\"{site.name}\",")
+  var mended = Text(text)
+  for opening in openings {
+    (_, some(rest)) = games.cut_text(opening) else continue
+    saved = rest[..openings.filter_map(next => rest.find_bytes("],{next}")).min() else rest.size]
+    if json.try_decode<json.RawJson>(saved) is none {
+      mended = mended.replace("{opening}{saved}]", "{opening}null]")
+    }
+  }
+
+  mended
 }

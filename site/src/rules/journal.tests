@@ -73,9 +73,25 @@ fn four_games() -> List<Game> {
 
 fn expect_others_to_outlast(site: Site, damaged: Str) {
   games = four_games()
-  journal = from_text(save_with(games, site, damaged)) else Journal()
+  journal = from_text(save_with(games, site, damaged))
   expect journal.last_site == :gateway and journal.records.get(:shade) == 3
   expect games.all(play => play.site == site or journal.open(play.site) == play)
+  is_lost = journal.find(site) is none
+  expect journal.losses == Losses { groves: if is_lost { [site] } else { [] } }
+}
+
+test "a save of the old page opens as it was, however it's spaced" {
+  games = four_games()
+  text = save_with(games, :shade, json.encode(games[0]))
+  journal = from_text(if each(true, false) { json.pretty(text) } else { text })
+  expect Site.all.map(site => journal.open(site)) == games and journal.losses == Losses {}
+}
+
+test "losses add up from one damaged save to the next" {
+  first = from_text(save_with(four_games(), :noon, `{"growth":}`))
+  expect from_text(json.encode(first)) == first
+  second = from_text(json.encode(first).replace(`"site":"shade"`, `"site":"shad"`))
+  expect second.losses == Losses { groves: [:shade, :noon] } and second.records.get(:shade) == 3
 }
 
 test "no value in place of a grove's game costs another grove or a record" (value: json.Sample) {
