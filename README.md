@@ -40,6 +40,7 @@ doing and carries on from that save.
 A grove whose save is damaged starts again at day 1. Every other grove stays, and so does every
 record, its own too. Damage outside the groves' games, such as text that's cut short, starts
 everything again. Either way the last damaged text is kept in the browser, as "topiary.unread".
+A notice says what had to start again. It stays, through reloads too, until it's dismissed in any tab.
 
 ## The rules
 
@@ -123,7 +124,7 @@ Nothing tests how the sound sounds, or the falling leaflets.
 - site/src/paint/ draws a game on a canvas, and can't change it.
 - site/src/session.stet has the page's state, and the files beside it have the views.
 
-The page uses Stet's look, icons, dialog, tooltips, shortcuts, storage and extra/undo. It leaves
+The page uses Stet's look, icons, dialog, toasts, tooltips, shortcuts, storage and extra/undo. It leaves
 widgets/tabs, since going to another grove ends a half-played day and is more than a change of
 panel. It leaves extra/zoomable, whose drags and arrow keys are the ones that move the lures, so on
 a phone the picture just scrolls sideways.

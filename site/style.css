@@ -103,6 +103,9 @@ button[aria-pressed="true"]:not(.primary) { background: #ecd3a0; }
 
 .triumph h2 { margin: 0; font-size: 1.25rem; }
 
+/* The notice of a damaged save hangs in the sky, clear of the lures, the buttons and the cards. */
+.toasts { --toasts-inset: 6rem 1rem auto auto; }
+
 .field-guide { width: min(52rem, 100vw - 24px); max-width: none; background: #fffaf0; }
 .field-guide header { display: flex; flex-wrap: wrap; justify-content: space-between; align-items: center; gap: 8px; }
 .field-guide h2 { margin: 0; }

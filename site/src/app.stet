@@ -3,6 +3,7 @@ import widgets/shortcuts
 import widgets/tooltips
 import ./cards { Cards }
 import ./controls { Controls }
+import ./damage_notice { DamageNotice }
 import ./field_guide { FieldGuide }
 import ./groves { GrovePicker, Triumph }
 import ./keys { Action }
@@ -12,8 +13,12 @@ import ./sound
 import ./stage { Stage }
 import ./words
 
-// Only `save` writes the journal, so no other handler can erase a record or a game.
-claim never uses Storage.set except [session.save, session.keep_damaged_text]
+// Only these write to the browser's storage, so no other handler can erase a record or a game.
+claim never uses Storage.set except [
+  session.save,
+  session.dismiss_losses,
+  session.keep_damaged_text,
+]
 
 var listener = shortcuts.Listener()
 var is_reading_guide = false
@@ -58,6 +63,7 @@ view Page() {
       <p class="advice" role="status">{words.advice(session.play)}</p>
     </div>
     <Cards/>
+    <DamageNotice/>
     <tooltips.Tooltips/>
     if @is_reading_guide { <FieldGuide on.close={@is_reading_guide = false}/> }
   </main>

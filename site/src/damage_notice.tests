@@ -1,5 +1,5 @@
-import test_tabs { BrowserTab, css }
-import ./player { open_text }
+import test_tabs { BrowserTab, css, wait }
+import ./player { open_game, open_text }
 import ./rules/old_saves { edited }
 
 with test_tabs
@@ -34,6 +34,63 @@ test "the damaged text is still in the browser after later saves" {
   set_time_limit(120s)
   text = if each(true, false) { overgrown_calf() } else { cut_short }
   tab = open_text(text)
+  tab.click(each("Dismiss", "Replant"))
   _ = tour(tab)
   expect tab.stored(:local, "topiary") != text and tab.stored(:local, "topiary.unread") == text
+}
+
+const noon_notice = "The Timekeeper had to start again at day 1, because its save was damaged."
+
+fn has_notice(tab: BrowserTab) -> Bool { tab.count(css(".toast")) > 0 }
+
+test "the damaged grove is named until that's dismissed, and not afterward" {
+  set_time_limit(120s)
+  tab = open_text(overgrown_calf())
+  wait(15s)
+  expect tab.is_visible(noon_notice)
+  if each(true, false) { _ = tour(tab) }
+  tab.reload()
+  expect tab.is_visible(noon_notice) and tab.count(css(".toast")) == 1
+
+  tab.click(each("Dismiss", "OK"))
+  expect not has_notice(tab)
+  tab.reload()
+  expect not has_notice(tab)
+  expect standing(tab) == "The Gateway: Start day 3" and tab.texts(css(".record")) == ["3 days"]
+  expect tour(tab)[..2] == ["First Shade: Start day 4", "The Timekeeper: Start day 1"]
+}
+
+test "two damaged groves are both named" {
+  tab = open_text(overgrown_calf().replace(`"day":4`, `"day":four`))
+  expect tab.is_visible(
+    "First Shade and The Timekeeper had to start again at day 1, because their saves were damaged."
+  )
+  expect standing(tab) == "The Gateway: Start day 3" and tab.texts(css(".record")) == ["3 days"]
+}
+
+test "a first visit has no notice, and a save that's cut short has one until it's dismissed" {
+  first = open_game()
+  expect not has_notice(first)
+  first.close()
+  tab = open_text(cut_short)
+  expect standing(tab) == "First Shade: Start day 1"
+  expect tab.is_visible("Your save couldn't be read, so every grove and record had to start again.")
+  tab.click("Dismiss")
+  tab.reload()
+  expect not has_notice(tab)
+}
+
+test "tabs that are open hear of damage, and one dismisses it for both without ending a day" {
+  set_time_limit(120s)
+  tab = open_text(edited(:gateway, `"day":3`, `"day":3`))
+  other = open_game()
+  tab.store(:local, "topiary", edited(:gateway, `"growth":2`, `"growth":99`))
+  for each_tab in [tab, other] {
+    expect has_notice(each_tab) and standing(each_tab) == "The Gateway: Start day 1"
+  }
+
+  tab.click("Start day 1")
+  (if each(true, false) { tab } else { other }).click("Dismiss")
+  wait(1s)
+  expect not has_notice(tab) and not has_notice(other) and tab.is_visible("Pause")
 }

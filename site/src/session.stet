@@ -97,9 +97,11 @@ fn take_up(take other: Game) {
   @is_paused = false
 }
 
-// If another tab has saved this grove, this one carries on from there.
+// If another tab has saved this grove, this one carries on from there. If the save has been
+// damaged, it starts again, as the notice says.
 fn catch_up() {
-  newest = @saved.value.find(@play.site) else return
+  site = @play.site
+  newest = @saved.value.find(site) else if @losses.has(site) { Game(site) } else { return }
   if newest == @seen or newest == @play.settled() { @seen = newest } else { take_up(newest) }
 }
 
@@ -129,6 +131,12 @@ fn save() {
   known = copy @seen
   keep_damaged_text()
   @saved.change(it => it.note(kept, known))
+  catch_up()
+}
+
+pub fn dismiss_losses() {
+  keep_damaged_text()
+  @saved.change(it => it.dismiss_losses())
   catch_up()
 }
 

@@ -2,6 +2,7 @@
 import ./rules/game { Game, craving }
 import ./rules/giraffe { Giraffe }
 import ./rules/herd { Member }
+import ./rules/journal { Losses }
 import ./rules/shapes { Verdict }
 import ./rules/sites { Site }
 
@@ -9,8 +10,9 @@ pub fn meters(centimeters: Int) -> Text {
   "{centimeters / 100}.{(centimeters % 100).zero_pad(2)} m"
 }
 
-pub fn names(members: [Member]) -> Text {
-  titles = members.map(member => member.title)
+pub fn names(members: [Member]) -> Text { listed(members.map(member => member.title)) }
+
+fn listed(titles: [Str]) -> Text {
   if titles.size < 2 { return titles.join("") }
   "{titles[..titles.size - 1].join(", ")} and {titles[titles.size - 1]}"
 }
@@ -40,6 +42,19 @@ pub fn doing(play: Game, animal: Giraffe) -> Text {
 
 pub fn work_left(verdict: Verdict) -> Text {
   "{verdict.strays.with_noun("twig", "twigs")} to clear, {verdict.gaps.with_noun("gap", "gaps")}"
+}
+
+pub fn damage(losses: Losses) -> Text? {
+  if losses.is_total {
+    return "Your save couldn't be read, so every grove and record had to start again."
+  }
+
+  groves = listed(losses.groves.map(site => site.title))
+  match losses.groves.size {
+    0 => none
+    1 => "{groves} had to start again at day 1, because its save was damaged."
+    else => "{groves} had to start again at day 1, because their saves were damaged."
+  }
 }
 
 table opening(site: Site) -> Str {

@@ -13,12 +13,16 @@ pub type Journal {
   pub readonly last_site: Site = :shade,
   games: Map<Site, Game> = Map(),
   pub readonly records: Map<Site, Day> = Map(),
+  // These are saved too, so that a reload doesn't take the notice away.
   pub readonly losses: Losses = Losses {},
 }
   // A record is never lost or made worse, even by starting a grove over.
   claim every pub method {
     every site, days in old @records { @records.get(site) is some(now) and now <= days }
   }
+
+  // Only the player ends the notice.
+  claim every pub method except [dismiss_losses] { @losses == old @losses }
 
 pub Journal is Json
 
@@ -50,6 +54,12 @@ pub fn Journal.note(edit self, play: Game, seen: Game) {
   @last_site = play.site
   days = play.won_on else return
   @records[play.site] = min(days, @records.get(play.site) else days)
+}
+
+pub fn Journal.dismiss_losses(edit self) {
+  claim identical(self, Journal { ..old self, losses: Losses {} })
+
+  @losses = Losses {}
 }
 
 // The game that's kept for a site, unless it doesn't fit the site's trees.
