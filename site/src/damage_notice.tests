@@ -94,3 +94,15 @@ test "tabs that are open hear of damage, and one dismisses it for both without e
   wait(1s)
   expect not has_notice(tab) and not has_notice(other) and tab.is_visible("Pause")
 }
+
+test "a lure where no player could put it is damage, and one at the very edge isn't" {
+  set_time_limit(120s)
+  (water, is_damaged) = each((9990, true), (119, true), (120, false), (2780, false))
+  tab = open_text(edited(:gateway, `"water":600`, "\"water\":{water}"))
+  expect standing(tab) == "The Gateway: Start day {if is_damaged { 1 } else { 3 }}"
+  expect has_notice(tab) == is_damaged and tab.texts(css(".record")) == ["3 days"]
+  expect tab.is_visible("The Gateway had to start again at day 1, because its save was damaged.")
+    == is_damaged
+  tab.click("The Timekeeper")
+  expect tab.is_visible("Start day 2")
+}
