@@ -42,6 +42,12 @@ record, its own too. Damage outside the groves' games, such as text that's cut s
 everything again. Either way the last damaged text is kept in the browser, as "topiary.unread".
 A notice says what had to start again. It stays, through reloads too, until it's dismissed in any tab.
 
+A grove's save is damaged if it can't be read, if a number is out of its range, if its leaves don't
+add up or its twigs aren't the grove's, or if it's from the middle of a day. So is one with a lure
+where no player could put it, without one giraffe of each size, with a giraffe stretching to a twig
+that isn't there, or with a count of days or leaves that's negative or over 2^56. Other edits by
+hand go unnoticed.
+
 ## The rules
 
 These are **proved**, in site/src/rules/. The rules about a game cover every method that other files
@@ -88,9 +94,6 @@ Where those proofs stop:
   the only way to change a journal today. Of a new method, only "no record is lost" would be proved.
 - The compiler checks that only `session.save` writes to the browser's storage, but what it writes,
   and when, is only tested. If two tabs save within a few milliseconds, one save may be lost.
-- A save is checked as it's read: its leaves have to add up, and it has to have one giraffe of each
-  size. One that fails is set aside whole, records and all. Most other edits by hand go
-  unnoticed, and some make the page panic, such as a lure that's put far outside the grove.
 - They say nothing of what's drawn. That each giraffe gets its turn in every tick, and gets to its
   food before dusk, is only tested.
 

@@ -45,6 +45,9 @@ pub type Game {
   // There's one giraffe of each size, tallest first.
   claim @herd.size == 3 and every place, animal in @herd { Int(animal.member) == place }
 
+  // Each lure is where a player could put it.
+  claim margin <= @water <= @site.width - margin and margin <= @salt <= @site.width - margin
+
   // There are no shears. Whatever is done to a game, only a tick's bites or a night changes a tree.
   claim every pub method except [tick] { @day != old @day or identical(@grove, old @grove) }
 

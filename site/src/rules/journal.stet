@@ -2,6 +2,7 @@
 import json { Json }
 import ./game { Day, Game }
 import ./sites { Site }
+import ./twig { Twig }
 
 // What damage to a save has cost: the groves that had to start again, or all that it held.
 pub data Losses { groves: List<Site> = [], is_total: Bool = false }
@@ -62,12 +63,12 @@ pub fn Journal.dismiss_losses(edit self) {
   @losses = Losses {}
 }
 
-// The game that's kept for a site, unless it doesn't fit the site's trees.
+// The game that's kept for a site, unless it can't be carried on with.
 pub fn Journal.find(self, site: Site) -> Game? {
   // A game that can be carried on with is never passed over.
   claim match @games.get(site) {
     some(kept) if kept.site == site and kept.phase is :dawn | :triumph => result
-      == if layout(kept) == layout(Game(site)) { some(kept) } else { none }
+      == if layout(kept) == layout(Game(site)) and can_go_on(kept) { some(kept) } else { none }
     else => result is none
   }
 
@@ -84,12 +85,30 @@ pub fn Journal.open(self, site: Site) -> Game {
   @find(site) else Game(site)
 }
 
+// Reading a game has already checked its types' ranges and claims, such as where the lures are.
 fn is_sound(play: Game, site: Site) -> Bool {
-  play.site == site and play.is_waiting() and layout(play) == layout(Game(site))
+  play.site == site and play.is_waiting() and layout(play) == layout(Game(site)) and can_go_on(play)
 }
 
-fn layout(play: Game) -> List<(Int, Int)> {
-  play.grove.twigs.map(twig => (Int(twig.x), Int(twig.y)))
+// What each twig keeps for life.
+fn layout(play: Game) -> List<Twig> {
+  play.grove.twigs.map(twig => Twig {
+    tree: twig.tree,
+    branch: twig.branch,
+    is_wild: twig.is_wild,
+    x: twig.x,
+    y: twig.y,
+    sweetness: twig.sweetness,
+  })
+}
+
+// No count is anywhere near overflowing, and no giraffe is stretching to a twig that isn't there.
+fn can_go_on(play: Game) -> Bool {
+  [Int(play.day), play.grove.digested, play.grove.grown].all(count => Size.of(count) is not none)
+    and play.herd.all(animal => match animal.activity {
+      :stretching(twig, _) => 0 <= twig < play.grove.twigs.size
+      else => true
+    })
 }
 
 // A saved journal whose games are still text, so that each can be read by itself.

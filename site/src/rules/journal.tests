@@ -122,3 +122,31 @@ test "no slip in a grove's text costs another grove or a record" (
   end = text.size - place % text.size
   expect_others_to_outlast(site, text[..max(end - lost, 0)] + typo.text + text[end..])
 }
+
+test "a game that reads well but can't be carried on with is named as lost" {
+  (was, now) = each(
+    (`"water":900`, `"water":2281`),
+    (`"salt":1800`, `"salt":119`),
+    (`"site":"noon"`, `"site":"shade"`),
+    (`"tree":2`, `"tree":1`),
+    (`"is_wild":false`, `"is_wild":true`),
+    (`"phase":"dawn"`, `"phase":{"day":5}`),
+    (`"activity":"idle"`, `"activity":{"stretching":[9999,0]}`),
+    (`"day":1`, `"day":9223372036854775807`),
+  )
+  games = four_games()
+  journal = from_text(save_with(games, :noon, json.encode(games[2]).replace(was, now)))
+  expect journal.losses == Losses { groves: [:noon] } and journal.open(:noon) == Game(:noon)
+}
+
+test "nothing that play saves is taken for damage" {
+  set_time_limit(120s)
+  var play = Game(each(Site.all))
+  var journal = Journal()
+  for _ in 0..5 {
+    keeper.place_lures(edit play)
+    keeper.play_day(edit play)
+    journal.note(play, journal.open(play.site))
+    expect from_text(json.encode(journal)) == journal and journal.find(play.site) == play
+  }
+}
