@@ -1,6 +1,6 @@
 import json
-import test_tabs { BrowserTab, TestColor, becomes_true, css, wait }
-import ./player { color_in_grove, move, open_game, open_saved, place_of, play_day }
+import test_tabs { BrowserTab, becomes_true, css, wait }
+import ./player { color_in_grove, is_red, move, open_game, open_saved, place_of, play_day }
 import ./rules/grove { Grove }
 import ./rules/keeper
 import ./rules/twig { Twig }
@@ -137,8 +137,6 @@ fn eve_of_triumph() -> Game {
     dawn = dusk
   }
 }
-
-fn is_red(color: TestColor) -> Bool { color.r > 150 and color.r > color.g + 80 and color.b < 110 }
 
 test "once few twigs are left to clear, those and no others are crossed" {
   set_time_limit(120s)

@@ -1,0 +1,37 @@
+// The marks that the picture puts on twigs to clear.
+import json
+import test_tabs { BrowserTab, TestColor, wait }
+import ./player { color_in_grove, is_red, open_saved }
+import ./rules/game { Game }
+import ./rules/grove { Grove }
+import ./rules/old_saves { idle_until }
+import ./rules/twig { Twig }
+
+with test_tabs
+
+// The twigs of the umbrella's two lowest rows, which are about 110 and 155 up.
+fn low_twigs(play: Game) -> List<Twig> {
+  play.grove.twigs.filter(twig => twig.tree == 1 and twig.y < 170)
+}
+
+// The same game, with only those rows left to clear.
+fn nearly_trimmed(play: Game) -> Game {
+  var twigs = copy play.grove.twigs
+  for edit twig in twigs {
+    if twig.tree == 1 and 170 <= twig.y < 509 { twig.clusters = 0 }
+  }
+
+  json.decode<Game>(json.encode(play).replace(json.encode(play.grove), json.encode(Grove(twigs))))
+}
+
+fn marked(tab: BrowserTab, play: Game, is_mark: fn(TestColor) -> Bool) -> List<Twig> {
+  wait(1s)
+  low_twigs(play).filter(twig => is_mark(color_in_grove(tab, twig.x, twig.y)))
+}
+
+test "after seven idle days, the lowest eight twigs get no crosses" {
+  set_time_limit(120s)
+  play = nearly_trimmed(idle_until(:shade, 8))
+  crossed = marked(open_saved(play), play, is_red)
+  expect crossed.size == 9 and crossed.all(twig => twig.y > 150)
+}
