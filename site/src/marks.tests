@@ -35,3 +35,16 @@ test "after seven idle days, the lowest eight twigs get no crosses" {
   crossed = marked(open_saved(play), play, is_red)
   expect crossed.size == 9 and crossed.all(twig => twig.y > 150)
 }
+
+test "at every size of the calf, a twig is crossed just if some giraffe browses at its height" {
+  set_time_limit(5m)
+
+  // By this day no giraffe is standing in front of the tree.
+  saved = json.encode(nearly_trimmed(idle_until(:shade, 8)))
+  play = json.decode<Game>(saved.replace(`"growth":7`, "\"growth\":{each(0..=12)}"))
+  necks = play.herd.map(animal => animal.neck(play.growth))
+  browsed =
+    low_twigs(play).filter(twig => necks.any(reach => reach.lowest() <= twig.y <= reach.highest()))
+  tab = open_saved(play)
+  expect marked(tab, play, is_red) == browsed
+}
