@@ -17,9 +17,6 @@ The spec doesn't settle these.
 
 - **Should Replant ask first?** It doesn't, and only Undo brings the old grove back. So a reload or a
   visit to another grove makes it final. Undo has no Redo either.
-- **Should the page say when a twig is out of everyone's reach?** After five to seven full meals Toto
-  is too tall for the lowest row, whose twigs still count and get crosses. If all eight are left in
-  First Shade, only an otherwise perfect trim reaches its 90%. Only The Long Skyline warns of this.
 - **Should the keys have a finer step?** They move a lure by 20 cm or 2 m, and a drag by a pixel.
 
 ## How to play
@@ -28,6 +25,10 @@ At dawn, drag the **water** and the **salt** along the ground, or move them with
 Each day one giraffe wants salt and two want water, and a colored fan shows what each will be able
 to reach. Start the day, and have them eat what's outside the dotted line. You can pause, and move a
 lure at any time. You win at a dusk when every shape is at its mark and all three giraffes are full.
+
+As Toto grows, he gets too tall for the lowest twigs. A twig is **outgrown** when it has leaves, is
+to be cleared, and is lower than any giraffe now browses. It still counts against the likeness. It
+never gets a red cross, and has a gray square whenever the dotted line is shown.
 
 **How to play** on the page has a key to the leaves, and the keyboard's shortcuts. **Undo** takes
 back up to 30 days or replantings, until you reload, go to another grove or play this one in

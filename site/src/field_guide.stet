@@ -56,7 +56,7 @@ pub view FieldGuide(on.close) {
       </li>
       <li>
         <b>"Have them eat what's outside the dotted line. "</b>
-        "Crosses mark the last twigs to clear, and rings mark gaps that have to grow back."
+        "Crosses mark the last twigs to clear, and rings mark gaps that have to grow back. A gray square marks an outgrown twig: Toto is too tall for it, so nobody can eat it, and it still counts against the likeness."
       </li>
       <li>
         <b>"Keep everyone fed. "</b>

@@ -1,6 +1,6 @@
 // The marks that the picture puts on twigs to clear.
 import json
-import test_tabs { BrowserTab, TestColor, wait }
+import test_tabs { BrowserTab, TestColor, css, wait }
 import ./player { color_in_grove, is_red, open_saved }
 import ./rules/game { Game }
 import ./rules/grove { Grove }
@@ -22,6 +22,10 @@ fn nearly_trimmed(play: Game) -> Game {
   }
 
   json.decode<Game>(json.encode(play).replace(json.encode(play.grove), json.encode(Grove(twigs))))
+}
+
+fn is_gray(color: TestColor) -> Bool {
+  [color.r, color.g, color.b].all(part => (part - 180).abs() <= 4)
 }
 
 fn marked(tab: BrowserTab, play: Game, is_mark: fn(TestColor) -> Bool) -> List<Twig> {
@@ -47,4 +51,26 @@ test "at every size of the calf, a twig is crossed just if some giraffe browses 
     low_twigs(play).filter(twig => necks.any(reach => reach.lowest() <= twig.y <= reach.highest()))
   tab = open_saved(play)
   expect marked(tab, play, is_red) == browsed
+  expect marked(tab, play, is_gray) == low_twigs(play).filter(twig => not browsed.has(twig))
+}
+
+test "outgrown twigs are marked on an untrimmed tree too, but only with the guides on" {
+  set_time_limit(120s)
+  play = idle_until(:shade, 8)
+  tab = open_saved(play)
+  expect marked(tab, play, is_gray).size == 8 and marked(tab, play, is_red).is_empty()
+  tab.click("Guides")
+  expect marked(tab, play, is_gray).is_empty()
+  tab.click("How to play")
+  expect tab.has_text(css(".field-guide"), "A gray square marks an outgrown twig")
+}
+
+test "the marks follow the calf's size, even if the trees haven't changed" {
+  set_time_limit(120s)
+  play = idle_until(:shade, 8)
+  tab = open_saved(play)
+  expect marked(tab, play, is_gray).size == 8
+  save = tab.stored(:local, "topiary") else panic("no save")
+  tab.store(:local, "topiary", save.replace(`"growth":7`, `"growth":5`))
+  expect marked(tab, play, is_gray).size == 4
 }

@@ -54,7 +54,9 @@ pub fn move(tab: BrowserTab, lure: Str, x: Int) {
 
 pub fn is_leaf(color: TestColor) -> Bool { color.g > color.r and color.g > color.b + 25 }
 
-pub fn is_red(color: TestColor) -> Bool { color.r > 150 and color.r > color.g + 80 and color.b < 110 }
+pub fn is_red(color: TestColor) -> Bool {
+  color.r > 150 and color.r > color.g + 80 and color.b < 110
+}
 
 // Plays a day at the fast pace, which has to be on already, until the game is waiting again.
 pub fn play_day(tab: BrowserTab) {

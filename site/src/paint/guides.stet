@@ -4,7 +4,8 @@ import math { pi }
 import ./brush { Color, Pen, Point, add_line, add_oval, at, fill, hex, stroke }
 import ./trees { place_of }
 import ../rules/game { Game }
-import ../rules/herd { Member }
+import ../rules/herd { Growth, Member }
+import ../rules/outgrown { is_outgrown }
 import ../rules/shapes { Plot, Shape }
 import ../rules/twig { Twig }
 
@@ -26,7 +27,7 @@ pub fn outline_of(shape: Shape) -> List<Point> {
 }
 
 // `unit` is the size of a screen's pixel, or near it, so that lines look the same in any grove.
-pub fn draw_plot(pen: Pen, plot: Plot, twigs: [Twig], unit: F64) {
+pub fn draw_plot(pen: Pen, plot: Plot, twigs: [Twig], growth: Growth, unit: F64) {
   pen.begin_path()
   add_line(pen, outline_of(plot.shape).map(point => point + at(F64(plot.x), 0.0)))
   pen.set_line_dash([7.0 * unit, 7.0 * unit])
@@ -37,11 +38,19 @@ pub fn draw_plot(pen: Pen, plot: Plot, twigs: [Twig], unit: F64) {
   for gap in twigs.filter(twig => plot.is_gap(twig)) { add_oval(pen, place_of(gap), 14.0, 14.0) }
   stroke_boldly(pen, "white", 1.5 * unit)
 
+  pen.begin_path()
+  for low in twigs.filter(twig => is_outgrown(plot, twig, growth)) {
+    pen.rect(low.x - 11, low.y - 11, 22, 22)
+  }
+
+  stroke(pen, ink, 2.0 * unit)
+  fill(pen, "#b4b4b4")
+
   // Crosses all over a tree that has hardly been touched would only be clutter.
   verdict = plot.judge(twigs)
   if 5 * verdict.strays > 2 * verdict.outside { return }
   pen.begin_path()
-  for stray in twigs.filter(twig => plot.is_stray(twig)) {
+  for stray in twigs.filter(twig => plot.is_stray(twig) and not is_outgrown(plot, twig, growth)) {
     for arm in [at(8.0, 8.0), at(8.0, -8.0)] {
       add_line(pen, [place_of(stray) - arm, place_of(stray) + arm])
     }

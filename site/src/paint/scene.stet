@@ -10,6 +10,7 @@ import ./pose { Pose }
 import ./scenery
 import ./trees
 import ../rules/game { Bite, Game }
+import ../rules/herd { Growth }
 import ../rules/sites { Site }
 import ../rules/twig { Twig }
 
@@ -22,6 +23,7 @@ pub type Scene {
   // The trees have thousands of shapes and seldom change, so they're kept on a canvas of their own.
   tree_layer: HTMLCanvasElement,
   painted: List<Twig> = [],
+  painted_growth: Growth = 0,
   fullness: List<F64> = [],
   is_stale: Bool = false,
   has_outlines: Bool = false,
@@ -128,7 +130,8 @@ fn Scene.draw_herd(self, pen: Pen, play: Game) {
 
 fn Scene.refresh_trees(edit self, canvas: HTMLCanvasElement, play: Game) {
   layer = @tree_layer
-  if layer.width == canvas.width and @painted == play.grove.twigs and not @is_stale { return }
+  is_same = @painted == play.grove.twigs and @painted_growth == play.growth
+  if layer.width == canvas.width and is_same and not @is_stale { return }
 
   // Setting a canvas's size also wipes it.
   layer.width = canvas.width
@@ -138,11 +141,12 @@ fn Scene.refresh_trees(edit self, canvas: HTMLCanvasElement, play: Game) {
   trees.draw(pen, play.site, play.grove.twigs, @fullness)
   if @has_outlines {
     for plot in play.site.plots() {
-      guides.draw_plot(pen, plot, play.grove.twigs, unit_of(play.site))
+      guides.draw_plot(pen, plot, play.grove.twigs, play.growth, unit_of(play.site))
     }
   }
 
   @painted = play.grove.twigs
+  @painted_growth = play.growth
   @is_stale = false
 }
 
