@@ -28,7 +28,9 @@ lure at any time. You win at a dusk when every shape is at its mark and all thre
 
 As Toto grows, he gets too tall for the lowest twigs. A twig is **outgrown** when it has leaves, is
 to be cleared, and is lower than any giraffe now browses. It still counts against the likeness. It
-never gets a red cross, and has a gray square whenever the dotted line is shown.
+never gets a red cross, and has a gray square whenever the dotted line is shown. A shape's card says
+how many are outgrown, and the best likeness that's left. It also says how many more Toto will
+outgrow, and after how many full meals the first goes, counting today's until night falls.
 
 **How to play** on the page has a key to the leaves, and the keyboard's shortcuts. **Undo** takes
 back up to 30 days or replantings, until you reload, go to another grove or play this one in

@@ -82,7 +82,12 @@ button[aria-pressed="true"]:not(.primary) { background: #ecd3a0; }
 .groves [aria-current="true"] { background: #ecd3a0; font-weight: 600; }
 .record { display: flex; align-items: center; gap: 1px; color: #2f6b35; font-weight: 600; }
 
+/* The picture is a little narrower than the page, to leave the cards room for their warnings. */
 .frame { position: relative; }
+
+@media (min-width: 1040px) {
+  .frame { justify-self: center; width: min(100%, max(1008px, (100dvh - 262px) * 2.4)); }
+}
 
 /* The banner lies along the grass, so that it hides none of the skyline. */
 .triumph {

@@ -10,6 +10,7 @@ li {
   flex: 1 1 0;
   display: grid;
   grid-template-columns: minmax(0, 1fr);
+  align-content: start;
   gap: 5px;
   margin: 0;
   padding: 9px 12px;
@@ -40,6 +41,8 @@ p { margin: 0; font-size: 0.84rem; white-space: nowrap; }
 .plot { min-width: 172px; }
 .plot svg { width: 30px; height: 22px; flex: none; fill: #3f8444; }
 .plot path { stroke: #553a28; stroke-width: 60; }
+.outgrown, .outgrowing { margin-top: -3px; font-size: 0.78rem; line-height: 1.2; white-space: normal; }
+.outgrowing { color: #9a3f12; }
 .likeness { margin-left: auto; font-size: 0.8rem; color: #715a44; font-variant-numeric: tabular-nums; }
 .likeness b { font-size: 1rem; line-height: 1; color: var(--ink); }
 .gauge { flex: 1; position: relative; height: 9px; margin: 4px 0; border-radius: 9px; background: #e8dcc3; }

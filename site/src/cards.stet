@@ -3,12 +3,14 @@ import ./lure_handle { LureIcon }
 import ./paint/guides
 import ./rules/game { craving }
 import ./rules/giraffe { Giraffe }
+import ./rules/outgrown
 import ./rules/shapes { Plot }
 import ./session
 import ./words
 
-// The judging is only done again when this changes, and not on every tick.
+// The judging is only done again when these change, and not on every tick.
 live twigs = session.play.grove.twigs
+live growth = session.play.growth
 
 pub view Cards() {
   <div class="cards">
@@ -49,6 +51,8 @@ view GiraffeCard(animal: Giraffe) {
 
 view PlotCard(plot: Plot) {
   live verdict = plot.judge(@twigs)
+  live shortfall = outgrown.shortfall(plot, @twigs, @growth)
+  live warning = outgrown.warning(plot, @twigs, @growth)
   live passing = session.play.site.passing
 
   corners = guides.outline_of(plot.shape).map(point => "{point.x},{-point.y}").join(" ")
@@ -69,5 +73,7 @@ view PlotCard(plot: Plot) {
       <span class="likeness"><b>"{@verdict.likeness()}"</b>"/{@passing}%"</span>
     </div>
     <p class="work">{words.work_left(@verdict)}</p>
+    if @shortfall is some(shortfall) { <p class="outgrown">{words.shortfall(shortfall)}</p> }
+    if @warning is some(warning) { <p class="outgrowing">{words.warning(warning)}</p> }
   </li>
 }

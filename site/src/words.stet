@@ -3,6 +3,7 @@ import ./rules/game { Game, craving }
 import ./rules/giraffe { Giraffe }
 import ./rules/herd { Member }
 import ./rules/journal { Losses }
+import ./rules/outgrown { Shortfall, Warning }
 import ./rules/shapes { Verdict }
 import ./rules/sites { Site }
 
@@ -42,6 +43,14 @@ pub fn doing(play: Game, animal: Giraffe) -> Text {
 
 pub fn work_left(verdict: Verdict) -> Text {
   "{verdict.strays.with_noun("twig", "twigs")} to clear, {verdict.gaps.with_noun("gap", "gaps")}"
+}
+
+pub fn shortfall(lost: Shortfall) -> Text { "{lost.twigs} outgrown, {lost.best_likeness}% at best" }
+
+pub fn warning(ahead: Warning) -> Text {
+  twigs = ahead.twigs.with_noun("twig", "twigs")
+  meals = ahead.meals.with_noun("full meal", "full meals")
+  "Toto will outgrow {twigs}{if ahead.twigs > 1 { ", the first" } else { "" }} after {meals}"
 }
 
 pub fn damage(losses: Losses) -> Text? {

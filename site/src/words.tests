@@ -52,3 +52,7 @@ test "the advice names who is about to wander off, and the next dawn who went hu
   expect advice(play).starts_with("Amara and Toto went hungry")
   expect doing(play, play.herd[2]) == "Too hungry to come for water"
 }
+
+test "a warning of one twig doesn't speak of the first" {
+  expect warning(Warning { twigs: 1, meals: 2 }) == "Toto will outgrow 1 twig after 2 full meals"
+}

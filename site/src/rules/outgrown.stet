@@ -1,7 +1,7 @@
 // The twigs to clear that the calf has grown too tall for, and those that it soon will.
-import ./herd { Growth, Member }
+import ./herd { Growth, Member, full_growth }
 import ./neck { Stand }
-import ./shapes { Plot }
+import ./shapes { Plot, Verdict }
 import ./twig { Twig }
 
 // A neck browses at the same heights wherever it stands.
@@ -33,4 +33,44 @@ pub proof fn others_are_browsed(plot: Plot, twig: Twig, growth: Growth) {
   claim any member: Member {
     member.neck(growth, anywhere).lowest() <= twig.y <= member.neck(growth, anywhere).highest()
   }
+}
+
+// The twigs that are outgrown, and the likeness with every other twig perfect.
+pub data Shortfall { twigs: Size, best_likeness: Int }
+
+pub fn shortfall(plot: Plot, twigs: [Twig], growth: Growth) -> Shortfall? {
+  strays = twigs.count(twig => is_outgrown(plot, twig, growth))
+  if strays == 0 { return none }
+  best = Verdict { ..plot.judge(twigs), strays, gaps: 0 }
+  Shortfall { twigs: strays, best_likeness: best.likeness() }
+}
+
+// The twigs that the calf has yet to outgrow, and the full meals until the first of them goes.
+// The calf grows as night falls, so today's meal is one of those until then.
+pub data Warning { twigs: Size, meals: Int }
+
+pub fn warning(plot: Plot, twigs: [Twig], growth: Growth) -> Warning? {
+  deadlines = twigs.filter_map(twig => meals_left(plot, twig, growth))
+  Warning { twigs: deadlines.size, meals: try deadlines.min() }
+}
+
+// This is none for a twig that's outgrown already, or never will be.
+fn meals_left(plot: Plot, twig: Twig, growth: Growth) -> Int? {
+  // The calf outgrows no leafy twig without warning, and the warning is right to the meal.
+  claim if is_outgrown(plot, twig, growth) {
+    result is none
+  } else {
+    every later: Growth {
+      is_outgrown(plot, twig, later) == (result is some(meals) and later >= growth + meals)
+    }
+  }
+
+  claim if result is some(meals) { 1 <= meals <= full_growth - growth }
+
+  if is_outgrown(plot, twig, growth) { return none }
+  for later in growth + 1..=full_growth {
+    if is_outgrown(plot, twig, later) { return later - growth }
+  }
+
+  none
 }

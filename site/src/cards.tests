@@ -1,0 +1,70 @@
+import test_tabs { BrowserTab, becomes_true, css }
+import ./player { open_game, open_saved, play_day }
+import ./rules/old_saves { idle_until }
+
+with test_tabs
+
+// What a shape's card says below its gauge.
+fn lines(tab: BrowserTab, card: Int = 1) -> List<Text> {
+  tab.texts(css(".plot:nth-child({card}) p"))
+}
+
+test "a new grove warns of the twigs that Toto will outgrow, if it has any" {
+  tab = open_game()
+  expect lines(tab)[1..] == ["Toto will outgrow 8 twigs, the first after 5 full meals"]
+  tab.click("The Gateway")
+  expect lines(tab)[1..] == ["Toto will outgrow 6 twigs, the first after 6 full meals"]
+  tab.click("The Timekeeper")
+  expect lines(tab).size == 1
+}
+
+fn expect_umbrella(tab: BrowserTab, expected: List<Text>) {
+  expect lines(tab)[0].starts_with("82 twigs to clear") and lines(tab)[1..] == expected
+}
+
+test "the card follows Toto's growth from night to night, and back with Undo" {
+  set_time_limit(5m)
+  tab = open_saved(idle_until(:shade, 5))
+  tab.click("Fast")
+  expect_umbrella(tab, ["Toto will outgrow 8 twigs, the first after 1 full meal"])
+
+  // Today's meal counts until night falls, even once it's eaten.
+  tab.click("Start day 5")
+  expect becomes_true(15s, () => tab.texts(css(".count"))[2] == "8/8")
+  expect_umbrella(tab, ["Toto will outgrow 8 twigs, the first after 1 full meal"])
+  expect becomes_true(15s, () => tab.is_visible("Start day 6"))
+  expect_umbrella(tab, [
+    "4 outgrown, 95% at best",
+    "Toto will outgrow 4 twigs, the first after 1 full meal",
+  ])
+
+  seventh: List<Text> = [
+    "6 outgrown, 92% at best",
+    "Toto will outgrow 2 twigs, the first after 1 full meal",
+  ]
+  play_day(tab)
+  expect_umbrella(tab, seventh)
+  play_day(tab)
+  expect_umbrella(tab, ["8 outgrown, 90% at best"])
+  tab.click("Undo")
+  expect_umbrella(tab, seventh)
+}
+
+test "each of the skyline's cards has its own figures, and they all fit" {
+  set_time_limit(120s)
+  tab = open_saved(idle_until(:skyline, 6))
+  expect lines(tab, card: 1)[1..]
+    == ["1 outgrown, 98% at best", "Toto will outgrow 7 twigs, the first after 1 full meal"]
+  expect lines(tab, card: 2)[1..]
+    == ["3 outgrown, 95% at best", "Toto will outgrow 3 twigs, the first after 1 full meal"]
+  expect lines(tab, card: 3).size == 1
+
+  for width in [390, 1100, 1440] {
+    tab.resize(width, 800)
+    for box in ["html", ".plot:first-child", ".plot:nth-child(2)"] {
+      expect not tab.overflows_horizontally(css(box))
+    }
+  }
+
+  expect tab.bounding_box(css("main")).height <= 800.0
+}
