@@ -27,3 +27,48 @@ test "on a phone, a marker leads to the salt, and a wide window has none" {
   wait(500ms)
   expect tab.count(css(".marker")) == 0
 }
+
+// Each handle is either in view with no marker, or has one that can be seen at the edge it's past.
+fn expect_lures_to_be_found(tab: BrowserTab) {
+  wait(500ms)
+  shown = tab.bounding_box(css(".window"))
+  for lure in ["water", "salt"] {
+    handle = tab.bounding_box(css("#{lure}"))
+    middle = handle.x + handle.width / 2.0 - shown.x
+    marker = css(".marker.lure-{lure}")
+    is_out_of_view = middle < 0.0 or middle > shown.width
+    expect tab.is_visible(marker) == is_out_of_view
+    if is_out_of_view {
+      box = tab.bounding_box(marker)
+      gap = if middle < 0.0 { box.x - shown.x } else { shown.x + shown.width - box.x - box.width }
+      expect 0.0 <= gap <= 10.0 and box.overlaps(shown)
+      expect tab.bounding_boxes(css(".marker, .tag")).count(other => other.overlaps(box)) == 1
+    }
+  }
+}
+
+test "however a lure or the picture moves, both lures can be found" {
+  set_time_limit(5m)
+  tab = open_game()
+  tab.resize(390, 800)
+  tab.click(each("First Shade", "The Gateway", "The Long Skyline"))
+  expect_lures_to_be_found(tab)
+  for (lure, key) in [("salt", "end"), ("water", "end"), ("salt", "home"), ("water", "home")] {
+    tab.press_in(css("#{lure}"), key)
+    expect_lures_to_be_found(tab)
+    for pixels in [-700.0, 130.0, 700.0] {
+      scroll(tab, pixels)
+      expect_lures_to_be_found(tab)
+    }
+  }
+
+  for button in ["Replant", "Undo", "Show the water", "Replant"] {
+    tab.click(button)
+    expect_lures_to_be_found(tab)
+  }
+
+  for width in [600, 320, 900] {
+    tab.resize(width, 800)
+    expect_lures_to_be_found(tab)
+  }
+}
