@@ -26,6 +26,9 @@ Each day one giraffe wants salt and two want water, and a colored fan shows what
 to reach. Start the day, and have them eat what's outside the dotted line. You can pause, and move a
 lure at any time. You win at a dusk when every shape is at its mark and all three giraffes are full.
 
+On a narrow screen the picture scrolls sideways. While the middle of a lure's handle is out of view,
+a marker shows at that edge. Pressing it scrolls to the handle and gives that the focus.
+
 As Toto grows, he gets too tall for the lowest twigs. A twig is **outgrown** when it has leaves, is
 to be cleared, and is lower than any giraffe now browses. It still counts against the likeness. It
 never gets a red cross, and has a gray square whenever the dotted line is shown. A shape's card says

@@ -89,6 +89,22 @@ button[aria-pressed="true"]:not(.primary) { background: #ecd3a0; }
   .frame { justify-self: center; width: min(100%, max(1008px, (100dvh - 262px) * 2.4)); }
 }
 
+/* The markers stay above the handles, and each has its own height, as both may be at one edge. */
+.frame .marker {
+  position: absolute;
+  bottom: 22%;
+  gap: 4px;
+  padding-inline: 10px;
+  border-radius: 99px;
+  background: var(--lure);
+  color: white;
+  font-size: 0.82rem;
+}
+
+.marker.lure-salt { margin-bottom: 48px; }
+.marker-left { left: 4px; flex-direction: row-reverse; }
+.marker-right { right: 4px; }
+
 /* The banner lies along the grass, so that it hides none of the skyline. */
 .triumph {
   position: absolute;

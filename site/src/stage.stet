@@ -1,6 +1,7 @@
 // The canvas, and the loop that keeps it moving.
 import browser
 import ./lure_handle { LureHandle }
+import ./lure_marker { LureMarker }
 import ./paint/scene { Scene, Viewing }
 import ./paint/scenery
 import ./rules/game { Lure }
@@ -27,6 +28,9 @@ pub view Stage() {
       }
     </div>
   </div>
+  if session.play.phase != :triumph {
+    for lure in Lure.all { <LureMarker lure={lure}/> }
+  }
 }
 
 fn animate(canvas: HTMLCanvasElement) {
