@@ -11,14 +11,6 @@ It's written in Stet, whose pages are experimental. It has only been tried in Ch
     stet test           # runs the tests, which need Node 22.15 or later, and Chromium
     stet release        # writes the site to site/dist
 
-## Open questions
-
-The spec doesn't settle these.
-
-- **Should Replant ask first?** It doesn't, and only Undo brings the old grove back. So a reload or a
-  visit to another grove makes it final. Undo has no Redo either.
-- **Should the keys have a finer step?** They move a lure by 20 cm or 2 m, and a drag by a pixel.
-
 ## How to play
 
 At dawn, drag the **water** and the **salt** along the ground, or move them with the arrow keys.
@@ -37,7 +29,8 @@ outgrow, and after how many full meals the first goes, counting today's until ni
 
 **How to play** on the page has a key to the leaves, and the keyboard's shortcuts. **Undo** takes
 back up to 30 days or replantings, until you reload, go to another grove or play this one in
-another tab. The camera saves a postcard.
+another tab. Replant doesn't ask first, and there's no Redo. The keys move a lure by 20 cm, or by 2 m
+with Shift, and have no finer step. The camera saves a postcard.
 
 Each grove is saved in the browser, lures and all, except between dawn and dusk. So a day that you
 leave half played begins again. If another tab plays the same grove, this one drops what it was
@@ -89,7 +82,14 @@ can change it by, including any that's added later.
 - **A record comes only from a win in that grove.** Noting a won game in the journal always counts
   it, and noting any game never loses a record or makes one worse.
 - **The journal doesn't lose a grove.** A tab can't replace a saved game that it hasn't seen, and a
-  saved game that fits the grove's trees is the one that's opened.
+  saved game that isn't damaged is the one that's opened.
+- **A damaged grove costs only itself.** Once a damaged save has been split into its groves, every
+  record and every undamaged game is kept, and just the groves that were dropped are added to the
+  notice. Only dismissing it clears that. Splitting the text and telling what's damaged are only tested.
+- **A lure is always where a player could put it.** A saved one is checked as it's read.
+- **No giraffe can reach an outgrown twig,** from any stand, now or when Toto is older. Every other
+  twig to clear, up to Juma's 5.85 m, is at a height that one of them browses. That none is higher
+  is only tested. For each leafy twig, the count of full meals until it's outgrown is exact.
 
 Where those proofs stop:
 
@@ -97,9 +97,10 @@ Where those proofs stop:
   don't rule out a panic, and indexes and ranges that aren't proved are checked at run time.
 - They're about one game or one journal. Undo, Replant and going to another grove swap the whole
   game for another. The rules about records and saved games are proved of `Journal.note`, which is
-  the only way to change a journal today. Of a new method, only "no record is lost" would be proved.
-- The compiler checks that only `session.save` writes to the browser's storage, but what it writes,
-  and when, is only tested. If two tabs save within a few milliseconds, one save may be lost.
+  the only method that changes them today. Of a new one, only "no record is lost" would be proved.
+- The compiler checks that only three functions in session.stet write to the browser's storage, but
+  what they write, and when, is only tested. If two tabs save within a few milliseconds, one save
+  may be lost.
 - They say nothing of what's drawn. That each giraffe gets its turn in every tick, and gets to its
   food before dusk, is only tested.
 
@@ -119,6 +120,10 @@ These are **only tested**:
   painted at its present size, and that a giraffe's mouth is at the leaves that it bites.
 - Saving, with two tabs or a full browser too. After every event of every page test, the save has to
   match the game, unless a day or a lure's move is under way.
+- That no save makes the page panic. A test puts extreme values in each kind of number that a game
+  has, and plays a day of whatever opens. Others draw slips in a grove's text.
+- The notice, the copy of a damaged text, the gray squares and the crosses, a card's totals of
+  outgrown twigs and its best likeness, and the markers for lures that are out of view.
 
 A referee with its own plain copy of the rules for bites and nights checks every twig after every
 tick. It watches 22 days of each grove, and drawn lure moves in drawn groves, with a calf of any size.
