@@ -2,7 +2,8 @@
 
 A game in a web page. You shape an acacia grove with nothing but the appetites of three giraffes:
 Juma is tall, Amara is middling and Toto is a calf. The trees fight back with thorns and bitter
-leaves. There are four groves: an umbrella, an arch, an hourglass, and a skyline of all three.
+leaves. There are five groves: an umbrella, an arch, an hourglass, a skyline of all three, and
+My Skyline, which you design.
 
 It's written in Stet, whose pages are experimental. It has only been tried in Chromium.
 
@@ -19,7 +20,8 @@ to reach. Start the day, and have them eat what's outside the dotted line. You c
 lure at any time. You win at a dusk when every shape is at its mark and all three giraffes are full.
 
 On a narrow screen the picture scrolls sideways. While the middle of a lure's handle is out of view,
-a marker shows at that edge. Pressing it scrolls to the handle and gives that the focus.
+a marker shows under the picture at that edge, clear of the crowns and the handles. Pressing it
+scrolls to the handle and gives that the focus.
 
 As Toto grows, he gets too tall for the lowest twigs. A twig is **outgrown** when it has leaves, is
 to be cleared, and is lower than any giraffe now browses. It still counts against the likeness. It
@@ -46,6 +48,37 @@ add up or its twigs aren't the grove's, or if it's from the middle of a day. So 
 where no player could put it, without one giraffe of each size, with a giraffe stretching to a twig
 that isn't there, or with a count of days or leaves that's negative or over 2^56. Other edits by
 hand go unnoticed.
+
+## My Skyline
+
+A **plan** is a row of pieces and a mark, from 50% to 100% in steps of 5. A piece is a wild tree, an
+umbrella, an hourglass, an arch (two trees) or an own shape. A plan is **allowed** if its row has 2
+to 6 trees, with a wild tree and a shape, and each own shape has a twig to clear. Nothing promises
+that it can be won.
+
+An **own shape** has the hourglass's tree, and its outline from 590 cm up. Below that you set its
+half-width at 80, 190, 300, 410 and 520 cm, each from 0 to 300 in steps of 20. Straight lines join
+these, and the bottom is flat.
+
+The first trunk stands at 420. An arch's trunks are 480 apart, and other neighbors 720. The grove
+ends 420 after the last trunk, and if that's under 2400, the row is centered in 2400. The water
+starts 200 right of the first wild trunk, and the salt 170 left of the last. A row always gives the
+same trees. The **first plan** is umbrella, wild, arch, wild, hourglass at 75%, and plays exactly as
+The Long Skyline does.
+
+**Plan** pauses the day and opens the planner. While the plan there isn't allowed, it says why, and
+Plant and Share are disabled. Cancel changes nothing. **Plant** opens My Skyline at day 1 with that
+plan, and Undo brings back the earlier plan and game. Planting the plan that's already there keeps
+its game, and Replant keeps the plan.
+
+Each plan has its own record. Two plans are the same only if their pieces, order, widths and mark
+all are. The planner shows the record of the plan that's being edited, and the grove's button that
+of the one that's planted. If My Skyline's save is damaged, it starts again with its plan, or with
+the first plan if the plan itself is damaged.
+
+**Share** shows and copies a link that holds the plan alone. Opening one shows that plan in the
+planner, and changes no game until Plant. After Plant or Cancel, a reload doesn't offer it again. A
+link that's cut short, or holds no allowed plan, says so and changes nothing.
 
 ## The rules
 
