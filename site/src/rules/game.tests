@@ -1,5 +1,7 @@
+import codec
 import json
 import random
+import sha256
 import ./keeper
 import ./referee { Referee }
 import ./twig { Twig }
@@ -217,4 +219,21 @@ test "a giraffe's menu has what it could reach by shuffling at its lure, and wou
     Twig { x: 1200, y: 400, clusters: 0 },
   ]
   expect Game { ..Game(:shade), grove: Grove(twigs), salt: 1000 }.menu(:tall) == [0, 2]
+}
+
+// The start of a hash of the saved form, after the test player's first eight days.
+fn fingerprint(site: Site) -> Text {
+  var play = Game(site)
+  for _ in 0..8 {
+    keeper.place_lures(edit play)
+    keeper.play_day(edit play)
+  }
+
+  codec.hex(sha256.sha256(json.encode(play))[..6])
+}
+
+test "the first four groves play, and are saved, just as they were before there were plans" {
+  set_time_limit(120s)
+  expect [Site.shade, Site.gateway, Site.noon, Site.skyline].map(fingerprint)
+    == ["a6ffa0d9df65", "9bcd4e744c9f", "adfd132b4f3d", "766cf6220497"]
 }
