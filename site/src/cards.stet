@@ -63,7 +63,7 @@ view PlotCard(plot: Plot) {
         <path d={if plot.trees.size == 1 { "M0 0V-600" } else { "M-300 0V-600M300 0V-600" }}/>
         <polygon points={corners}/>
       </svg>
-      <h2>{plot.shape.title}</h2>
+      <h2>{plot.shape.title()}</h2>
     </div>
     <div class="progress">
       <div class="gauge" aria-hidden="true">

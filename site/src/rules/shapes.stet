@@ -4,10 +4,20 @@ import ./twig { Twig }
 // A twig this close to an outline isn't judged, since giraffes are blunt tools.
 const leeway = 28
 
-pub table Shape | title: Str {
-  umbrella      | "Umbrella"
-  hourglass     | "Hourglass"
-  arch          | "Arch"
+// The heights at which the player sets an own shape's half-width, from the ground up.
+pub const own_heights = [80, 190, 300, 410, 520]
+pub type HalfWidths = [Int; 5]
+
+// From this height up, an own shape is the hourglass.
+const own_crown = 590
+
+pub type Shape = umbrella | hourglass | arch | own(HalfWidths)
+
+pub table Shape.title(self) -> Str {
+  :umbrella  => "Umbrella"
+  :hourglass => "Hourglass"
+  :arch      => "Arch"
+  :own(_)    => "Own shape"
 }
 
 // The right half of each outline, as (distance from the middle, height). The left half mirrors it.
@@ -50,6 +60,9 @@ pub fn Shape.half_outline(self) -> List<(Int, Int)> {
     :umbrella => umbrella_half
     :hourglass => hourglass_half
     :arch => arch_half
+    :own(half_widths) => [(0, own_heights[0])]
+      + List.filled_by(own_heights.size, i => (half_widths[i], own_heights[i]))
+      + hourglass_half.filter(((_, height)) => height >= own_crown)
   }
 }
 

@@ -20,6 +20,26 @@ test "an arch has two legs and a span, with air between them" {
   expect not plot.contains(1000, 500) and not plot.contains(850, 150)
 }
 
+test "an own shape has a flat bottom, straight sides between its widths, and the hourglass's top" {
+  expect Shape.own([100, 300, 0, 20, 200]).half_outline() == [
+    (0, 80),
+    (100, 80),
+    (300, 190),
+    (0, 300),
+    (20, 410),
+    (200, 520),
+    (290, 590),
+    (230, 680),
+    (130, 730),
+    (0, 745),
+  ]
+
+  // Halfway from 80 to 190 up, it's 200 to either side.
+  plot = plot_of(:own([100, 300, 0, 20, 200]))
+  expect plot.contains(1199, 135) and plot.contains(801, 135) and plot.contains(1000, 80)
+  expect not plot.contains(1201, 135) and not plot.contains(1000, 79)
+}
+
 test "likeness is the share cleared times the share kept, and ignores other trees" {
   (high, low) = (Twig { x: 1000, y: 600 }, Twig { x: 1000, y: 200 })
   twigs = List.filled(3, high)
@@ -62,12 +82,15 @@ fn winds_round(shape: Shape, x: F64, y: F64) -> Bool {
 }
 
 test "the judge and the dotted line agree, to within two centimeters of the line" {
-  plot = plot_of(each(Shape.all))
+  plot = plot_of(
+    each<Shape>(:umbrella, :hourglass, :arch, :own([300, 0, 300, 0, 300]), :own([0, 0, 20, 300, 0]))
+  )
   for x in -560..=560 by 14 {
     for y in 0..800 by 11 {
-      near = [(-2.0, -2.0), (-2.0, 2.0), (2.0, -2.0), (2.0, 2.0)]
+      // An own shape can taper to a sliver that passes between the four corners.
+      near = [(-2.0, -2.0), (-2.0, 2.0), (2.0, -2.0), (2.0, 2.0), (0.0, 0.0)]
       inside = near.count(((dx, dy)) => winds_round(plot.shape, F64(x) + dx, F64(y) + dy))
-      if inside is 0 | 4 { expect plot.contains(1000 + x, y) == (inside == 4) }
+      if inside is 0 | 5 { expect plot.contains(1000 + x, y) == (inside == 5) }
     }
   }
 }
