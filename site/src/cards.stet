@@ -53,7 +53,7 @@ view PlotCard(plot: Plot) {
   live verdict = plot.judge(@twigs)
   live shortfall = outgrown.shortfall(plot, @twigs, @growth)
   live warning = outgrown.warning(plot, @twigs, @growth)
-  live passing = session.play.site.passing
+  live passing = session.play.site.passing()
 
   corners = guides.outline_of(plot.shape).map(point => "{point.x},{-point.y}").join(" ")
 

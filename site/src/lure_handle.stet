@@ -17,7 +17,7 @@ pub view LureHandle(lure: Lure) {
   var grip: (Int, Int)? = none
 
   live place = session.play.place_of(lure)
-  live width = session.play.site.width
+  live width = session.play.site.width()
   live percent = 100.0 * F64(@place) / F64(@width)
   live is_crowded = 7 * (session.play.water - session.play.salt).abs() < @width
 

@@ -17,7 +17,7 @@ pub action download() {
 
   play = copy session.play
   png = await framed(snapshot(play), play).blob("image/png") else return
-  Files.download(File([png], "{play.site.title}, day {play.day}.png", type: "image/png"))
+  Files.download(File([png], "{play.site.title()}, day {play.day}.png", type: "image/png"))
 }
 
 fn blank_canvas(width: Int, height: Int) -> HTMLCanvasElement {
@@ -51,7 +51,7 @@ fn framed(picture: HTMLCanvasElement, play: Game) -> HTMLCanvasElement {
   baseline = card.height - 30
   pen.fill_style = "#3a2417"
   pen.font = "bold 34px Georgia, serif"
-  pen.fill_text("{play.site.title}, day {play.day}", border, baseline)
+  pen.fill_text("{play.site.title()}, day {play.day}", border, baseline)
   pen.font = "italic 28px Georgia, serif"
   pen.text_align = :right
   pen.fill_text("Topiary by Juma, Amara and Toto", card.width - border, baseline)

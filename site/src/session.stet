@@ -3,7 +3,7 @@ import storage
 import extra/undo
 import ./rules/game { Bite, Game, Lure, ticks_a_second }
 import ./rules/journal { Journal, Losses }
-import ./rules/sites { Site }
+import ./rules/sites { Slot }
 
 const hurried_pace = 3.0
 const days_to_undo = 30
@@ -37,7 +37,7 @@ pub live losses = @saved.value.losses
 
 // Leaving never loses more than a half-played day, or a move that's still being made.
 tested claim if not @is_carrying and @play.settled() is some(kept) {
-  @saved.value.open(@play.site) == kept
+  @saved.value.open(@play.site.slot()) == kept
 }
 
 pub fn move_lure(lure: Lure, x: Int) {
@@ -82,10 +82,10 @@ pub fn start_over() {
   save()
 }
 
-pub fn visit(site: Site) {
-  if site == @play.site { return }
+pub fn visit(slot: Slot) {
+  if slot == @play.site.slot() { return }
   put_lure_down()
-  take_up(@saved.value.open(site))
+  take_up(@saved.value.open(slot))
   save()
 }
 
@@ -100,8 +100,9 @@ fn take_up(take other: Game) {
 // If another tab has saved this grove, this one carries on from there. If the save has been
 // damaged, it starts again, as the notice says.
 fn catch_up() {
-  site = @play.site
-  newest = @saved.value.find(site) else if @losses.has(site) { Game(site) } else { return }
+  slot = @play.site.slot()
+  newest = @saved.value.find(slot)
+    else if @losses.has(slot) { @saved.value.open(slot) } else { return }
   if newest == @seen or newest == @play.settled() { @seen = newest } else { take_up(newest) }
 }
 

@@ -20,7 +20,7 @@ pub view Stage() {
     <div class="stage" id="stage">
       <canvas
         role="img"
-        aria-label="{session.play.site.title}: three giraffes in an acacia grove"
+        aria-label="{session.play.site.title()}: three giraffes in an acacia grove"
         on.mount={await animate(element)}
       ></canvas>
       if session.play.phase != :triumph {

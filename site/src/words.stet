@@ -58,7 +58,7 @@ pub fn damage(losses: Losses) -> Text? {
     return "Your save couldn't be read, so every grove and record had to start again."
   }
 
-  groves = listed(losses.groves.map(site => site.title))
+  groves = listed(losses.groves.map(slot => slot.title))
   match losses.groves.size {
     0 => none
     1 => "{groves} had to start again at day 1, because its save was damaged."

@@ -150,7 +150,7 @@ fn Scene.refresh_trees(edit self, canvas: HTMLCanvasElement, play: Game) {
   @is_stale = false
 }
 
-fn unit_of(site: Site) -> F64 { F64(site.width) / scenery.width }
+fn unit_of(site: Site) -> F64 { F64(site.width()) / scenery.width }
 
 fn use_scenery_frame(pen: Pen) {
   scale = F64(pen.canvas.width) / scenery.width
@@ -160,6 +160,6 @@ fn use_scenery_frame(pen: Pen) {
 // The rules' centimeters, with y pointing up from the ground.
 fn use_grove_frame(pen: Pen, site: Site) {
   width = F64(pen.canvas.width)
-  scale = width / F64(site.width)
+  scale = width / F64(site.width())
   pen.set_transform(scale, 0, 0, -scale, 0, width * scenery.ground / scenery.width)
 }

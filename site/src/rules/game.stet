@@ -46,7 +46,7 @@ pub type Game {
   claim @herd.size == 3 and every place, animal in @herd { Int(animal.member) == place }
 
   // Each lure is where a player could put it.
-  claim margin <= @water <= @site.width - margin and margin <= @salt <= @site.width - margin
+  claim margin <= @water <= @site.width() - margin and margin <= @salt <= @site.width() - margin
 
   // There are no shears. Whatever is done to a game, only a tick's bites or a night changes a tree.
   claim every pub method except [tick] { @day != old @day or identical(@grove, old @grove) }
@@ -89,7 +89,7 @@ pub fn Game.new(site: Site) -> Game {
   claim result.site == site and result.day == 1 and result.phase == :dawn
   claim result.growth == 0 and result.won_on is none and result.grove.meals.total() == 0
 
-  middle = site.width / 2
+  middle = site.width() / 2
   wild = site.wild_trunks()
   Game {
     site,
@@ -117,12 +117,12 @@ pub fn Game.place_of(self, lure: Lure) -> Place {
 pub fn Game.move_lure(edit self, lure: Lure, x: Int) {
   // There are no shears.
   claim identical(@grove, old @grove)
-  claim @place_of(lure) == x.clamp(margin, @site.width - margin)
+  claim @place_of(lure) == x.clamp(margin, @site.width() - margin)
   claim every other: Lure {
     other == lure or @place_of(other) == (old self).place_of(other)
   }
 
-  place = x.clamp(margin, @site.width - margin)
+  place = x.clamp(margin, @site.width() - margin)
   if place == @place_of(lure) { return }
   if lure == :water { @water = place } else { @salt = place }
   day = @day
@@ -158,7 +158,7 @@ pub fn Game.menu(self, member: Member) -> List<Int> {
 }
 
 pub fn Game.is_sculpted(self) -> Bool {
-  @site.plots().all(plot => plot.judge(@grove.twigs).likeness() >= @site.passing)
+  @site.plots().all(plot => plot.judge(@grove.twigs).likeness() >= @site.passing())
 }
 
 pub fn Game.is_everyone_fed(self) -> Bool { Member.all.all(member => @grove.is_fed(member)) }

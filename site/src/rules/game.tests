@@ -4,6 +4,7 @@ import random
 import sha256
 import ./keeper
 import ./referee { Referee }
+import ./sites { Slot }
 import ./twig { Twig }
 
 test "each giraffe has the salt to itself on every third day" {
@@ -113,7 +114,7 @@ test "a game that's left at any time of night settles to the dawn that it would 
 
 test "every grove can be won by a player who only moves the lures at dawn" {
   set_time_limit(120s)
-  var play = Game(each(Site.all))
+  var play = Game(each(Slot.all).first_site())
   while play.phase != :triumph and play.day < 20 {
     keeper.place_lures(edit play)
     keeper.play_day(edit play)
@@ -136,7 +137,7 @@ test "a grove that's left to itself feeds the herd for a month, and sculpts noth
 
 test "whole games keep to the referee's rules, through the win and the nights after it" {
   set_time_limit(120s)
-  var play = Game(each(Site.all))
+  var play = Game(each(Slot.all).first_site())
   var judge = Referee(play)
   while play.day <= 22 {
     if play.won_on is none { keeper.place_lures(edit play) }
@@ -165,19 +166,20 @@ fn worn_grove(site: Site, seed: Int) -> Grove {
 type Step = move(Lure, i16) | place(Lure, u8) | wait(u8) | finish_day
 
 test "however the lures are moved, each bite is the tastiest in reach and is counted once" (
-  site: Site,
+  slot: Slot,
   growth: Growth,
   wear: u8?,
   steps: [Step; 8],
 ) {
   set_time_limit(120s)
+  site = slot.first_site()
   var play = Game { ..Game(site), growth }
   if wear is some(seed) { play.grove = worn_grove(site, seed) }
   var judge = Referee(play)
   for step in steps {
     match step {
       :move(lure, x) => play.move_lure(lure, x)
-      :place(lure, share) => play.move_lure(lure, Int(site.width) * share / 255)
+      :place(lure, share) => play.move_lure(lure, Int(site.width()) * share / 255)
       :wait(ticks) => for _ in 0..ticks { judge.watch(edit play) }
       :finish_day => judge.watch_until_waiting(edit play)
     }

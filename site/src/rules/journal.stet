@@ -1,18 +1,18 @@
 // What's kept between visits: each grove as it last stood, and the fewest days it has been won in.
 import json { Json }
 import ./game { Day, Game }
-import ./sites { Site }
+import ./sites { Site, Slot }
 import ./twig { Twig }
 
 // What damage to a save has cost: the groves that had to start again, or all that it held.
-pub data Losses { groves: List<Site> = [], is_total: Bool = false }
+pub data Losses { groves: List<Slot> = [], is_total: Bool = false }
 pub Losses is Json
 
-pub fn Losses.has(self, site: Site) -> Bool { @is_total or @groves.has(site) }
+pub fn Losses.has(self, slot: Slot) -> Bool { @is_total or @groves.has(slot) }
 
 pub type Journal {
-  pub readonly last_site: Site = :shade,
-  games: Map<Site, Game> = Map(),
+  pub readonly last_site: Slot = :shade,
+  games: Map<Slot, Game> = Map(),
   pub readonly records: Map<Site, Day> = Map(),
   // These are saved too, so that a reload doesn't take the notice away.
   pub readonly losses: Losses = Losses {},
@@ -39,20 +39,21 @@ pub fn Journal.note(edit self, play: Game, seen: Game) {
 
   // Nobody replaces a game that they haven't seen. Short of that the game is kept, and no other
   // grove's is touched.
-  claim if (old self).find(play.site) is some(kept) and kept != seen {
+  claim if (old self).find(play.site.slot()) is some(kept) and kept != seen {
     @games == old @games
   } else {
-    @games.get(play.site) == play
+    @games.get(play.site.slot()) == play
   }
 
-  claim @last_site == play.site
-  claim every site: Site {
-    site == play.site or @games.get(site) == (old @games).get(site)
+  claim @last_site == play.site.slot()
+  claim every other: Slot {
+    other == play.site.slot() or @games.get(other) == (old @games).get(other)
   }
 
-  is_overtaken = @find(play.site) is some(kept) and kept != seen
-  if not is_overtaken { @games[play.site] = play }
-  @last_site = play.site
+  slot = play.site.slot()
+  is_overtaken = @find(slot) is some(kept) and kept != seen
+  if not is_overtaken { @games[slot] = play }
+  @last_site = slot
   days = play.won_on else return
   @records[play.site] = min(days, @records.get(play.site) else days)
 }
@@ -63,31 +64,34 @@ pub fn Journal.dismiss_losses(edit self) {
   @losses = Losses {}
 }
 
-// The game that's kept for a site, unless it can't be carried on with.
-pub fn Journal.find(self, site: Site) -> Game? {
+// The game that's kept in a slot, unless it can't be carried on with.
+pub fn Journal.find(self, slot: Slot) -> Game? {
   // A game that can be carried on with is never passed over.
-  claim match @games.get(site) {
-    some(kept) if kept.site == site and kept.phase is :dawn | :triumph => result
-      == if layout(kept) == layout(Game(site)) and can_go_on(kept) { some(kept) } else { none }
+  claim match @games.get(slot) {
+    some(kept) if kept.site.slot() == slot and kept.phase is :dawn | :triumph => result
+      == if layout(kept) == layout(Game(kept.site)) and can_go_on(kept) { some(kept) } else { none }
     else => result is none
   }
 
-  saved = try @games.get(site)
-  if is_sound(saved, site) { saved } else { none }
+  saved = try @games.get(slot)
+  if is_sound(saved, slot) { saved } else { none }
 }
 
-// The game to carry on with at a site.
-pub fn Journal.open(self, site: Site) -> Game {
+// The game to carry on with in a slot.
+pub fn Journal.open(self, slot: Slot) -> Game {
   // It's never another grove's game, or one that's in the middle of a day.
-  claim result.site == site and result.phase is :dawn | :triumph
-  claim if @find(site) is some(kept) { result == kept }
+  claim result.site.slot() == slot and result.phase is :dawn | :triumph
+  claim if @find(slot) is some(kept) { result == kept }
 
-  @find(site) else Game(site)
+  @find(slot) else Game(slot.first_site())
 }
 
 // Reading a game has already checked its types' ranges and claims, such as where the lures are.
-fn is_sound(play: Game, site: Site) -> Bool {
-  play.site == site and play.is_waiting() and layout(play) == layout(Game(site)) and can_go_on(play)
+fn is_sound(play: Game, slot: Slot) -> Bool {
+  play.site.slot() == slot
+    and play.is_waiting()
+    and layout(play) == layout(Game(play.site))
+    and can_go_on(play)
 }
 
 // What each twig keeps for life.
@@ -113,8 +117,8 @@ fn can_go_on(play: Game) -> Bool {
 
 // A saved journal whose games are still text, so that each can be read by itself.
 data Pages {
-  last_site: Site = :shade,
-  games: Map<Site, json.RawJson> = Map(),
+  last_site: Slot = :shade,
+  games: Map<Slot, json.RawJson> = Map(),
   records: Map<Site, Day> = Map(),
   losses: Losses = Losses {},
 }
@@ -124,7 +128,7 @@ Pages is Json
 // A save that has no damage.
 pub fn intact(text: Str) -> Journal? {
   whole = try json.try_decode<Journal>(text)
-  if whole.games.all((site, play) => is_sound(play, site)) { whole } else { none }
+  if whole.games.all((slot, play) => is_sound(play, slot)) { whole } else { none }
 }
 
 // All that can be read of a save.
@@ -136,30 +140,30 @@ pub fn from_text(text: Str) -> Journal {
   pages.mended()
 }
 
-fn Pages.game(self, site: Site) -> Game? {
-  play = try json.try_decode<Game>((try @games.get(site)).text())
-  if is_sound(play, site) { play } else { none }
+fn Pages.game(self, slot: Slot) -> Game? {
+  play = try json.try_decode<Game>((try @games.get(slot)).text())
+  if is_sound(play, slot) { play } else { none }
 }
 
 fn Pages.mended(self) -> Journal {
   // Damage to a grove costs no record and no other grove.
   claim result.records == @records and result.last_site == @last_site
-  claim every site: Site { result.games.get(site) == @game(site) }
+  claim every slot: Slot { result.games.get(slot) == @game(slot) }
 
   // No grove starts again without a word, and none is named that didn't.
   claim result.losses.is_total == @losses.is_total
-  claim every site: Site {
-    result.losses.groves.has(site)
-      == (@losses.groves.has(site) or (@games.has(site) and not result.games.has(site)))
+  claim every slot: Slot {
+    result.losses.groves.has(slot)
+      == (@losses.groves.has(slot) or (@games.has(slot) and not result.games.has(slot)))
   }
 
-  var games = Map<Site, Game>()
-  for site in Site.all {
-    if @game(site) is some(play) { games[site] = play }
+  var games = Map<Slot, Game>()
+  for slot in Slot.all {
+    if @game(slot) is some(play) { games[slot] = play }
   }
 
   groves =
-    Site.all.filter(site => @losses.groves.has(site) or (@games.has(site) and not games.has(site)))
+    Slot.all.filter(slot => @losses.groves.has(slot) or (@games.has(slot) and not games.has(slot)))
   Journal { last_site: @last_site, games, records: @records, losses: Losses { ..@losses, groves } }
 }
 
@@ -167,7 +171,7 @@ fn Pages.mended(self) -> Journal {
 // trusted, so its ends are found by what the page writes on either side of it.
 fn without_garbled_games(text: Str) -> Text {
   (games, some(_)) = text.cut_text(`]],"records":`) else return text
-  openings = Site.all.map(site => "[\"{site.name}\",")
+  openings = Slot.all.map(slot => "[\"{slot.name}\",")
   var mended = Text(text)
   for opening in openings {
     (_, some(rest)) = games.cut_text(opening) else continue

@@ -66,25 +66,25 @@ test "a saved game that hasn't one giraffe of each size can't be read" {
 
 // Each differs from a new game, so that starting it again would show.
 fn four_games() -> List<Game> {
-  var games = Site.all.map(site => Game(site))
+  var games = Slot.all.map(slot => Game(slot.first_site()))
   for edit play in games { play.move_lure(:water, 900) }
   games
 }
 
-fn expect_others_to_outlast(site: Site, damaged: Str) {
+fn expect_others_to_outlast(slot: Slot, damaged: Str) {
   games = four_games()
-  journal = from_text(save_with(games, site, damaged))
+  journal = from_text(save_with(games, slot, damaged))
   expect journal.last_site == :gateway and journal.records.get(:shade) == 3
-  expect games.all(play => play.site == site or journal.open(play.site) == play)
-  is_lost = journal.find(site) is none
-  expect journal.losses == Losses { groves: if is_lost { [site] } else { [] } }
+  expect games.all(play => play.site.slot() == slot or journal.open(play.site.slot()) == play)
+  is_lost = journal.find(slot) is none
+  expect journal.losses == Losses { groves: if is_lost { [slot] } else { [] } }
 }
 
 test "a save of the old page opens as it was, however it's spaced" {
   games = four_games()
   text = save_with(games, :shade, json.encode(games[0]))
   journal = from_text(if each(true, false) { json.pretty(text) } else { text })
-  expect Site.all.map(site => journal.open(site)) == games and journal.losses == Losses {}
+  expect Slot.all.map(slot => journal.open(slot)) == games and journal.losses == Losses {}
 }
 
 test "losses add up from one damaged save to the next" {
@@ -96,7 +96,7 @@ test "losses add up from one damaged save to the next" {
 
 test "no value in place of a grove's game costs another grove or a record" (value: json.Sample) {
   set_time_limit(120s)
-  for site in Site.all { expect_others_to_outlast(site, value.tree().json()) }
+  for slot in Slot.all { expect_others_to_outlast(slot, value.tree().json()) }
 }
 
 table Typo | text: Str {
@@ -112,15 +112,15 @@ table Typo | text: Str {
 
 // The place counts from the end, where a game has everything but its twigs.
 test "no slip in a grove's text costs another grove or a record" (
-  site: Site,
+  slot: Slot,
   place: u16,
   lost: u8,
   typo: Typo,
 ) {
   set_time_limit(120s)
-  text = json.encode(four_games()[Int(site)])
+  text = json.encode(four_games()[Int(slot)])
   end = text.size - place % text.size
-  expect_others_to_outlast(site, text[..max(end - lost, 0)] + typo.text + text[end..])
+  expect_others_to_outlast(slot, text[..max(end - lost, 0)] + typo.text + text[end..])
 }
 
 test "a game that reads well but can't be carried on with is named as lost" {
@@ -141,12 +141,12 @@ test "a game that reads well but can't be carried on with is named as lost" {
 
 test "nothing that play saves is taken for damage" {
   set_time_limit(120s)
-  var play = Game(each(Site.all))
+  var play = Game(each(Slot.all).first_site())
   var journal = Journal()
   for _ in 0..5 {
     keeper.place_lures(edit play)
     keeper.play_day(edit play)
-    journal.note(play, journal.open(play.site))
-    expect from_text(json.encode(journal)) == journal and journal.find(play.site) == play
+    journal.note(play, journal.open(play.site.slot()))
+    expect from_text(json.encode(journal)) == journal and journal.find(play.site.slot()) == play
   }
 }

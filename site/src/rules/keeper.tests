@@ -18,7 +18,7 @@ fn twig_values(play: Game) -> List<Int> {
   var values = List.filled(play.grove.twigs.size, 0)
   for plot in play.site.plots() {
     verdict = plot.judge(play.grove.twigs)
-    gain = if verdict.likeness() >= play.site.passing + 3 { 100 } else { 1000 }
+    gain = if verdict.likeness() >= play.site.passing() + 3 { 100 } else { 1000 }
     for index, twig in play.grove.twigs {
       match plot.wish(twig) {
         :bare => values[index] = gain / verdict.outside
@@ -42,7 +42,7 @@ pub fn place_lures(edit play: Game) {
   for lure in Lure.all {
     followers = Member.all.filter(member => craving(member, play.day) == lure)
     var best = margin, best_worth = Int.min_value()
-    for x in margin..play.site.width - margin by 40 {
+    for x in margin..play.site.width() - margin by 40 {
       play.move_lure(lure, x)
       total = followers.sum(member => worth(play, member, values))
       if total > best_worth { (best, best_worth) = (x, total) }

@@ -2,7 +2,7 @@
 import json
 import ./game { Game }
 import ./keeper
-import ./sites { Site }
+import ./sites { Site, Slot }
 
 // The dawn of a day, with the lures never moved.
 pub fn idle_until(site: Site, day: Int) -> Game {
@@ -17,18 +17,18 @@ pub fn three_games() -> List<Game> {
 
 // A save with `text` in place of one grove's game. It was last played in The Gateway, and has a
 // record of 3 days in First Shade.
-pub fn save_with(games: [Game], site: Site, text: Str) -> Text {
+pub fn save_with(games: [Game], slot: Slot, text: Str) -> Text {
   entries = games.map(play => {
-    "[\"{play.site.name}\",{if play.site == site { Text(text) } else { json.encode(play) }}]"
+    "[\"{play.site.slot().name}\",{if play.site.slot() == slot { Text(text) } else { json.encode(play) }}]"
   })
 
   `{"last_site":"gateway","games":[` + entries.join(",") + `],"records":[["shade",3]]}`
 }
 
 // The save of the three games, with a piece of one's text replaced.
-pub fn edited(site: Site, was: Str, now: Str) -> Text {
+pub fn edited(slot: Slot, was: Str, now: Str) -> Text {
   games = three_games()
-  text = json.encode(games[Int(site)])
+  text = json.encode(games[Int(slot)])
   expect text.contains(was)
-  save_with(games, site, text.replace(was, now))
+  save_with(games, slot, text.replace(was, now))
 }

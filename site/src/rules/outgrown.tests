@@ -1,7 +1,7 @@
-import ./sites { Site }
+import ./sites { Site, Slot }
 
 test "every twig to clear is either outgrown or at a height that's browsed, and never both" {
-  (site, growth) = (each(Site.all), each(0..=full_growth))
+  (site, growth) = (each(Slot.all).first_site(), each(0..=full_growth))
   necks = Member.all.map(member => member.neck(growth, anywhere))
   for plot in site.plots() {
     for twig in site.plant().filter(twig => plot.is_stray(twig)) {

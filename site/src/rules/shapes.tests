@@ -1,4 +1,4 @@
-import ./sites { Site }
+import ./sites { Slot }
 
 fn plot_of(shape: Shape) -> Plot { Plot { shape, x: 1000, trees: [0] } }
 
@@ -57,7 +57,7 @@ test "a twig on the outline may be leafy or bare" {
 }
 
 test "a wild tree and a bare one score nothing, and a perfect trim scores 100" {
-  site = each(Site.all)
+  site = each(Slot.all).first_site()
   wild = site.plant()
   for plot in site.plots() {
     trimmed = wild.map(twig => Twig { ..twig, clusters: if plot.is_stray(twig) { 0 } else { 1 } })

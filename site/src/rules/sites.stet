@@ -5,15 +5,62 @@ import ./neck { Place }
 import ./shapes { Plot, Shape }
 import ./twig { Twig }
 
-// `passing` is the likeness, in percent, that each of the site's sculptures has to reach.
-pub table Site | title: Str         | width: Place | passing: Int {
-  shade        | "First Shade"      | 2400         | 90
-  gateway      | "The Gateway"      | 2900         | 85
-  noon         | "The Timekeeper"   | 2400         | 80
-  skyline      | "The Long Skyline" | 4200         | 75
+// The trees that a game is played with, and what's asked of them. Each site has its own record.
+pub type Site = shade | gateway | noon | skyline
+pub Site is Json
+
+// A grove as the player picks it. Each has a button, and one saved game.
+pub table Slot | title: Str {
+  shade        | "First Shade"
+  gateway      | "The Gateway"
+  noon         | "The Timekeeper"
+  skyline      | "The Long Skyline"
 }
 
-pub Site is Json
+pub Slot is Json
+
+pub fn Slot.next(self) -> Slot? { Slot.all.get(Int(self) + 1) }
+
+// What a slot holds before anything is saved in it.
+pub fn Slot.first_site(self) -> Site {
+  claim result.slot() == self
+
+  match self {
+    :shade => :shade
+    :gateway => :gateway
+    :noon => :noon
+    :skyline => :skyline
+  }
+}
+
+pub fn Site.slot(self) -> Slot {
+  match self {
+    :shade => :shade
+    :gateway => :gateway
+    :noon => :noon
+    :skyline => :skyline
+  }
+}
+
+pub fn Site.title(self) -> Text { @slot().title }
+
+pub fn Site.width(self) -> Place {
+  match self {
+    :shade | :noon => 2400
+    :gateway => 2900
+    :skyline => 4200
+  }
+}
+
+// The likeness, in percent, that each of the site's sculptures has to reach.
+pub fn Site.passing(self) -> Int {
+  match self {
+    :shade => 90
+    :gateway => 85
+    :noon => 80
+    :skyline => 75
+  }
+}
 
 // Where each tree stands. One that's in no plot is wild, and is only there to be eaten.
 pub fn Site.trunks(self) -> List<Place> {
@@ -34,7 +81,7 @@ pub fn Site.plots(self) -> List<Plot> {
 }
 
 // No grove is won for nothing, and no mark is beyond a perfect trim.
-claim every site: Site { site.plots().size > 0 and 0 < site.passing <= 100 }
+claim every site: Site { site.plots().size > 0 and 0 < site.passing() <= 100 }
 
 fn Site.plot(self, shape: Shape, trees: [Int]) -> Plot {
   Plot { shape, x: trees.sum(tree => Int(@trunks()[tree])) / trees.size, trees }
@@ -51,8 +98,6 @@ pub fn Site.wild_trunks(self) -> List<Place> {
   found
 }
 
-pub fn Site.next(self) -> Site? { Site.all.get(Int(self) + 1) }
-
 // Twigs grow in staggered rows, and these are how many each row has, from the ground up.
 const round_rows: List<Int> = [6, 9, 10, 11, 10, 11, 10, 11, 10, 9, 8, 5]
 const upright_rows: List<Int> = [8, 9, 8, 9, 10, 9, 10, 9, 10, 11, 10, 9, 8, 5]
@@ -67,7 +112,7 @@ const wild_sweetness = 6
 
 // The same site always has the same trees, so that one attempt can be compared with another.
 pub fn Site.plant(self) -> List<Twig> {
-  var rng = random.new(Int(self))
+  var rng = random.new(Int(@slot()))
   var twigs = List<Twig>()
   for tree, trunk in @trunks() {
     is_wild = @is_wild(tree)

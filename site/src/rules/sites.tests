@@ -4,7 +4,7 @@ import ./neck { Stand }
 const anywhere = Stand { x: 0, facing: :right }
 
 test "every twig that has to go is within the height of some giraffe's reach" {
-  site = each(Site.all)
+  site = each(Slot.all).first_site()
   necks = Member.all.map(member => member.neck(0, anywhere))
   for plot in site.plots() {
     for twig in site.plant().filter(twig => plot.is_stray(twig)) {
@@ -14,7 +14,7 @@ test "every twig that has to go is within the height of some giraffe's reach" {
 }
 
 test "every tree has buds that are too high to be eaten, so none can be killed" {
-  site = each(Site.all)
+  site = each(Slot.all).first_site()
   top = Member.tall.neck(0, anywhere).highest()
   for tree in 0..site.trunks().size {
     expect site.plant().any(twig => twig.tree == tree and twig.y > top)

@@ -43,7 +43,7 @@ pub fn patch(site: Site, lure: Place) -> List<Stand> {
 // The stands that a giraffe considers once it has given up on its lure.
 pub fn everywhere(site: Site) -> List<Stand> {
   var stands = List<Stand>()
-  for x in roaming_step..site.width by roaming_step {
+  for x in roaming_step..site.width() by roaming_step {
     stands.push(Stand { x, facing: facing_at(site, x) })
   }
 
