@@ -1,4 +1,5 @@
 // The shapes to sculpt, and how a tree is judged against one.
+import ./neck { Place }
 import ./twig { Twig }
 
 // A twig this close to an outline isn't judged, since giraffes are blunt tools.
@@ -68,6 +69,11 @@ pub fn Shape.half_outline(self) -> List<(Int, Int)> {
 
 // A shape that's to be made at a place in the grove, from the trees that stand there.
 pub data Plot { shape: Shape, x: Int, trees: List<Int> }
+
+// It's centered on its trees, which are indexes into `trunks`.
+pub fn Plot.new(shape: Shape, trees: [Int], trunks: [Place]) -> Plot {
+  Plot { shape, x: trees.sum(tree => Int(trunks[tree])) / trees.size, trees }
+}
 
 // Whether a point is inside the outline, which is so if a ray outward from it crosses the outline
 // an odd number of times.

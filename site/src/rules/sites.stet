@@ -84,7 +84,7 @@ pub fn Site.plots(self) -> List<Plot> {
 claim every site: Site { site.plots().size > 0 and 0 < site.passing() <= 100 }
 
 fn Site.plot(self, shape: Shape, trees: [Int]) -> Plot {
-  Plot { shape, x: trees.sum(tree => Int(@trunks()[tree])) / trees.size, trees }
+  Plot(shape, trees, @trunks())
 }
 
 fn Site.is_wild(self, tree: Int) -> Bool { not @plots().any(plot => plot.trees.has(tree)) }

@@ -1,0 +1,78 @@
+// The player's designs for My Skyline, and where their trees stand.
+import json { Json }
+import ./neck { Place }
+import ./shapes { HalfWidths, Plot, Shape }
+
+pub type Piece = wild | umbrella | hourglass | arch | own(HalfWidths)
+pub Piece is Json
+
+pub fn Piece.shape(self) -> Shape? {
+  match self {
+    :wild => none
+    :umbrella => Shape.umbrella
+    :hourglass => Shape.hourglass
+    :arch => Shape.arch
+    :own(half_widths) => Shape.own(half_widths)
+  }
+}
+
+pub fn Piece.tree_count(self) -> Int {
+  if self == :arch { 2 } else { 1 }
+}
+
+// `mark` is the likeness, in percent, that each shape has to reach. A plan may be one that isn't
+// allowed, since the planner draws those too. It's a game that can't have one.
+pub data Plan { row: List<Piece>, mark: Int }
+pub Plan is Json
+
+pub const first_plan = Plan { row: [:umbrella, :wild, :arch, :wild, :hourglass], mark: 75 }
+
+const verge = 420
+const arch_gap = 480
+const neighbor_gap = 720
+const least_width = 2400
+
+pub fn Plan.tree_count(self) -> Int { @row.sum(piece => piece.tree_count()) }
+
+// From a piece's first trunk to the next piece's.
+fn Piece.stride(self) -> Int {
+  if self == :arch { arch_gap + neighbor_gap } else { neighbor_gap }
+}
+
+// From the first trunk to the last.
+fn Plan.span(self) -> Int { @row.sum(piece => piece.stride()) - neighbor_gap }
+
+pub fn Plan.width(self) -> Place { max(@span() + 2 * verge, least_width) }
+
+pub fn Plan.trunks(self) -> List<Place> {
+  // There's room beside every tree for the lures, and for a giraffe in its shade.
+  claim every trunk in result { 420 <= trunk <= @width() - 420 }
+
+  var found = List<Place>()
+  var x = (@width() - @span()) / 2
+  for piece in @row {
+    found.push(x)
+    if piece == :arch { found.push(x + arch_gap) }
+    x += piece.stride()
+  }
+
+  found
+}
+
+// The plot of the piece at a place in the row, or none for a wild tree.
+pub fn Plan.plot_at(self, place: Int) -> Plot? {
+  piece = @row[place]
+  shape = try piece.shape()
+  first = @row[..place].sum(earlier => earlier.tree_count())
+  trees = List.filled_by(piece.tree_count(), i => first + i)
+  Plot(shape, trees, @trunks())
+}
+
+pub fn Plan.plots(self) -> List<Plot> {
+  var found = List<Plot>()
+  for place in 0..@row.size {
+    if @plot_at(place) is some(plot) { found.push(plot) }
+  }
+
+  found
+}
