@@ -1,6 +1,8 @@
 import test_tabs { BrowserTab, becomes_true, css }
 import ./player { open_game, open_saved, play_day }
 import ./rules/old_saves { idle_until }
+import ./rules/plans { first_plan }
+import ./rules/sites { Site }
 
 with test_tabs
 
@@ -52,7 +54,7 @@ test "the card follows Toto's growth from night to night, and back with Undo" {
 
 test "each of the skyline's cards has its own figures, and they all fit" {
   set_time_limit(120s)
-  tab = open_saved(idle_until(:skyline, 6))
+  tab = open_saved(idle_until(each<Site>(:skyline, :planned(first_plan)), 6))
   expect lines(tab, card: 1)[1..]
     == ["1 outgrown, 98% at best", "Toto will outgrow 7 twigs, the first after 1 full meal"]
   expect lines(tab, card: 2)[1..]

@@ -14,7 +14,7 @@ pub view GrovePicker() {
         on.click={session.visit(slot)}
       >
         {slot.title}
-        if session.records.get(slot.first_site()) is some(days) {
+        if session.records.get(session.site_in(slot)) is some(days) {
           <small class="record"><Icon name={icons.award}/>{days.with_noun("day", "days")}</small>
         }
       </button>

@@ -3,7 +3,7 @@ import storage
 import extra/undo
 import ./rules/game { Bite, Game, Lure, ticks_a_second }
 import ./rules/journal { Journal, Losses }
-import ./rules/sites { Slot }
+import ./rules/sites { Site, Slot }
 
 const hurried_pace = 3.0
 const days_to_undo = 30
@@ -39,6 +39,8 @@ pub live losses = @saved.value.losses
 tested claim if not @is_carrying and @play.settled() is some(kept) {
   @saved.value.open(@play.site.slot()) == kept
 }
+
+pub fn site_in(slot: Slot) -> Site { @saved.value.site_in(slot) }
 
 pub fn move_lure(lure: Lure, x: Int) {
   @play.move_lure(lure, x)

@@ -1,8 +1,11 @@
 import json
 import test_tabs { BrowserTab, becomes_true, css, wait }
-import ./player { color_in_grove, is_red, move, open_game, open_saved, place_of, play_day }
+import ./player {
+  color_in_grove, is_red, move, open_game, open_saved, open_text, place_of, play_day,
+}
 import ./rules/grove { Grove }
 import ./rules/keeper
+import ./rules/old_saves { edited }
 import ./rules/twig { Twig }
 
 with test_tabs
@@ -322,4 +325,16 @@ test "a finished shape brings no banner and no record while a giraffe goes hungr
   expect tab.count(css(".finished")) == 1
   expect becomes_true(15s, () => tab.texts(css(".doing")) == List.filled(3, "Went hungry"))
   expect tab.count(css(".triumph")) == 0 and tab.count(css(".record")) == 0
+}
+
+test "a save from before My Skyline opens as it was, and My Skyline starts with the first plan" {
+  set_time_limit(120s)
+  tab = open_text(edited(:gateway, `"day":3`, `"day":3`))
+  expect tab.is_visible("Start day 3") and tab.texts(css(".plot h2")) == ["Arch"]
+  expect tab.texts(css(".record")) == ["3 days"] and tab.count(css(".toast")) == 0
+  tab.click("My Skyline")
+  expect tab.is_visible("Start day 1")
+    and place_of(tab, "Water") == 1340
+    and place_of(tab, "Salt") == 2890
+  expect work(tab) == [82, 64, 22].map(twigs => "{twigs} twigs to clear, 0 gaps")
 }

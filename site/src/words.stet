@@ -67,10 +67,11 @@ pub fn damage(losses: Losses) -> Text? {
 }
 
 table opening(site: Site) -> Str {
-  :shade   => "Drag the water and the salt beside the middle tree, so that the giraffes eat what's outside the dotted umbrella."
-  :gateway => "Two trees make one arch. Put the lures between the trunks to hollow it out, and spare its legs."
-  :noon    => "Amara is just the height for the waist. Juma would eat the crown and Toto the skirt, so pick her day."
-  :skyline => "Three shapes at once. Clear the lowest leaves early, since Toto will soon be too tall to reach them."
+  :shade      => "Drag the water and the salt beside the middle tree, so that the giraffes eat what's outside the dotted umbrella."
+  :gateway    => "Two trees make one arch. Put the lures between the trunks to hollow it out, and spare its legs."
+  :noon       => "Amara is just the height for the waist. Juma would eat the crown and Toto the skirt, so pick her day."
+  :skyline    => "Three shapes at once. Clear the lowest leaves early, since Toto will soon be too tall to reach them."
+  :planned(_) => "This skyline is yours to design. Press Plan to choose its trees and its mark, or sculpt it as it stands."
 }
 
 const tips = [

@@ -42,6 +42,9 @@ pub type Game {
   pub readonly phase: Phase = :dawn,
   pub readonly won_on: Day? = none,
 }
+  // No planner, link or save can plant a plan that isn't allowed.
+  claim @site.is_allowed()
+
   // There's one giraffe of each size, tallest first.
   claim @herd.size == 3 and every place, animal in @herd { Int(animal.member) == place }
 
@@ -86,13 +89,14 @@ pub Game is Json
 
 // The lures start by wild trees, where a hasty first day can do no harm.
 pub fn Game.new(site: Site) -> Game {
+  proved require site.is_allowed()
   claim result.site == site and result.day == 1 and result.phase == :dawn
   claim result.growth == 0 and result.won_on is none and result.grove.meals.total() == 0
 
   middle = site.width() / 2
   wild = site.wild_trunks()
   Game {
-    site,
+    site: copy site,
     grove: Grove(site.plant()),
     herd: [
       Giraffe { member: :tall, stand: Stand { x: middle + 340, facing: :left } },

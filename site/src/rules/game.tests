@@ -3,6 +3,7 @@ import json
 import random
 import sha256
 import ./keeper
+import ./plans { Piece, Plan, first_plan }
 import ./referee { Referee }
 import ./sites { Slot }
 import ./twig { Twig }
@@ -238,4 +239,31 @@ test "the first four groves play, and are saved, just as they were before there 
   set_time_limit(120s)
   expect [Site.shade, Site.gateway, Site.noon, Site.skyline].map(fingerprint)
     == ["a6ffa0d9df65", "9bcd4e744c9f", "adfd132b4f3d", "766cf6220497"]
+}
+
+test "the first plan plays exactly as The Long Skyline does, to a win on day 17" {
+  set_time_limit(120s)
+  var long = Game(:skyline), mine = Game(:planned(first_plan))
+  expect (mine.site.width(), mine.water, mine.salt) == (4200, 1340, 2890)
+  while long.won_on is none {
+    keeper.place_lures(edit long)
+    for lure in Lure.all { mine.move_lure(lure, long.place_of(lure)) }
+    keeper.play_day(edit long)
+    keeper.play_day(edit mine)
+    expect Game { ..mine, site: :skyline } == long
+  }
+
+  expect mine.won_on == 17
+}
+
+test "a plan's lures start by its first and last wild trees, and stop short of its edges" {
+  (row, width, water, salt) = each<(List<Piece>, Int, Int, Int)>(
+    ([:wild, :umbrella], 2400, 1040, 670),
+    ([:arch, :wild], 2400, 2000, 1630),
+    (List.filled(5, Piece.umbrella) + [Piece.wild], 4440, 4220, 3850),
+  )
+  var play = Game(:planned(Plan { row, mark: 75 }))
+  expect (play.site.width(), play.water, play.salt) == (width, water, salt)
+  play.move_lure(:water, 9000)
+  expect play.water == width - 120
 }

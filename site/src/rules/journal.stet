@@ -77,6 +77,9 @@ pub fn Journal.find(self, slot: Slot) -> Game? {
   if is_sound(saved, slot) { saved } else { none }
 }
 
+// The site that a slot is planted with, whose record is the one to beat there.
+pub fn Journal.site_in(self, slot: Slot) -> Site { @games.get(slot)?.site else slot.first_site() }
+
 // The game to carry on with in a slot.
 pub fn Journal.open(self, slot: Slot) -> Game {
   // It's never another grove's game, or one that's in the middle of a day.

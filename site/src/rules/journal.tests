@@ -65,14 +65,14 @@ test "a saved game that hasn't one giraffe of each size can't be read" {
 }
 
 // Each differs from a new game, so that starting it again would show.
-fn four_games() -> List<Game> {
+fn five_games() -> List<Game> {
   var games = Slot.all.map(slot => Game(slot.first_site()))
   for edit play in games { play.move_lure(:water, 900) }
   games
 }
 
 fn expect_others_to_outlast(slot: Slot, damaged: Str) {
-  games = four_games()
+  games = five_games()
   journal = from_text(save_with(games, slot, damaged))
   expect journal.last_site == :gateway and journal.records.get(:shade) == 3
   expect games.all(play => play.site.slot() == slot or journal.open(play.site.slot()) == play)
@@ -81,14 +81,14 @@ fn expect_others_to_outlast(slot: Slot, damaged: Str) {
 }
 
 test "a save of the old page opens as it was, however it's spaced" {
-  games = four_games()
+  games = five_games()
   text = save_with(games, :shade, json.encode(games[0]))
   journal = from_text(if each(true, false) { json.pretty(text) } else { text })
   expect Slot.all.map(slot => journal.open(slot)) == games and journal.losses == Losses {}
 }
 
 test "losses add up from one damaged save to the next" {
-  first = from_text(save_with(four_games(), :noon, `{"growth":}`))
+  first = from_text(save_with(five_games(), :noon, `{"growth":}`))
   expect from_text(json.encode(first)) == first
   second = from_text(json.encode(first).replace(`"site":"shade"`, `"site":"shad"`))
   expect second.losses == Losses { groves: [:shade, :noon] } and second.records.get(:shade) == 3
@@ -118,7 +118,7 @@ test "no slip in a grove's text costs another grove or a record" (
   typo: Typo,
 ) {
   set_time_limit(120s)
-  text = json.encode(four_games()[Int(slot)])
+  text = json.encode(five_games()[Int(slot)])
   end = text.size - place % text.size
   expect_others_to_outlast(slot, text[..max(end - lost, 0)] + typo.text + text[end..])
 }
@@ -134,7 +134,7 @@ test "a game that reads well but can't be carried on with is named as lost" {
     (`"activity":"idle"`, `"activity":{"stretching":[9999,0]}`),
     (`"day":1`, `"day":9223372036854775807`),
   )
-  games = four_games()
+  games = five_games()
   journal = from_text(save_with(games, :noon, json.encode(games[2]).replace(was, now)))
   expect journal.losses == Losses { groves: [:noon] } and journal.open(:noon) == Game(:noon)
 }

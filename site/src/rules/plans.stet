@@ -1,7 +1,8 @@
 // The player's designs for My Skyline, and where their trees stand.
 import json { Json }
 import ./neck { Place }
-import ./shapes { HalfWidths, Plot, Shape }
+import ./shapes { HalfWidths, Plot, Shape, half_width_step, widest_half }
+import ./sites { Site }
 
 pub type Piece = wild | umbrella | hourglass | arch | own(HalfWidths)
 pub Piece is Json
@@ -26,6 +27,11 @@ pub data Plan { row: List<Piece>, mark: Int }
 pub Plan is Json
 
 pub const first_plan = Plan { row: [:umbrella, :wild, :arch, :wild, :hourglass], mark: 75 }
+
+pub const most_trees = 6
+pub const lowest_mark = 50
+pub const highest_mark = 100
+pub const mark_step = 5
 
 const verge = 420
 const arch_gap = 480
@@ -75,4 +81,42 @@ pub fn Plan.plots(self) -> List<Plot> {
   }
 
   found
+}
+
+// How many twigs the piece at a place in the row has to clear on day 1, or none for a wild tree.
+pub fn Plan.twigs_to_clear(self, place: Int) -> Int? {
+  plot = try @plot_at(place)
+  Site.planned(self).plant().count(twig => plot.is_stray(twig))
+}
+
+// Only a link or a save can be `off_scale`, with a mark or a half-width that the planner doesn't
+// offer.
+pub type Refusal =
+  | too_many_trees(Int)
+  | no_wild_tree
+  | no_shape
+  | off_scale
+  | nothing_to_clear(place: Int)
+
+// Why the plan can't be planted, or none if it can.
+pub fn Plan.refusal(self) -> Refusal? {
+  // The trees are counted first, since a row from outside may be too long to lay out.
+  if @tree_count() > most_trees { return :too_many_trees(@tree_count()) }
+  if not @row.has(:wild) { return :no_wild_tree }
+  if @row.all(piece => piece == :wild) { return :no_shape }
+  if not is_on_scale(@mark, lowest_mark, highest_mark, mark_step) { return :off_scale }
+  for place, piece in @row {
+    :own(half_widths) = piece else continue
+    if not half_widths.all(half => is_on_scale(half, 0, widest_half, half_width_step)) {
+      return :off_scale
+    }
+
+    if @twigs_to_clear(place) == 0 { return :nothing_to_clear(place) }
+  }
+
+  none
+}
+
+fn is_on_scale(number: Int, low: Int, high: Int, step: Int) -> Bool {
+  low <= number <= high and number % step == 0
 }

@@ -8,6 +8,8 @@ const leeway = 28
 // The heights at which the player sets an own shape's half-width, from the ground up.
 pub const own_heights = [80, 190, 300, 410, 520]
 pub type HalfWidths = [Int; 5]
+pub const widest_half = 300
+pub const half_width_step = 20
 
 // From this height up, an own shape is the hourglass.
 const own_crown = 590

@@ -2,11 +2,12 @@
 import json { Json }
 import random
 import ./neck { Place }
+import ./plans { Plan, first_plan }
 import ./shapes { Plot, Shape }
 import ./twig { Twig }
 
 // The trees that a game is played with, and what's asked of them. Each site has its own record.
-pub type Site = shade | gateway | noon | skyline
+pub type Site = shade | gateway | noon | skyline | planned(Plan)
 pub Site is Json
 
 // A grove as the player picks it. Each has a button, and one saved game.
@@ -15,6 +16,7 @@ pub table Slot | title: Str {
   gateway      | "The Gateway"
   noon         | "The Timekeeper"
   skyline      | "The Long Skyline"
+  my_skyline   | "My Skyline"
 }
 
 pub Slot is Json
@@ -30,6 +32,7 @@ pub fn Slot.first_site(self) -> Site {
     :gateway => :gateway
     :noon => :noon
     :skyline => :skyline
+    :my_skyline => :planned(first_plan)
   }
 }
 
@@ -39,7 +42,12 @@ pub fn Site.slot(self) -> Slot {
     :gateway => :gateway
     :noon => :noon
     :skyline => :skyline
+    :planned(_) => :my_skyline
   }
+}
+
+pub fn Site.is_allowed(self) -> Bool {
+  if self is :planned(plan) { plan.refusal() is none } else { true }
 }
 
 pub fn Site.title(self) -> Text { @slot().title }
@@ -49,6 +57,7 @@ pub fn Site.width(self) -> Place {
     :shade | :noon => 2400
     :gateway => 2900
     :skyline => 4200
+    :planned(plan) => plan.width()
   }
 }
 
@@ -59,6 +68,7 @@ pub fn Site.passing(self) -> Int {
     :gateway => 85
     :noon => 80
     :skyline => 75
+    :planned(plan) => plan.mark
   }
 }
 
@@ -68,6 +78,7 @@ pub fn Site.trunks(self) -> List<Place> {
     :shade | :noon => [430, 1200, 1970]
     :gateway => [400, 1150, 1630, 2480]
     :skyline => [420, 1140, 1860, 2340, 3060, 3780]
+    :planned(plan) => plan.trunks()
   }
 }
 
@@ -77,15 +88,16 @@ pub fn Site.plots(self) -> List<Plot> {
     :gateway => [@plot(:arch, [1, 2])]
     :noon => [@plot(:hourglass, [1])]
     :skyline => [@plot(:umbrella, [0]), @plot(:arch, [2, 3]), @plot(:hourglass, [5])]
+    :planned(plan) => plan.plots()
   }
 }
 
 // No grove is won for nothing, and no mark is beyond a perfect trim.
-claim every site: Site { site.plots().size > 0 and 0 < site.passing() <= 100 }
-
-fn Site.plot(self, shape: Shape, trees: [Int]) -> Plot {
-  Plot(shape, trees, @trunks())
+claim every site: Site {
+  if site.is_allowed() { site.plots().size > 0 and 0 < site.passing() <= 100 }
 }
+
+fn Site.plot(self, shape: Shape, trees: [Int]) -> Plot { Plot(shape, trees, @trunks()) }
 
 fn Site.is_wild(self, tree: Int) -> Bool { not @plots().any(plot => plot.trees.has(tree)) }
 
@@ -112,7 +124,7 @@ const wild_sweetness = 6
 
 // The same site always has the same trees, so that one attempt can be compared with another.
 pub fn Site.plant(self) -> List<Twig> {
-  var rng = random.new(Int(@slot()))
+  var rng = random.new(@seed())
   var twigs = List<Twig>()
   for tree, trunk in @trunks() {
     is_wild = @is_wild(tree)
@@ -132,6 +144,14 @@ pub fn Site.plant(self) -> List<Twig> {
   }
 
   twigs
+}
+
+// Every plan has The Long Skyline's seed, so that the first plan has its very trees.
+table Site.seed(self) -> Int {
+  :shade                  => 0
+  :gateway                => 1
+  :noon                   => 2
+  :skyline or :planned(_) => 3
 }
 
 fn Site.rows_of(self, tree: Int) -> List<Int> {
