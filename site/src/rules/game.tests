@@ -6,6 +6,7 @@ import ./keeper
 import ./plans { Piece, Plan, first_plan }
 import ./referee { Referee }
 import ./sites { Slot }
+import ./some_plans { drawn_plan }
 import ./twig { Twig }
 
 test "each giraffe has the salt to itself on every third day" {
@@ -150,6 +151,17 @@ test "whole games keep to the referee's rules, through the win and the nights af
   expect seen.lost_buds > 0 and seen.filled_holes > 0 and seen.crept_edges > 0
 }
 
+test "two weeks in a drawn plan keep to the referee's rules, and every dawn reads back" {
+  set_time_limit(120s)
+  var play = Game(:planned(drawn_plan(each(0..12))))
+  var judge = Referee(play)
+  while play.day <= 14 {
+    keeper.place_lures(edit play)
+    judge.watch_until_waiting(edit play)
+    expect json.decode<Game>(json.encode(play)) == play
+  }
+}
+
 // A grove that has been browsed for weeks, so that any of a night's rules may apply at once.
 fn worn_grove(site: Site, seed: Int) -> Grove {
   var rng = random.new(seed)
@@ -168,12 +180,13 @@ type Step = move(Lure, i16) | place(Lure, u8) | wait(u8) | finish_day
 
 test "however the lures are moved, each bite is the tastiest in reach and is counted once" (
   slot: Slot,
+  plan_seed: u16,
   growth: Growth,
   wear: u8?,
   steps: [Step; 8],
 ) {
   set_time_limit(120s)
-  site = slot.first_site()
+  site = if slot == :my_skyline { Site.planned(drawn_plan(plan_seed)) } else { slot.first_site() }
   var play = Game { ..Game(site), growth }
   if wear is some(seed) { play.grove = worn_grove(site, seed) }
   var judge = Referee(play)

@@ -1,7 +1,8 @@
-import ./sites { Site, Slot }
+import ./sites { Site }
+import ./some_plans { many_sites }
 
 test "every twig to clear is either outgrown or at a height that's browsed, and never both" {
-  (site, growth) = (each(Slot.all).first_site(), each(0..=full_growth))
+  (site, growth) = (each(many_sites()), each(0..=full_growth))
   necks = Member.all.map(member => member.neck(growth, anywhere))
   for plot in site.plots() {
     for twig in site.plant().filter(twig => plot.is_stray(twig)) {

@@ -1,4 +1,4 @@
-import ./sites { Slot }
+import ./some_plans { many_sites }
 
 fn plot_of(shape: Shape) -> Plot { Plot { shape, x: 1000, trees: [0] } }
 
@@ -57,7 +57,7 @@ test "a twig on the outline may be leafy or bare" {
 }
 
 test "a wild tree and a bare one score nothing, and a perfect trim scores 100" {
-  site = each(Slot.all).first_site()
+  site = each(many_sites())
   wild = site.plant()
   for plot in site.plots() {
     trimmed = wild.map(twig => Twig { ..twig, clusters: if plot.is_stray(twig) { 0 } else { 1 } })
