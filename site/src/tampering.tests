@@ -4,6 +4,7 @@ import ./paint/pose { Pose }
 import ./rules/game { Game, Lure }
 import ./rules/journal
 import ./rules/old_saves { save_with }
+import ./rules/plans { Plan, first_plan }
 import ./words
 
 // The ends of an Int, a Place, Ticks and a Size.
@@ -83,6 +84,22 @@ test "whatever number is changed in a save, the game fits its grove and plays a 
     stance.follow(animal, play, 0.1, 0.0)
   }
 
+  play.carry_on()
+  while not play.is_waiting() { _ = play.tick() }
+}
+
+test "whatever number is changed in a saved plan, an allowed plan opens and plays a whole day" {
+  set_time_limit(120s)
+  fresh = Game(:planned(Plan { row: [:own([40; 5]), :wild], mark: 60 }))
+  var saved = json.parse(json.encode(fresh)).tree()
+  path = each(numbers_in(saved.at("site"), ["site"]))
+  number = each(extremes)
+  put_number(edit saved, path, number)
+
+  var play = journal.from_text(save_with([fresh], :my_skyline, saved.json())).open(:my_skyline)
+
+  // Of these numbers, only a half-width of 0 is allowed.
+  expect (play.site == :planned(first_plan)) == (number != 0 or path.last() == "mark")
   play.carry_on()
   while not play.is_waiting() { _ = play.tick() }
 }

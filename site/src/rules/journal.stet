@@ -1,6 +1,7 @@
 // What's kept between visits: each grove as it last stood, and the fewest days it has been won in.
 import json { Json }
 import ./game { Day, Game }
+import ./plans { Plan }
 import ./sites { Site, Slot }
 import ./twig { Twig }
 
@@ -148,16 +149,37 @@ fn Pages.game(self, slot: Slot) -> Game? {
   if is_sound(play, slot) { play } else { none }
 }
 
+// A damaged My Skyline starts again with its plan, unless that's damaged too.
+fn Pages.restarted(self) -> Game? {
+  claim if result is some(play) {
+    play.site.slot() == :my_skyline and play.day == 1 and play.won_on is none
+  }
+
+  site = Site.planned(try plan_in((try @games.get(:my_skyline)).text()))
+  if site.is_allowed() { Game(site) } else { none }
+}
+
+// The plan in a game's text. It's found by its own fields, since the rest may not even be JSON.
+fn plan_in(saved: Str) -> Plan? {
+  (_, some(rest)) = saved.cut_text(`"row"`) else return none
+  (row, some(after)) = rest.cut_text(`"mark"`) else return none
+  (mark, some(_)) = after.cut('}') else return none
+  json.try_decode<Plan>("\{\"row\"{row}\"mark\"{mark}}")
+}
+
 fn Pages.mended(self) -> Journal {
   // Damage to a grove costs no record and no other grove.
   claim result.records == @records and result.last_site == @last_site
-  claim every slot: Slot { result.games.get(slot) == @game(slot) }
+  claim every slot: Slot {
+    result.games.get(slot)
+      == if slot == :my_skyline and @game(slot) is none { @restarted() } else { @game(slot) }
+  }
 
   // No grove starts again without a word, and none is named that didn't.
   claim result.losses.is_total == @losses.is_total
   claim every slot: Slot {
     result.losses.groves.has(slot)
-      == (@losses.groves.has(slot) or (@games.has(slot) and not result.games.has(slot)))
+      == (@losses.groves.has(slot) or (@games.has(slot) and @game(slot) is none))
   }
 
   var games = Map<Slot, Game>()
@@ -167,11 +189,12 @@ fn Pages.mended(self) -> Journal {
 
   groves =
     Slot.all.filter(slot => @losses.groves.has(slot) or (@games.has(slot) and not games.has(slot)))
+  if not games.has(:my_skyline) and @restarted() is some(play) { games[:my_skyline] = play }
   Journal { last_site: @last_site, games, records: @records, losses: Losses { ..@losses, groves } }
 }
 
-// The text with a null for each game that isn't even JSON. Such a game's own brackets can't be
-// trusted, so its ends are found by what the page writes on either side of it.
+// The text with just the plan, or a null, for each game that isn't even JSON. Such a game's own
+// brackets can't be trusted, so its ends are found by what the page writes on either side of it.
 fn without_garbled_games(text: Str) -> Text {
   (games, some(_)) = text.cut_text(`]],"records":`) else return text
   openings = Slot.all.map(slot => "[\"{slot.name}\",")
@@ -180,7 +203,7 @@ fn without_garbled_games(text: Str) -> Text {
     (_, some(rest)) = games.cut_text(opening) else continue
     saved = rest[..openings.filter_map(next => rest.find_bytes("],{next}")).min() else rest.size]
     if json.try_decode<json.RawJson>(saved) is none {
-      mended = mended.replace("{opening}{saved}]", "{opening}null]")
+      mended = mended.replace("{opening}{saved}]", "{opening}{json.encode(plan_in(saved))}]")
     }
   }
 

@@ -1,6 +1,7 @@
 import json
 import ./keeper
-import ./old_saves { save_with }
+import ./old_saves { idle_until, save_with }
+import ./plans { first_plan }
 
 // A game of the first grove that's won after some days of neglect.
 fn won_after(idle_days: Int) -> Game {
@@ -76,7 +77,7 @@ fn expect_others_to_outlast(slot: Slot, damaged: Str) {
   journal = from_text(save_with(games, slot, damaged))
   expect journal.last_site == :gateway and journal.records.get(:shade) == 3
   expect games.all(play => play.site.slot() == slot or journal.open(play.site.slot()) == play)
-  is_lost = journal.find(slot) is none
+  is_lost = journal.open(slot) == Game(journal.site_in(slot))
   expect journal.losses == Losses { groves: if is_lost { [slot] } else { [] } }
 }
 
@@ -149,4 +150,89 @@ test "nothing that play saves is taken for damage" {
     journal.note(play, journal.open(play.site.slot()))
     expect from_text(json.encode(journal)) == journal and journal.find(play.site.slot()) == play
   }
+}
+
+const arch_plan = Plan { row: [:arch, :wild], mark: 90 }
+
+// A first dawn that says it has been won.
+fn won_in(site: Site, days: Int) -> Game {
+  json.decode<Game>(json.encode(Game(site)).replace(`"day":1`, "\"day\":{days},\"won_on\":{days}"))
+}
+
+test "plans that differ in a piece, their order, a width or their mark have their own records" {
+  plan = Plan { row: [:own([40; 5]), :wild, :umbrella], mark: 75 }
+  sites = [
+    plan,
+    Plan { ..plan, mark: 80 },
+    Plan { ..plan, row: [:own([40, 40, 40, 40, 60]), :wild, :umbrella] },
+    Plan { ..plan, row: [:own([40; 5]), :umbrella, :wild] },
+    Plan { ..plan, row: [:hourglass, :wild, :umbrella] },
+    first_plan,
+  ].map(each_plan => Site.planned(each_plan))
+
+  var journal = Journal()
+  for i, site in sites {
+    journal.note(won_in(site, 20 - i), journal.open(:my_skyline))
+  }
+
+  read = from_text(json.encode(journal))
+  expect sites.map(site => read.records.get(site)) == [20, 19, 18, 17, 16, 15]
+  expect read.records.size == 6 and read.site_in(:my_skyline) == :planned(first_plan)
+}
+
+// Arch, wild at day 2, beside The Gateway at day 3 and a record for each of two plans.
+fn save_of_arch_plan() -> Text {
+  var journal = Journal()
+  for play in [
+    won_in(:planned(first_plan), 17),
+    won_in(:planned(arch_plan), 9),
+    idle_until(:gateway, 3),
+    idle_until(:planned(arch_plan), 2),
+  ] {
+    journal.note(play, journal.open(play.site.slot()))
+  }
+
+  json.encode(journal)
+}
+
+test "a damaged My Skyline starts again with its plan, or with the first plan if that's damaged" {
+  too_long = `"row":[` + `"arch",`.repeat(100)
+  (was, now, plan) = each<(Text, Text, Plan)>(
+    (`"growth":1`, `"growth":99`, arch_plan),
+    (`"growth":1`, `"growth":one`, arch_plan),
+    (`"water":2000`, `"water":2281`, arch_plan),
+    (`"mark":90}},"grove"`, `"mark":91}},"grove"`, first_plan),
+    (`"mark":90`, `"mark":91`, first_plan),
+    (`"mark":90}},"grove"`, `"mark":x}},"grove"`, first_plan),
+    (`"wild"],"mark":90}},"grove"`, `"arch"],"mark":90}},"grove"`, first_plan),
+    (`"site":{"planned":{"row":[`, `"site":{"planned":{` + too_long, first_plan),
+  )
+  text = save_of_arch_plan()
+  expect text.contains(was)
+  journal = from_text(text.replace(was, now))
+  expect journal.open(:my_skyline) == Game(:planned(plan))
+    and journal.site_in(:my_skyline) == :planned(plan)
+  expect journal.losses == Losses { groves: [:my_skyline] }
+  expect journal.records.get(:planned(first_plan)) == 17 and journal.open(:gateway).day == 3
+  expect from_text(json.encode(journal)) == journal
+}
+
+test "no slip outside its plan costs My Skyline that plan" (place: u16, lost: u8, typo: Typo) {
+  set_time_limit(120s)
+  site = Site.planned(Plan { row: [:own([40; 5]), :wild], mark: 100 })
+  text = json.encode(Game(site))
+  plan_end = `{"site":`.size + json.encode(site).size - 1
+  end = text.size - place % (text.size - plan_end)
+  damaged = text[..max(end - lost, plan_end)] + typo.text + text[end..]
+  expect from_text(save_with(five_games(), :my_skyline, damaged)).open(:my_skyline).site == site
+}
+
+// The other test of slips seldom gets as far back as the plan.
+test "no slip in a plan costs another grove or a record" (place: u8, lost: u8, typo: Typo) {
+  set_time_limit(120s)
+  text = json.encode(five_games()[Int(Slot.my_skyline)])
+  expect_others_to_outlast(
+    :my_skyline,
+    text[..place % 90] + typo.text + text[place % 90 + lost % 16..],
+  )
 }
