@@ -133,6 +133,20 @@ button[aria-pressed="true"]:not(.primary) { background: #ecd3a0; }
 .field-guide ol { display: grid; gap: 6px; margin: 0; padding-left: 1.3em; }
 .field-guide p, .field-guide li { margin: 0; }
 
+.planner[open] {
+  display: flex;
+  flex-direction: column;
+  gap: 10px;
+  width: min(60rem, 100vw - 16px);
+  max-width: none;
+  height: min(48rem, 100dvh - 16px);
+  max-height: none;
+  padding: 14px;
+  background: #fffaf0;
+}
+
+.planner > * { margin: 0; }
+
 .specimens, .field-guide dl.shortcuts {
   display: grid;
   grid-template-columns: repeat(auto-fit, minmax(min(19rem, 100%), 1fr));

@@ -7,6 +7,8 @@ import ./damage_notice { DamageNotice }
 import ./field_guide { FieldGuide }
 import ./groves { GrovePicker, Triumph }
 import ./keys { Action }
+import ./planner { Planner }
+import ./planning
 import ./postcard
 import ./session
 import ./sound
@@ -24,6 +26,8 @@ var listener = shortcuts.Listener()
 var is_reading_guide = false
 
 fn run(command: Action) {
+  // The page hears keys when nothing has the focus, even behind a dialog.
+  if planning.is_open { return }
   match command {
     :start_or_pause => session.start_or_pause()
     :water => Window.focus("water")
@@ -66,6 +70,7 @@ view Page() {
     <DamageNotice/>
     <tooltips.Tooltips/>
     if @is_reading_guide { <FieldGuide on.close={@is_reading_guide = false}/> }
+    if planning.is_open { <Planner/> }
   </main>
 }
 

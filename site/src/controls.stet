@@ -1,5 +1,6 @@
 // The buttons that run the day.
 import icons { Icon }
+import ./planning
 import ./session
 
 pub view Controls() {
@@ -25,5 +26,8 @@ pub view Controls() {
       <Icon name={icons.undo_2}/>"Undo"
     </button>
     <button on.click={session.start_over()}><Icon name={icons.sprout}/>"Replant"</button>
+    if session.play.site is :planned(plan) {
+      <button on.click={planning.open(plan)}><Icon name={icons.pencil_ruler}/>"Plan"</button>
+    }
   </div>
 }

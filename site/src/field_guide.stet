@@ -62,6 +62,10 @@ pub view FieldGuide(on.close) {
         <b>"Keep everyone fed. "</b>
         "A giraffe with nothing tasty by its lure wanders off, and may eat your work. Each full meal makes Toto taller, until he's grown. You win at a dusk when every shape is at its mark and all three are full."
       </li>
+      <li>
+        <b>"Design your own. "</b>
+        "In My Skyline, press Plan to choose the trees, the shapes and the mark. Each plan has its own record. Nothing promises that a plan can be won."
+      </li>
     </ol>
     <ul class="specimens">
       for specimen in specimens {

@@ -3,6 +3,7 @@ import json
 import test_tabs { BrowserTab, TestColor, becomes_true, css, open_tab }
 import ./rules/game { Game }
 import ./rules/journal { Journal }
+import ./rules/plans { Piece }
 
 // Painting is what makes these tests slow, so they take few frames, in a small window.
 pub fn open_game() -> BrowserTab {
@@ -62,4 +63,21 @@ pub fn is_red(color: TestColor) -> Bool {
 pub fn play_day(tab: BrowserTab) {
   tab.click(css("#go"))
   expect becomes_true(15s, () => not tab.is_visible("Pause"))
+}
+
+// Replaces the row in the open planner. A piece with half-widths is an own shape.
+pub fn enter_row(tab: BrowserTab, row: [Piece]) {
+  while tab.count(css(".piece")) > 0 { tab.click("Remove piece 1") }
+  for place, piece in row {
+    tab.click("Add {(piece.shape()?.title() else "wild tree").lower_ascii()}")
+    :own(half_widths) = piece else continue
+    for level, height in [80, 190, 300, 410, 520] {
+      tab.type("Half-width of piece {place + 1} at {height} cm", "{half_widths[level]}")
+    }
+  }
+}
+
+// The kind of each piece in the open planner.
+pub fn kinds(tab: BrowserTab) -> List<Text> {
+  List.filled_by(tab.count(css(".piece")), place => tab.value("Kind of piece {place + 1}"))
 }

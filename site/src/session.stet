@@ -3,6 +3,7 @@ import storage
 import extra/undo
 import ./rules/game { Bite, Game, Lure, ticks_a_second }
 import ./rules/journal { Journal, Losses }
+import ./rules/plans { Plan }
 import ./rules/sites { Site, Slot }
 
 const hurried_pace = 3.0
@@ -76,10 +77,22 @@ pub fn undo_day() {
 }
 
 // This needs no "Are you sure?", since it can be undone.
-pub fn start_over() {
+pub fn start_over() { replant(copy @play.site) }
+
+// Goes to My Skyline, and replants it unless it has this plan already.
+pub fn plant(plan: Plan) {
+  site = Site.planned(plan)
+  if not site.is_allowed() { return }
+  visit(:my_skyline)
+  if site != @play.site { replant(site) }
+}
+
+fn replant(site: Site) {
+  proved require site.is_allowed()
+
   // Undo comes back to a half-played day at its dawn, and gets no step if nothing has changed.
   if @play.settled() is some(kept) { @play = kept } else { @dawns.undo(edit @play) }
-  @dawns.change(edit @play, (edit grove) => grove = Game(grove.site))
+  @dawns.change(edit @play, (edit grove) => grove = Game(site))
   @is_paused = false
   save()
 }

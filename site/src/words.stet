@@ -4,6 +4,7 @@ import ./rules/giraffe { Giraffe }
 import ./rules/herd { Member }
 import ./rules/journal { Losses }
 import ./rules/outgrown { Shortfall, Warning }
+import ./rules/plans { Refusal, most_trees }
 import ./rules/shapes { Verdict }
 import ./rules/sites { Site }
 
@@ -41,8 +42,10 @@ pub fn doing(play: Game, animal: Giraffe) -> Text {
   }
 }
 
+pub fn to_clear(twigs: Int) -> Text { "{twigs.with_noun("twig", "twigs")} to clear" }
+
 pub fn work_left(verdict: Verdict) -> Text {
-  "{verdict.strays.with_noun("twig", "twigs")} to clear, {verdict.gaps.with_noun("gap", "gaps")}"
+  "{to_clear(verdict.strays)}, {verdict.gaps.with_noun("gap", "gaps")}"
 }
 
 pub fn shortfall(lost: Shortfall) -> Text { "{lost.twigs} outgrown, {lost.best_likeness}% at best" }
@@ -51,6 +54,22 @@ pub fn warning(ahead: Warning) -> Text {
   twigs = ahead.twigs.with_noun("twig", "twigs")
   meals = ahead.meals.with_noun("full meal", "full meals")
   "Toto will outgrow {twigs}{if ahead.twigs > 1 { ", the first" } else { "" }} after {meals}"
+}
+
+pub fn plan_record(days: Int?) -> Text {
+  best = days else return "This plan has no record."
+  "This plan's record is {best.with_noun("day", "days")}."
+}
+
+pub fn refusal(reason: Refusal) -> Text {
+  match reason {
+    :too_many_trees(count) =>
+      "That's {count} trees, and there's room for {most_trees}. An arch is two."
+    :no_wild_tree => "There's no wild tree. Add one to feed the herd."
+    :no_shape => "There's no shape. Add one to sculpt."
+    :off_scale => "A half-width or the mark is out of range."
+    :nothing_to_clear(place) => "Piece {place + 1} has nothing to clear. Make it narrower."
+  }
 }
 
 pub fn damage(losses: Losses) -> Text? {

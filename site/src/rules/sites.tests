@@ -31,7 +31,8 @@ test "every twig has a neighbor above it or beside it that could seed it" {
 
 test "a row has the same trees whatever its mark" (seed: u16) {
   plan = drawn_plan(seed)
-  expect Site.planned(Plan { ..plan, mark: 50 }).plant() == Site.planned(Plan { ..plan, mark: 100 }).plant()
+  expect Site.planned(Plan { ..plan, mark: 50 }).plant()
+    == Site.planned(Plan { ..plan, mark: 100 }).plant()
 }
 
 test "an own shape has the hourglass's tree" {

@@ -21,7 +21,11 @@ fn drawn_piece(edit rng: random.Rng) -> Piece {
 
 // The five groves as they start, the narrowest and the widest own shapes, and some drawn plans.
 pub fn many_sites() -> List<Site> {
-  extremes = Plan { row: [:own([0; 5]), :own([0, 300, 0, 300, 0]), :own([300, 300, 300, 300, 0]), :wild], mark: 100 }
+  extremes = Plan {
+    row: [:own([0; 5]), :own([0, 300, 0, 300, 0]), :own([300, 300, 300, 300, 0]), :wild],
+    mark: 100,
+  }
+
   Slot.all.map(slot => slot.first_site())
     + [Site.planned(extremes)]
     + List.filled_by(30, seed => Site.planned(drawn_plan(seed)))

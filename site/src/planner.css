@@ -1,0 +1,16 @@
+header { display: flex; flex-wrap: wrap; align-items: baseline; justify-content: space-between; gap: 2px 12px; }
+h2, p { margin: 0; }
+.plan-record, .to-clear { font-size: 0.84rem; color: #715a44; }
+
+/* Only the pieces scroll, so that the picture and the buttons stay in view while they're edited. */
+.editor { flex: 1; display: grid; align-content: start; gap: 12px; margin: 0 -4px; padding: 4px; overflow-y: auto; outline: none; }
+.piece { flex: 1; min-width: 0; display: flex; flex-wrap: wrap; align-items: center; gap: 4px 10px; }
+.piece select { width: auto; }
+.remove { margin-left: auto; }
+.half-widths { width: 100%; display: grid; grid-template-columns: repeat(auto-fit, minmax(9.2rem, 1fr)); gap: 2px 12px; }
+.half-widths label { gap: 0; font-size: 0.78rem; font-weight: 400; white-space: nowrap; }
+.additions { display: flex; flex-wrap: wrap; gap: 6px; }
+.mark { max-width: 22rem; }
+
+footer { display: flex; flex-wrap: wrap; align-items: center; justify-content: end; gap: 6px; margin: 0; }
+.refusal { flex: 1 1 18rem; color: #b3261e; font-weight: 600; }

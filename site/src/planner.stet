@@ -1,0 +1,113 @@
+// The dialog in which the player designs My Skyline.
+import icons { Icon }
+import extra/sortable { Sortable }
+import widgets/dialog
+import ./planning { Entry, Kind }
+import ./rules/plans { highest_mark, lowest_mark, mark_step }
+import ./rules/shapes { half_width_step, own_heights, widest_half }
+import ./session
+import ./words
+
+// A stray click outside mustn't throw a design away, so only Cancel and Escape do.
+pub view Planner() {
+  <dialog.AlertDialog
+    class="planner"
+    role="dialog"
+    aria-label="Plan My Skyline"
+    on.close={planning.close()}
+  >
+    <header>
+      <h2>"Plan My Skyline"</h2>
+      <p class="plan-record">{words.plan_record(session.records.get(:planned(planning.plan)))}</p>
+    </header>
+    <div class="editor" id="editor" tabindex="-1">
+      <Sortable
+        items={planning.entries}
+        id={entry => entry.id}
+        name={entry => entry.kind.title}
+        label="The pieces, from left to right"
+        by_handle_only
+        on.move={planning.reorder(value)}
+      >
+        view row(entry) { <PieceRow entry={entry}/> }
+      </Sortable>
+      <div class="additions">
+        for kind in Kind.all {
+          <button
+            class="small"
+            aria-label="Add {kind.title.lower_ascii()}"
+            disabled={not planning.can_add}
+            on.click={Window.focus("piece-{planning.add(kind)}")}
+          >
+            <Icon name={icons.plus}/>{kind.title}
+          </button>
+        }
+      </div>
+      <label class="mark">
+        <span>"Mark to reach: " <b>"{planning.mark}%"</b></span>
+        <input
+          type="range"
+          aria-label="Mark"
+          min={lowest_mark}
+          max={highest_mark}
+          step={mark_step}
+          value={planning.mark}
+          on.input={planning.set_mark(value)}
+        />
+      </label>
+    </div>
+    <footer>
+      <p class="refusal" role="status">
+        if planning.refusal is some(refusal) { {words.refusal(refusal)} }
+      </p>
+      <button on.click={planning.close()}>"Cancel"</button>
+      <button class="primary" disabled={planning.refusal is not none} on.click={planning.plant()}>
+        <Icon name={icons.sprout}/>"Plant"
+      </button>
+    </footer>
+  </dialog.AlertDialog>
+}
+
+view PieceRow(entry: Entry) {
+  place = planning.entries.find_where(other => other.id == entry.id) else return
+  name = "piece {place + 1}"
+
+  <div class="piece">
+    <select
+      id="piece-{entry.id}"
+      aria-label="Kind of {name}"
+      value={entry.kind}
+      on.change={planning.set_kind(entry.id, value)}
+    >
+      for kind in Kind.all { <option value={kind.name}>{kind.title}</option> }
+    </select>
+    if planning.plan.twigs_to_clear(place) is some(twigs) {
+      <span class="to-clear">{words.to_clear(twigs)}</span>
+    }
+    <button
+      class="icon ghost remove"
+      aria-label="Remove {name}"
+      on.click={planning.remove(entry.id)}
+    >
+      <Icon name={icons.trash_2}/>
+    </button>
+    if entry.kind == :own {
+      <div class="half-widths">
+        for level, height in own_heights key level {
+          <label>
+            <span>"Half-width " <b>"{entry.half_widths[level]}"</b> " at {height} cm"</span>
+            <input
+              type="range"
+              aria-label="Half-width of {name} at {height} cm"
+              min="0"
+              max={widest_half}
+              step={half_width_step}
+              value={entry.half_widths[level]}
+              on.input={planning.set_half_width(entry.id, level, value)}
+            />
+          </label>
+        }
+      </div>
+    }
+  </div>
+}
