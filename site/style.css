@@ -74,8 +74,8 @@ h1 { font-size: 1.6rem; margin: 0 auto 0 0; }
 .bar { display: flex; flex-wrap: wrap; align-items: center; gap: 8px 16px; }
 .controls, .extras { display: flex; flex-wrap: wrap; gap: 6px; }
 #go { min-width: 9.5rem; }
-button:not(.primary, .ghost) { background: #fffaf0; box-shadow: 0 1px 2px rgb(80 50 20 / 0.2); }
-button[aria-pressed="true"]:not(.primary) { background: #ecd3a0; }
+button:not(.primary, .ghost, .sortable-handle) { background: #fffaf0; box-shadow: 0 1px 2px rgb(80 50 20 / 0.2); }
+button[aria-pressed="true"]:not(.primary, .sortable-handle) { background: #ecd3a0; }
 .advice { flex: 1 1 22rem; margin: 0; min-height: 2.6em; display: flex; align-items: center; line-height: 1.3; }
 
 .groves { display: flex; flex-wrap: wrap; gap: 2px; }
@@ -142,7 +142,7 @@ button[aria-pressed="true"]:not(.primary) { background: #ecd3a0; }
   height: min(48rem, 100dvh - 16px);
   max-height: none;
   padding: 14px;
-  background: #fffaf0;
+  background: var(--paper);
 }
 
 .planner > * { margin: 0; }

@@ -1,7 +1,10 @@
 // The dialog in which the player designs My Skyline.
+import browser
 import icons { Icon }
+import page
 import extra/sortable { Sortable }
 import widgets/dialog
+import ./paint/sketch
 import ./planning { Entry, Kind }
 import ./rules/plans { highest_mark, lowest_mark, mark_step }
 import ./rules/shapes { half_width_step, own_heights, widest_half }
@@ -20,6 +23,7 @@ pub view Planner() {
       <h2>"Plan My Skyline"</h2>
       <p class="plan-record">{words.plan_record(session.records.get(:planned(planning.plan)))}</p>
     </header>
+    <Sketch/>
     <div class="editor" id="editor" tabindex="-1">
       <Sortable
         items={planning.entries}
@@ -68,6 +72,29 @@ pub view Planner() {
   </dialog.AlertDialog>
 }
 
+view Sketch() {
+  var size = (0.0, 0.0)
+
+  task measure {
+    await page.watch_rect("#sketch", box => if box is some(shown) {
+      @size = (shown.width, shown.height)
+    })
+  }
+
+  task paint {
+    restart on planning.plan, @size
+
+    await next_draw()
+    canvas = document.element("canvas#sketch")
+    ratio = min(window.device_pixel_ratio, 2.0)
+    canvas.width = (F64(canvas.client_width) * ratio).round().to_int_clamped(12, 4096)
+    canvas.height = (F64(canvas.client_height) * ratio).round().to_int_clamped(60, 4096)
+    sketch.draw(canvas.get_context("2d") else return, planning.plan, ratio)
+  }
+
+  <canvas id="sketch" role="img" aria-label="The plan's trees and outlines"></canvas>
+}
+
 view PieceRow(entry: Entry) {
   place = planning.entries.find_where(other => other.id == entry.id) else return
   name = "piece {place + 1}"
@@ -93,9 +120,10 @@ view PieceRow(entry: Entry) {
     </button>
     if entry.kind == :own {
       <div class="half-widths">
+        <small>"Half-widths in cm, from the ground up"</small>
         for level, height in own_heights key level {
           <label>
-            <span>"Half-width " <b>"{entry.half_widths[level]}"</b> " at {height} cm"</span>
+            <span>"At {height} cm: " <b>"{entry.half_widths[level]}"</b></span>
             <input
               type="range"
               aria-label="Half-width of {name} at {height} cm"

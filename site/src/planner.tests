@@ -1,5 +1,5 @@
-import test_tabs { BrowserTab, css, wait }
-import ./player { enter_row, kinds, open_game, open_saved, place_of }
+import test_tabs { BrowserTab, TestColor, css, wait }
+import ./player { enter_row, is_leaf, kinds, open_game, open_saved, place_of }
 import ./rules/game { Game }
 import ./rules/old_saves { idle_until }
 import ./rules/keeper
@@ -162,7 +162,7 @@ test "pieces are added, changed, moved and removed by the keys alone" {
   tab.press_in("Add own shape", "enter")
   expect tab.is_focused("Kind of piece 5")
   tab.press_in("Half-width of piece 5 at 80 cm", "left")
-  tab.focus(css(".planner li:last-child button:not(.remove)"))
+  tab.focus(css(".planner li:last-child .sortable-handle"))
   for key in ["space", "up", "escape", "space", "up", "up", "space"] { tab.press(key) }
   tab.press_in("Kind of piece 1", "down")
   expect kinds(tab) == ["hourglass", "wild", "own", "wild", "hourglass"]
@@ -175,18 +175,61 @@ test "on a phone the planner fits, and a finger moves a piece" {
   set_time_limit(120s)
   tab = open_planner()
   tab.resize(each(320, 390), 700)
-  enter_row(tab, [:wild, :umbrella, :own([40; 5])])
+  enter_row(tab, [:wild, :umbrella, :own([40; 5]), :own([60; 5]), :own([80; 5]), :wild])
   for box in [".planner", ".editor"] { expect not tab.overflows_horizontally(css(box)) }
   plant = tab.bounding_box("Plant")
   expect plant.y + plant.height <= 700.0
 
-  tab.tap(css(".planner li:nth-child(2) button:not(.remove)"))
-  tab.tap(css(".planner li:first-child button:not(.remove)"))
-  expect kinds(tab) == ["umbrella", "wild", "own"]
+  // Adding the last piece scrolled to it.
+  tab.scroll_by(css(".editor"), 0.0, -2000.0)
+  tab.tap(css(".planner li:nth-child(2) .sortable-handle"))
+  tab.tap(css(".planner li:first-child .sortable-handle"))
+  expect kinds(tab) == ["umbrella", "wild", "own", "own", "own", "wild"]
+
+  wait(1s)
+  tab.finger_down("Move Umbrella", 16.0, 16.0)
+  for down in [30.0, 50.0, 70.0] {
+    wait(500ms)
+    tab.finger_move(css(".editor"), 24.0, down + 20.0)
+  }
+
+  wait(500ms)
+  tab.finger_up()
+  expect kinds(tab) == ["wild", "umbrella", "own", "own", "own", "wild"]
 }
 
 test "How to play says that a plan may not be winnable" {
   tab = open_game()
   tab.click("How to play")
   expect tab.has_text(css(".field-guide"), "Nothing promises that a plan can be won.")
+}
+
+// The color at a place in the planner's picture of a row that's 2400 wide.
+fn sketched(tab: BrowserTab, x: Int, y: Int) -> TestColor {
+  box = tab.bounding_box(css("#sketch"))
+  ground = box.height - 24.0
+  scale = min(box.width / 2400.0, ground / 810.0)
+  tab.color_at(css("#sketch"), box.width / 2.0 + F64(x - 1200) * scale, ground - F64(y) * scale)
+}
+
+fn has_outline_at(tab: BrowserTab, x: Int) -> Bool {
+  List
+    .filled_by(20, i => sketched(tab, x, 200 + 4 * i))
+    .any(color => color.b > 150 and color.r > 180)
+}
+
+test "the picture follows each edit of the trees and their outlines" {
+  set_time_limit(120s)
+  tab = open_planner()
+  enter_row(tab, [:wild, :own([40; 5])])
+  expect [480, 840, 1200, 1560].map(x => is_leaf(sketched(tab, x, 430)))
+    == [false, true, false, true]
+  expect has_outline_at(tab, 1560 + 40) and not has_outline_at(tab, 1560 + 160)
+
+  for height in [190, 300] { tab.type("Half-width of piece 2 at {height} cm", "160") }
+  expect has_outline_at(tab, 1560 + 160) and not has_outline_at(tab, 1560 + 40)
+
+  tab.click("Add wild tree")
+  expect [480, 840, 1200, 1560].map(x => is_leaf(sketched(tab, x, 430)))
+    == [true, false, true, false]
 }
