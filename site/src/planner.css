@@ -18,3 +18,4 @@ footer { display: flex; flex-wrap: wrap; align-items: center; justify-content: e
 .refusal { flex: 1 1 18rem; color: #b3261e; font-weight: 600; }
 
 canvas { flex: none; display: block; width: 100%; height: clamp(110px, min(26vw, 27dvh), 230px); border-radius: 10px; }
+.shared { flex: none; gap: 2px; font-size: 0.84rem; }

@@ -6,13 +6,26 @@ import extra/sortable { Sortable }
 import widgets/dialog
 import ./paint/sketch
 import ./planning { Entry, Kind }
-import ./rules/plans { highest_mark, lowest_mark, mark_step }
+import ./rules/plans { Plan, highest_mark, lowest_mark, mark_step }
 import ./rules/shapes { half_width_step, own_heights, widest_half }
 import ./session
+import ./sharing
 import ./words
+
+// A link that has been made. It's shown only until the plan is edited.
+data Shared { plan: Plan, link: Text, is_copied: Bool }
 
 // A stray click outside mustn't throw a design away, so only Cancel and Escape do.
 pub view Planner() {
+  var shared: Shared? = none
+
+  fn share() {
+    plan = copy planning.plan
+    link = sharing.link_to(plan)
+    is_copied = await Clipboard.write(link)
+    @shared = Shared { plan, link, is_copied }
+  }
+
   <dialog.AlertDialog
     class="planner"
     role="dialog"
@@ -60,11 +73,26 @@ pub view Planner() {
         />
       </label>
     </div>
+    if @shared is some(made) and made.plan == planning.plan {
+      <label class="shared">
+        <span role="status">
+          if made.is_copied {
+            "This link is copied."
+          } else {
+            "This browser wouldn't copy the link, so copy it from here."
+          }
+        </span>
+        <input readonly aria-label="Link to this plan" value={made.link}/>
+      </label>
+    }
     <footer>
       <p class="refusal" role="status">
         if planning.refusal is some(refusal) { {words.refusal(refusal)} }
       </p>
       <button on.click={planning.close()}>"Cancel"</button>
+      <button disabled={planning.refusal is not none} on.click={await share()}>
+        <Icon name={icons.link}/>"Share"
+      </button>
       <button class="primary" disabled={planning.refusal is not none} on.click={planning.plant()}>
         <Icon name={icons.sprout}/>"Plant"
       </button>

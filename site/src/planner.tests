@@ -47,9 +47,11 @@ test "a plan that isn't allowed can't be planted, and the planner says why" {
     ([:wild, :own([240; 5])], "Piece 2 has nothing to clear. Make it narrower."),
   )
   enter_row(tab, row)
-  expect tab.texts(css(".refusal")) == [reason] and tab.is_disabled("Plant")
+  expect tab.texts(css(".refusal")) == [reason]
+    and tab.is_disabled("Plant")
+    and tab.is_disabled("Share")
   enter_row(tab, [:arch, :arch, :wild, :umbrella])
-  expect not tab.is_visible(reason)
+  expect not tab.is_visible(reason) and tab.is_enabled("Share")
   tab.click("Plant")
   expect tab.attribute("Water", "aria-valuemax") == "3840"
 }

@@ -3,6 +3,7 @@ import extra/sortable { Move }
 import ./rules/plans { Piece, Plan, first_plan, most_trees }
 import ./rules/shapes { HalfWidths }
 import ./session
+import ./sharing
 
 pub table Kind | title: Str {
   wild         | "Wild tree"
@@ -56,7 +57,10 @@ pub fn open(start: Plan) {
   @is_open = true
 }
 
-pub fn close() { @is_open = false }
+pub fn close() {
+  @is_open = false
+  sharing.forget_link()
+}
 
 pub fn plant() {
   session.plant(@plan)

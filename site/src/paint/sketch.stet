@@ -39,6 +39,10 @@ pub fn draw(pen: Pen, plan: Plan, ratio: F64) {
   pen.fill_style = "#3a2417"
   for plot in plan.plots() {
     count = plot.judge(twigs).strays
-    pen.fill_text(if scale < least_scale_for_words { "{count}" } else { count.with_noun("twig", "twigs") }, left + scale * F64(plot.x), height - 6.0)
+    pen.fill_text(
+      if scale < least_scale_for_words { "{count}" } else { count.with_noun("twig", "twigs") },
+      left + scale * F64(plot.x),
+      height - 6.0,
+    )
   }
 }
