@@ -89,10 +89,15 @@ button[aria-pressed="true"]:not(.primary, .sortable-handle) { background: #ecd3a
   .frame { justify-self: center; width: min(100%, max(1008px, (100dvh - 262px) * 2.4)); }
 }
 
-/* The markers stay above the handles, and each has its own height, as both may be at one edge. */
+/* The markers have a strip under the picture, since the crowns and handles leave no room in it. It
+   keeps its height while the picture can scroll, so that the buttons below stay still. */
+.markers { display: flex; align-items: end; gap: 4px; padding-inline: 4px; }
+
+@media (max-width: 659.9px) {
+  .markers { height: calc(2.25rem + 4px); }
+}
+
 .frame .marker {
-  position: absolute;
-  bottom: 22%;
   gap: 4px;
   padding-inline: 10px;
   border-radius: 99px;
@@ -101,9 +106,9 @@ button[aria-pressed="true"]:not(.primary, .sortable-handle) { background: #ecd3a
   font-size: 0.82rem;
 }
 
-.marker.lure-salt { margin-bottom: 48px; }
-.marker-left { left: 4px; flex-direction: row-reverse; }
-.marker-right { right: 4px; }
+.marker-left { order: -1; flex-direction: row-reverse; }
+.marker-right { margin-left: auto; }
+.marker-right + .marker-right { margin-left: 0; }
 
 /* The banner lies along the grass, so that it hides none of the skyline. */
 .triumph {

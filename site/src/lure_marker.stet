@@ -1,4 +1,4 @@
-// A button at the edge of the picture, for a lure whose handle is out of view beyond that edge.
+// A button under the edge of the picture, for a lure whose handle is out of view beyond that edge.
 import icons { Icon }
 import page { Rect }
 import ./lure_handle { LureIcon }

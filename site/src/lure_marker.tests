@@ -41,8 +41,17 @@ fn expect_lures_to_be_found(tab: BrowserTab) {
     if is_out_of_view {
       box = tab.bounding_box(marker)
       gap = if middle < 0.0 { box.x - shown.x } else { shown.x + shown.width - box.x - box.width }
-      expect 0.0 <= gap <= 10.0 and box.overlaps(shown)
-      expect tab.bounding_boxes(css(".marker, .tag")).count(other => other.overlaps(box)) == 1
+
+      // Two markers at one edge are side by side.
+      at_edge = tab.bounding_boxes(css(if middle < 0.0 { ".marker-left" } else { ".marker-right" }))
+      nearer = at_edge.filter(other => if middle < 0.0 { other.x < box.x } else { other.x > box.x })
+      expect at_edge.has(box) and 0.0 <= gap - nearer.sum(other => other.width) <= 10.0
+
+      // It's just under the picture, and so clear of every crown.
+      expect 0.0 <= box.y - shown.y - shown.height <= 10.0
+      expect tab.bounding_boxes(css(".marker, .lure, .tag, .controls"))
+          .count(other => other.overlaps(box))
+        == 1
     }
   }
 }
@@ -51,7 +60,7 @@ test "however a lure or the picture moves, both lures can be found" {
   set_time_limit(5m)
   tab = open_game()
   tab.resize(390, 800)
-  tab.click(each("First Shade", "The Gateway", "The Long Skyline"))
+  tab.click(each("First Shade", "The Gateway", "The Long Skyline", "My Skyline"))
   expect_lures_to_be_found(tab)
   for (lure, key) in [("salt", "end"), ("water", "end"), ("salt", "home"), ("water", "home")] {
     tab.press_in(css("#{lure}"), key)

@@ -29,7 +29,7 @@ pub view Stage() {
     </div>
   </div>
   if session.play.phase != :triumph {
-    for lure in Lure.all { <LureMarker lure={lure}/> }
+    <div class="markers">for lure in Lure.all { <LureMarker lure={lure}/> }</div>
   }
 }
 
