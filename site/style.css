@@ -87,6 +87,7 @@ button[aria-pressed="true"]:not(.primary, .sortable-handle) { background: #ecd3a
 
 @media (min-width: 1040px) {
   .frame { justify-self: center; width: min(100%, max(1008px, (100dvh - 262px) * 2.4)); }
+  main:has(.plot:nth-child(4)) .frame { width: min(100%, max(1008px, (100dvh - 356px) * 2.4)); }
 }
 
 /* The markers have a strip under the picture, since the crowns and handles leave no room in it. It
@@ -166,7 +167,7 @@ button[aria-pressed="true"]:not(.primary, .sortable-handle) { background: #ecd3a
 @media (max-width: 700px) {
   main { padding-inline: 10px; }
   h1 { font-size: 1.35rem; }
-  .groves { order: 1; width: 100%; flex-wrap: nowrap; overflow-x: auto; }
+  .groves { order: 1; width: 100%; }
   .groves button { flex: none; padding-inline: 8px; }
   .frame { margin-inline: -10px; }
   .window { border-radius: 0; }

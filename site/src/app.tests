@@ -1,5 +1,7 @@
+import json
 import test_tabs { BrowserTab, TestColor, becomes_true, css, open_tab, wait }
-import ./player { color_in_grove, is_leaf, move, open_game, place_of, point_at_ground }
+import ./player { color_in_grove, is_leaf, move, open_game, open_text, place_of, point_at_ground }
+import ./rules/plans { first_plan }
 
 with test_tabs
 
@@ -179,4 +181,33 @@ test "bitter leaves are painted red, and only thorny ones have white spikes" {
   expect pictures.map(colors => colors.count(color => color.r > color.g + 80) > 5)
     == [false, true, false]
   expect pictures.map(colors => colors.any(color => color.b > 200)) == [false, false, true]
+}
+
+test "on a phone every grove's name is shown whole, with its record" {
+  set_time_limit(120s)
+  records = `["shade",3],["gateway",12],["noon",3],["skyline",17],[{"planned":`
+    + json.encode(first_plan)
+    + `},17]`
+  tab = open_text(`{"last_site":"my_skyline","records":[` + records + "]}")
+  expect tab.count(css(".record")) == 5
+  for width in [320, 390, 700] {
+    tab.resize(width, 800)
+    expect tab.bounding_boxes(css(".groves button"))
+      .all(box => box.x >= 0.0 and box.x + box.width <= F64(width))
+    expect not tab.overflows_horizontally(css(".groves"))
+  }
+}
+
+test "My Skyline's postcard is of the plan that's planted" {
+  set_time_limit(120s)
+  tab = open_game()
+  for count, row in ["wild-umbrella", "umbrella-wild", "wild-umbrella"] {
+    tab.visit("/#plan={row}-75")
+    for button in ["Plant", "Postcard"] { tab.click(button) }
+    expect becomes_true(5s, () => tab.downloads().size == count + 1)
+  }
+
+  cards = tab.downloads()
+  expect cards.all(card => card.name == "My Skyline, day 1.png")
+  expect cards[0].body != cards[1].body and cards[0].body == cards[2].body
 }

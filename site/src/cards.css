@@ -5,6 +5,7 @@ ul { display: flex; flex-wrap: wrap; gap: 10px; margin: 0; padding: 0; list-styl
 .herd { flex: 3 1 750px; }
 .plots { flex: 1 1 200px; }
 .plots:has(li + li) { flex-basis: 540px; }
+.plots:has(li:nth-child(4)) { flex-basis: 100%; }
 
 li {
   flex: 1 1 0;

@@ -1,7 +1,7 @@
 import test_tabs { BrowserTab, becomes_true, css }
 import ./player { open_game, open_saved, play_day }
 import ./rules/old_saves { idle_until }
-import ./rules/plans { first_plan }
+import ./rules/plans { Piece, Plan, first_plan }
 import ./rules/sites { Site }
 
 with test_tabs
@@ -69,4 +69,23 @@ test "each of the skyline's cards has its own figures, and they all fit" {
   }
 
   expect tab.bounding_box(css("main")).height <= 800.0
+}
+
+test "five shapes' cards are all readable, at any width" {
+  set_time_limit(120s)
+  row: List<Piece> = [:umbrella, :own([0; 5]), :wild, :hourglass, :own([40; 5]), :umbrella]
+  tab = open_saved(idle_until(:planned(Plan { row, mark: 100 }), 6))
+  expect tab.texts(css(".plot h2"))
+    == ["Umbrella", "Own shape", "Hourglass", "Own shape", "Umbrella"]
+  for width in [320, 390, 760, 1100, 1440] {
+    tab.resize(width, 800)
+    expect not tab.overflows_horizontally(css("html"))
+    for card in 1..=5 {
+      for part in ["", ".heading", ".progress", ".work"] {
+        expect not tab.overflows_horizontally(css(".plot:nth-child({card}) {part}"))
+      }
+    }
+  }
+
+  expect tab.bounding_boxes(css(".plot")).all(box => box.y < 700.0 and box.y + box.height <= 800.0)
 }

@@ -7,7 +7,7 @@ h2, p { margin: 0; }
 .piece { flex: 1; min-width: 0; display: grid; grid-template-columns: auto 1fr auto; align-items: center; gap: 4px 10px; }
 .remove { grid-column: 3; }
 .to-clear { line-height: 1.15; }
-.half-widths { grid-column: 1 / -1; display: grid; grid-template-columns: repeat(auto-fit, minmax(6.2rem, 1fr)); gap: 2px 12px; }
+.half-widths { grid-column: 1 / -1; display: grid; grid-template-columns: repeat(auto-fit, minmax(max(6.2rem, 17%), 1fr)); gap: 2px 12px; }
 .half-widths small { grid-column: 1 / -1; color: #715a44; }
 .half-widths input { min-width: 0; }
 .half-widths label { gap: 0; font-size: 0.78rem; font-weight: 400; white-space: nowrap; }

@@ -29,7 +29,9 @@ pub view Stage() {
     </div>
   </div>
   if session.play.phase != :triumph {
-    <div class="markers">for lure in Lure.all { <LureMarker lure={lure}/> }</div>
+    <div class="markers">
+      for lure in Lure.all { <LureMarker lure={lure}/> }
+    </div>
   }
 }
 
