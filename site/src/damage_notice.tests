@@ -1,6 +1,6 @@
 import test_tabs { BrowserTab, css, wait }
 import ./player { open_game, open_text }
-import ./rules/old_saves { edited }
+import ./rules/old_saves { edited, save_of_arch_plan }
 
 with test_tabs
 
@@ -105,4 +105,26 @@ test "a lure where no player could put it is damage, and one at the very edge is
     == is_damaged
   tab.click("The Timekeeper")
   expect tab.is_visible("Start day 2")
+}
+
+test "a damaged My Skyline keeps its plan if it can, and is the only grove that's named" {
+  set_time_limit(120s)
+  (was, now, marks, record) = each<(Text, Text, List<Text>, Text)>(
+    (`"growth":1`, `"growth":99`, ["0/90%"], "9 days"),
+    (`"mark":90}},"grove"`, `"mark":91}},"grove"`, List.filled(3, "0/75%"), "17 days"),
+  )
+
+  // The damage is met either as the page opens, or by a tab that's open already.
+  tab = open_text(save_of_arch_plan())
+  expect standing(tab) == "My Skyline: Start day 2"
+  tab.store(:local, "topiary", save_of_arch_plan().replace(was, now))
+  if each(true, false) { tab.reload() }
+
+  expect standing(tab) == "My Skyline: Start day 1" and tab.texts(css(".likeness")) == marks
+  expect tab.is_visible("My Skyline had to start again at day 1, because its save was damaged.")
+  expect tab.texts(css(".record")) == [record]
+  tab.click("The Gateway")
+  expect standing(tab) == "The Gateway: Start day 3"
+  tab.click("My Skyline")
+  expect tab.texts(css(".likeness")) == marks
 }

@@ -235,3 +235,10 @@ test "the picture follows each edit of the trees and their outlines" {
   expect [480, 840, 1200, 1560].map(x => is_leaf(sketched(tab, x, 430)))
     == [true, false, true, false]
 }
+
+test "clicking about at random in the planner breaks nothing" {
+  set_time_limit(120s)
+  tab = open_planner()
+  tab.run_random_steps(40)
+  expect tab.count(css(".giraffe")) == 3
+}

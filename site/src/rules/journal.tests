@@ -1,6 +1,6 @@
 import json
 import ./keeper
-import ./old_saves { idle_until, save_with }
+import ./old_saves { arch_plan, save_of_arch_plan, save_with, won_in }
 import ./plans { first_plan }
 
 // A game of the first grove that's won after some days of neglect.
@@ -152,13 +152,6 @@ test "nothing that play saves is taken for damage" {
   }
 }
 
-const arch_plan = Plan { row: [:arch, :wild], mark: 90 }
-
-// A first dawn that says it has been won.
-fn won_in(site: Site, days: Int) -> Game {
-  json.decode<Game>(json.encode(Game(site)).replace(`"day":1`, "\"day\":{days},\"won_on\":{days}"))
-}
-
 test "plans that differ in a piece, their order, a width or their mark have their own records" {
   plan = Plan { row: [:own([40; 5]), :wild, :umbrella], mark: 75 }
   sites = [
@@ -178,21 +171,6 @@ test "plans that differ in a piece, their order, a width or their mark have thei
   read = from_text(json.encode(journal))
   expect sites.map(site => read.records.get(site)) == [20, 19, 18, 17, 16, 15]
   expect read.records.size == 6 and read.site_in(:my_skyline) == :planned(first_plan)
-}
-
-// Arch, wild at day 2, beside The Gateway at day 3 and a record for each of two plans.
-fn save_of_arch_plan() -> Text {
-  var journal = Journal()
-  for play in [
-    won_in(:planned(first_plan), 17),
-    won_in(:planned(arch_plan), 9),
-    idle_until(:gateway, 3),
-    idle_until(:planned(arch_plan), 2),
-  ] {
-    journal.note(play, journal.open(play.site.slot()))
-  }
-
-  json.encode(journal)
 }
 
 test "a damaged My Skyline starts again with its plan, or with the first plan if that's damaged" {

@@ -1,7 +1,9 @@
 // Saves for tests to damage, in the form that the page has always written.
 import json
 import ./game { Game }
+import ./journal { Journal }
 import ./keeper
+import ./plans { Plan, first_plan }
 import ./sites { Site, Slot }
 
 // The dawn of a day, with the lures never moved.
@@ -31,4 +33,26 @@ pub fn edited(slot: Slot, was: Str, now: Str) -> Text {
   text = json.encode(games[Int(slot)])
   expect text.contains(was)
   save_with(games, slot, text.replace(was, now))
+}
+
+pub const arch_plan = Plan { row: [:arch, :wild], mark: 90 }
+
+// A first dawn that says it has been won.
+pub fn won_in(site: Site, days: Int) -> Game {
+  json.decode<Game>(json.encode(Game(site)).replace(`"day":1`, "\"day\":{days},\"won_on\":{days}"))
+}
+
+// Arch, wild at day 2, beside The Gateway at day 3 and a record for each of two plans.
+pub fn save_of_arch_plan() -> Text {
+  var notes = Journal()
+  for play in [
+    won_in(:planned(first_plan), 17),
+    won_in(:planned(arch_plan), 9),
+    idle_until(:gateway, 3),
+    idle_until(:planned(arch_plan), 2),
+  ] {
+    notes.note(play, notes.open(play.site.slot()))
+  }
+
+  json.encode(notes)
 }
