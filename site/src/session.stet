@@ -77,22 +77,20 @@ pub fn undo_day() {
 }
 
 // This needs no "Are you sure?", since it can be undone.
-pub fn start_over() { replant(copy @play.site) }
+pub fn start_over() { replant(Game(@play.site)) }
 
 // Goes to My Skyline, and replants it unless it has this plan already.
 pub fn plant(plan: Plan) {
   site = Site.planned(plan)
   if not site.is_allowed() { return }
   visit(:my_skyline)
-  if site != @play.site { replant(site) }
+  if site != @play.site { replant(Game(site)) }
 }
 
-fn replant(site: Site) {
-  proved require site.is_allowed()
-
+fn replant(fresh: Game) {
   // Undo comes back to a half-played day at its dawn, and gets no step if nothing has changed.
   if @play.settled() is some(kept) { @play = kept } else { @dawns.undo(edit @play) }
-  @dawns.change(edit @play, (edit grove) => grove = Game(site))
+  @dawns.change(edit @play, (edit grove) => grove = fresh)
   @is_paused = false
   save()
 }

@@ -42,8 +42,9 @@ pub type Game {
   pub readonly phase: Phase = :dawn,
   pub readonly won_on: Day? = none,
 }
-  // No planner, link or save can plant a plan that isn't allowed.
-  claim @site.is_allowed()
+  // A plan's row and mark are within their limits. Whether each own shape has a twig to clear is
+  // checked by `Game.new`, and by the journal for a game that's read.
+  claim if @site is :planned(plan) { plan.flaw() is none }
 
   // There's one giraffe of each size, tallest first.
   claim @herd.size == 3 and every place, animal in @herd { Int(animal.member) == place }
@@ -89,7 +90,7 @@ pub Game is Json
 
 // The lures start by wild trees, where a hasty first day can do no harm.
 pub fn Game.new(site: Site) -> Game {
-  proved require site.is_allowed()
+  require site.is_allowed()
   claim result.site == site and result.day == 1 and result.phase == :dawn
   claim result.growth == 0 and result.won_on is none and result.grove.meals.total() == 0
 

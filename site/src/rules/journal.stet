@@ -69,8 +69,15 @@ pub fn Journal.dismiss_losses(edit self) {
 pub fn Journal.find(self, slot: Slot) -> Game? {
   // A game that can be carried on with is never passed over.
   claim match @games.get(slot) {
-    some(kept) if kept.site.slot() == slot and kept.phase is :dawn | :triumph => result
-      == if layout(kept) == layout(Game(kept.site)) and can_go_on(kept) { some(kept) } else { none }
+    some(kept)
+      if kept.site.slot() == slot
+        and kept.site.is_allowed()
+        and kept.phase is :dawn | :triumph => result
+          == if layout(kept) == layout(Game(kept.site)) and can_go_on(kept) {
+            some(kept)
+          } else {
+            none
+          }
     else => result is none
   }
 
@@ -87,12 +94,16 @@ pub fn Journal.open(self, slot: Slot) -> Game {
   claim result.site.slot() == slot and result.phase is :dawn | :triumph
   claim if @find(slot) is some(kept) { result == kept }
 
+  // No save can plant a plan that isn't allowed.
+  claim result.site.is_allowed()
+
   @find(slot) else Game(slot.first_site())
 }
 
 // Reading a game has already checked its types' ranges and claims, such as where the lures are.
 fn is_sound(play: Game, slot: Slot) -> Bool {
   play.site.slot() == slot
+    and play.site.is_allowed()
     and play.is_waiting()
     and layout(play) == layout(Game(play.site))
     and can_go_on(play)

@@ -214,3 +214,11 @@ test "no slip in a plan costs another grove or a record" (place: u8, lost: u8, t
     text[..place % 90] + typo.text + text[place % 90 + lost % 16..],
   )
 }
+
+test "a saved plan whose own shape has nothing to clear is damaged, though its trees are right" {
+  play = Game(:planned(Plan { row: [:wild, :own([40; 5])], mark: 75 }))
+  forged = json.encode(play).replace("[40,40,40,40,40]", "[240,240,240,240,240]")
+  journal = from_text(save_with([play], :my_skyline, forged))
+  expect journal.open(:my_skyline) == Game(:planned(first_plan))
+  expect journal.losses == Losses { groves: [:my_skyline] }
+}

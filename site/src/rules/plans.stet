@@ -48,7 +48,7 @@ fn Piece.stride(self) -> Int {
 // From the first trunk to the last.
 fn Plan.span(self) -> Int { @row.sum(piece => piece.stride()) - neighbor_gap }
 
-pub fn Plan.width(self) -> Place { max(@span() + 2 * verge, least_width) }
+pub fn Plan.width(self) -> Int { max(@span() + 2 * verge, least_width) }
 
 pub fn Plan.trunks(self) -> List<Place> {
   // There's room beside every tree for the lures, and for a giraffe in its shade.
@@ -75,8 +75,13 @@ pub fn Plan.plot_at(self, place: Int) -> Plot? {
 }
 
 pub fn Plan.plots(self) -> List<Plot> {
+  // Every piece but a wild tree is judged.
+  claim result.size == @row.count(piece => piece != :wild)
+
   var found = List<Plot>()
   for place in 0..@row.size {
+    invariant found.size == @row[..place].count(piece => piece != :wild)
+
     if @plot_at(place) is some(plot) { found.push(plot) }
   }
 
@@ -100,18 +105,46 @@ pub type Refusal =
 
 // Why the plan can't be planted, or none if it can.
 pub fn Plan.refusal(self) -> Refusal? {
-  // The trees are counted first, since a row from outside may be too long to lay out.
+  claim (result is none)
+    == (@flaw() is none and every place, piece in @row {
+      if piece is :own(_) { @twigs_to_clear(place) != 0 }
+    })
+
+  // This comes first, since a row from outside may be too long to lay out.
+  if @flaw() is some(reason) { return reason }
+  for place, piece in @row {
+    if piece is :own(_) and @twigs_to_clear(place) == 0 { return :nothing_to_clear(place) }
+  }
+
+  none
+}
+
+// What can be told to be wrong without planting the trees.
+pub fn Plan.flaw(self) -> Refusal? {
+  spec trees = @row.size + @row.count(piece => piece == :arch)
+  spec has_both = @row.has(:wild) and any piece in @row { piece != :wild }
+  spec are_widths_on_scale = every piece in @row {
+    if piece is :own(half_widths) {
+      every half in half_widths { 0 <= half <= 300 and half % 20 == 0 }
+    }
+  }
+
+  claim (result is none)
+    == (2 <= trees <= 6
+      and has_both
+      and 50 <= @mark <= 100
+      and @mark % 5 == 0
+      and are_widths_on_scale)
+
   if @tree_count() > most_trees { return :too_many_trees(@tree_count()) }
   if not @row.has(:wild) { return :no_wild_tree }
   if @row.all(piece => piece == :wild) { return :no_shape }
   if not is_on_scale(@mark, lowest_mark, highest_mark, mark_step) { return :off_scale }
-  for place, piece in @row {
+  for piece in @row {
     :own(half_widths) = piece else continue
     if not half_widths.all(half => is_on_scale(half, 0, widest_half, half_width_step)) {
       return :off_scale
     }
-
-    if @twigs_to_clear(place) == 0 { return :nothing_to_clear(place) }
   }
 
   none

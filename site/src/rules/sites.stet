@@ -25,7 +25,7 @@ pub fn Slot.next(self) -> Slot? { Slot.all.get(Int(self) + 1) }
 
 // What a slot holds before anything is saved in it.
 pub fn Slot.first_site(self) -> Site {
-  claim result.slot() == self
+  claim result.slot() == self and result.is_allowed()
 
   match self {
     :shade => :shade
@@ -47,12 +47,18 @@ pub fn Site.slot(self) -> Slot {
 }
 
 pub fn Site.is_allowed(self) -> Bool {
+  // No grove is won for nothing, and no mark is beyond a perfect trim.
+  claim if result { 0 < @passing() <= 100 }
+  claim if result {
+    if @plots() returns plots { plots.size > 0 }
+  }
+
   if self is :planned(plan) { plan.refusal() is none } else { true }
 }
 
 pub fn Site.title(self) -> Text { @slot().title }
 
-pub fn Site.width(self) -> Place {
+pub fn Site.width(self) -> Int {
   match self {
     :shade | :noon => 2400
     :gateway => 2900
@@ -92,16 +98,14 @@ pub fn Site.plots(self) -> List<Plot> {
   }
 }
 
-// No grove is won for nothing, and no mark is beyond a perfect trim.
-claim every site: Site {
-  if site.is_allowed() { site.plots().size > 0 and 0 < site.passing() <= 100 }
-}
-
 fn Site.plot(self, shape: Shape, trees: [Int]) -> Plot { Plot(shape, trees, @trunks()) }
 
 fn Site.is_wild(self, tree: Int) -> Bool { not @plots().any(plot => plot.trees.has(tree)) }
 
 pub fn Site.wild_trunks(self) -> List<Place> {
+  // There's room beside each for the lures to start.
+  claim every trunk in result { 400 <= trunk <= @width() - 400 }
+
   var found = List<Place>()
   for tree, trunk in @trunks() {
     if @is_wild(tree) { found.push(trunk) }
