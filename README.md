@@ -67,23 +67,29 @@ same trees. The **first plan** is umbrella, wild, arch, wild, hourglass at 75%, 
 The Long Skyline does.
 
 **Plan** pauses the day and opens the planner. While the plan there isn't allowed, it says why, and
-Plant and Share are disabled. Cancel changes nothing. **Plant** opens My Skyline at day 1 with that
-plan, and Undo brings back the earlier plan and game. Planting the plan that's already there keeps
-its game, and Replant keeps the plan.
+Plant and Share are disabled. No more can be added to a row that has over 6 trees. A piece is moved
+by its handle: drag it, tap it and then its new place, or press Space and the arrow keys. Cancel and
+Escape change nothing, and leave the day paused. **Plant** opens My Skyline at day 1 with that plan,
+and Undo brings back the earlier plan and game. Planting the plan that's already there keeps its
+game, and Replant keeps the plan. Winning The Long Skyline leads on to My Skyline.
 
 Each plan has its own record. Two plans are the same only if their pieces, order, widths and mark
 all are. The planner shows the record of the plan that's being edited, and the grove's button that
 of the one that's planted. If My Skyline's save is damaged, it starts again with its plan, or with
-the first plan if the plan itself is damaged.
+the first plan if the plan itself is damaged: unreadable, or not allowed. A record whose plan has
+been edited to one that isn't allowed is kept, and never shown. A version of the page from before
+My Skyline can't read a save that has it, and takes that for damage to everything.
 
-**Share** shows and copies a link that holds the plan alone. Opening one shows that plan in the
-planner, and changes no game until Plant. After Plant or Cancel, a reload doesn't offer it again. A
-link that's cut short, or holds no allowed plan, says so and changes nothing.
+**Share** shows and copies a link that holds the plan alone, such as `/#plan=wild-arch-75`. Opening
+one shows that plan in the planner, and changes no game until Plant. After Plant or Cancel, a reload
+doesn't offer it again. A link that's cut short, or holds no allowed plan, says so until that's
+dismissed, and changes nothing. One that has lost everything after its # just opens the page.
 
 ## The rules
 
-These are **proved**, in site/src/rules/. The rules about a game cover every method that other files
-can change it by, including any that's added later.
+These are **proved**, in site/src/rules/. The rules about a game hold in the first four groves and in
+every allowed plan. They cover every method that other files can change it by, including any that's
+added later.
 
 - **A giraffe takes the tastiest leaves that its neck can reach** from where it stands, at the calf's
   present size. That's so of every bite in a tick, given what the earlier ones left. Sweeter always
@@ -112,13 +118,19 @@ can change it by, including any that's added later.
 - **Likeness** is the share of twigs cleared outside the outline times the share kept inside it,
   rounded down. Clearing nothing scores 0, as does keeping nothing, and only a perfect trim scores
   100. Which twigs count as inside or outside is only tested.
-- **A record comes only from a win in that grove.** Noting a won game in the journal always counts
-  it, and noting any game never loses a record or makes one worse.
+- **A record comes only from a win in that grove, with that very plan.** Noting a won game in the
+  journal always counts it, and noting any game never loses a record or makes one worse.
+- **A plan is allowed just when it meets the limits above.** Counting an own shape's twigs to clear
+  is only tested.
+- **No link or save gives a plan that isn't allowed,** and a game never changes its plan. That a new
+  game's plan is allowed is checked on every call. That a link gives its plan back, and is refused
+  when it's cut short, is only tested.
 - **The journal doesn't lose a grove.** A tab can't replace a saved game that it hasn't seen, and a
   saved game that isn't damaged is the one that's opened.
 - **A damaged grove costs only itself.** Once a damaged save has been split into its groves, every
   record and every undamaged game is kept, and just the groves that were dropped are added to the
-  notice. Only dismissing it clears that. Splitting the text and telling what's damaged are only tested.
+  notice. Only dismissing it clears that. Splitting the text, telling what's damaged and finding a
+  damaged My Skyline's plan are only tested.
 - **A lure is always where a player could put it.** A saved one is checked as it's read.
 - **No giraffe can reach an outgrown twig,** from any stand, now or when Toto is older. Every other
   twig to clear, up to Juma's 5.85 m, is at a height that one of them browses. That none is higher
@@ -147,19 +159,26 @@ These are **only tested**:
 - That a neighbor's shoot does come. It fills a hole after 4 nights, and creeps over an edge after
   12. Thorns wear off, and a twig that's never browsed keeps its one cluster.
 - Which side of an outline a twig is on, and that twigs within 28 cm of the line don't count.
-- That every grove can be won, which a simple test player does by moving the lures only at dawn.
+- That the first four groves and the first plan can be won, which a simple test player does by moving
+  the lures only at dawn. That those four play and are saved as they were before there were plans,
+  and that the first plan plays as The Long Skyline does.
+- Where a plan's trunks and lures stand, an own shape's outline, and that a mark changes no tree.
+- The planner, its picture, Plant and its Undo, which record is shown, and opening a link. Nothing
+  tests the words that are shown when a browser won't copy one.
 - The page: dragging, with two fingers or canceled by the browser too, keys, undo, the banner, the
   cards' figures, the thought bubbles, sampled pixels of the picture, that the calf and its fan are
   painted at its present size, and that a giraffe's mouth is at the leaves that it bites.
 - Saving, with two tabs or a full browser too. After every event of every page test, the save has to
   match the game, unless a day or a lure's move is under way.
-- That no save makes the page panic. A test puts extreme values in each kind of number that a game
-  has, and plays a day of whatever opens. Others draw slips in a grove's text.
+- That no save, link or plan makes the page panic. Tests put extreme values in each kind of number
+  that a game or a plan has, and play a day of whatever opens. Others draw slips in a grove's text
+  and in links.
 - The notice, the copy of a damaged text, the gray squares and the crosses, a card's totals of
   outgrown twigs and its best likeness, and the markers for lures that are out of view.
 
 A referee with its own plain copy of the rules for bites and nights checks every twig after every
-tick. It watches 22 days of each grove, and drawn lure moves in drawn groves, with a calf of any size.
+tick. It watches 22 days of each grove, 14 of each of twelve drawn plans, and drawn lure moves in
+drawn groves and plans, with a calf of any size.
 
 Nothing tests how the sound sounds, or the falling leaflets.
 
@@ -167,11 +186,14 @@ Nothing tests how the sound sounds, or the falling leaflets.
 
 - site/src/rules/ has the game, in whole centimeters and ticks, with no vars or views. Start with
   grove.stet. laws.stet has the words that a game's claims are written in. keeper.tests is the test
-  player, and referee.tests is the referee.
+  player, and referee.tests is the referee. A *site* is what a game is played with and a record
+  belongs to, and a *slot* is a grove's button and save. My Skyline is one slot, with a site for
+  each plan.
 - site/src/paint/ draws a game on a canvas, and can't change it.
-- site/src/session.stet has the page's state, and the files beside it have the views.
+- site/src/session.stet has the page's state, and planning.stet the plan that's being edited. The
+  files beside them have the views.
 
-The page uses Stet's look, icons, dialog, toasts, tooltips, shortcuts, storage and extra/undo. It leaves
-widgets/tabs, since going to another grove ends a half-played day and is more than a change of
-panel. It leaves extra/zoomable, whose drags and arrow keys are the ones that move the lures, so on
-a phone the picture just scrolls sideways.
+The page uses Stet's look, icons, dialog, toasts, tooltips, shortcuts, storage, router, extra/sortable
+and extra/undo. It leaves widgets/tabs, since going to another grove ends a half-played day and is
+more than a change of panel. It leaves extra/zoomable, whose drags and arrow keys are the ones that
+move the lures, so on a phone the picture just scrolls sideways.

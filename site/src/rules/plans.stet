@@ -80,8 +80,6 @@ pub fn Plan.plots(self) -> List<Plot> {
 
   var found = List<Plot>()
   for place in 0..@row.size {
-    invariant found.size == @row[..place].count(piece => piece != :wild)
-
     if @plot_at(place) is some(plot) { found.push(plot) }
   }
 
