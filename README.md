@@ -30,9 +30,9 @@ how many are outgrown, and the best likeness that's left. It also says how many 
 outgrow, and after how many full meals the first goes, counting today's until night falls.
 
 **How to play** on the page has a key to the leaves, and the keyboard's shortcuts. **Undo** takes
-back up to 30 days or replantings, until you reload, go to another grove or play this one in
-another tab. Replant doesn't ask first, and there's no Redo. The keys move a lure by 20 cm, or by 2 m
-with Shift, and have no finer step. The camera saves a postcard.
+back up to 30 days, replantings or changes of mark, until you reload, go to another grove or play
+this one in another tab. Replant doesn't ask first, and there's no Redo. The keys move a lure by
+20 cm, or by 2 m with Shift, and have no finer step. The camera saves a postcard.
 
 Each grove is saved in the browser, lures and all, except between dawn and dusk. So a day that you
 leave half played begins again. If another tab plays the same grove, this one drops what it was
@@ -71,7 +71,19 @@ Plant and Share are disabled. No more can be added to a row that has over 6 tree
 by its handle: drag it, tap it and then its new place, or press Space and the arrow keys. Cancel and
 Escape change nothing, and leave the day paused. **Plant** opens My Skyline at day 1 with that plan,
 and Undo brings back the earlier plan and game. Planting the plan that's already there keeps its
-game, and Replant keeps the plan. Winning The Long Skyline leads on to My Skyline.
+game, and Replant keeps the plan. Winning The Long Skyline leads on to My Skyline. The mark stays in
+view with the planner's buttons while the pieces scroll.
+
+**Keep my trees** is shown just when the plan in the planner, from a link too, has My Skyline's row
+and another mark. It goes to My Skyline and carries on that game with the new mark, as one step for
+Undo. The day, the trees, the giraffes and the lures stay as they are, except that a half-played day
+goes back to its dawn. The same moves give the same trees, whatever the mark is and whenever it's
+changed.
+
+A win belongs to the mark that it was earned at. So after a change the old mark keeps its record,
+and the new one has to be won at a dusk, counting the days from day 1. If the banner is showing, it
+goes, and the game waits at that same dusk. **End day** then has that dusk judged by the new mark:
+it wins, or night falls.
 
 Each plan has its own record. Two plans are the same only if their pieces, order, widths and mark
 all are. The planner shows the record of the plan that's being edited, and the grove's button that
@@ -81,9 +93,10 @@ been edited to one that isn't allowed is kept, and never shown. A version of the
 My Skyline can't read a save that has it, and takes that for damage to everything.
 
 **Share** shows and copies a link that holds the plan alone, such as `/#plan=wild-arch-75`. Opening
-one shows that plan in the planner, and changes no game until Plant. After Plant or Cancel, a reload
-doesn't offer it again. A link that's cut short, or holds no allowed plan, says so until that's
-dismissed, and changes nothing. One that has lost everything after its # just opens the page.
+one shows that plan in the planner, and changes no game until Plant or Keep my trees. After either,
+or Cancel, a reload doesn't offer it again. A link that's cut short, or holds no allowed plan, says
+so until that's dismissed, and changes nothing. One that has lost everything after its # just opens
+the page.
 
 ## The rules
 
