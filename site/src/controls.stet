@@ -8,6 +8,8 @@ pub view Controls() {
     <button id="go" class="primary" on.click={session.start_or_pause()}>
       if session.play.phase == :triumph {
         <Icon name={icons.moon}/>"Keep tending"
+      } else if session.play.phase == :dusk {
+        <Icon name={icons.sunset}/>"End day {session.play.day}"
       } else if session.play.phase == :dawn {
         <Icon name={icons.sunrise}/>"Start day {session.play.day}"
       } else if session.is_paused {

@@ -107,6 +107,7 @@ pub fn advice(play: Game) -> Text {
   hungry = play.herd.filter(animal => animal.is_hungry).map(animal => animal.member)
   match play.phase {
     :triumph => "The skyline is finished, and everyone is fed."
+    :dusk => "The mark has changed. End the day to see whether the skyline reaches it."
     :night(_) => "Night falls. Thorns grow, bitterness fades, and surviving buds sprout."
     :day(_) if not sulking.is_empty() =>
       "{names(sulking)} will wander off unless you move the lure to better leaves."

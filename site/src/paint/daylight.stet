@@ -23,7 +23,7 @@ pub fn hour_of(phase: Phase) -> F64 {
   match phase {
     :dawn => 0.0
     :day(elapsed) => F64(elapsed) / F64(day_ticks)
-    :triumph => 1.0
+    :triumph | :dusk => 1.0
     :night(elapsed) => 1.0 + F64(elapsed) / F64(night_ticks)
   }
 }

@@ -5,6 +5,7 @@ import ./grove { Grove, foliage }
 import ./herd { Growth, Member, full_growth }
 import ./laws
 import ./neck { Neck, Place, Stand }
+import ./plans { Plan }
 import ./sites { Site }
 import ./stands
 
@@ -23,8 +24,9 @@ pub table Lure | title: Str {
   salt         | "Salt"
 }
 
-// The game waits for the player at dawn, and at the dusk on which the skyline is first finished.
-pub type Phase = dawn | day(elapsed: Ticks) | triumph | night(elapsed: Ticks)
+// The game waits for the player at dawn, and at the dusk on which the skyline is first finished. If
+// the mark is changed then, the triumph becomes a plain `dusk`, which waits to be judged again.
+pub type Phase = dawn | day(elapsed: Ticks) | triumph | night(elapsed: Ticks) | dusk
 pub Phase is Json
 
 pub type Day = Int where it >= 1
@@ -75,16 +77,18 @@ pub type Game {
   }
 
   // Nothing else can move the clock, and so skip a dusk that would have won.
-  claim every pub method except [tick, carry_on] { @phase == old @phase }
+  claim every pub method except [tick, carry_on, change_mark] { @phase == old @phase }
 
-  // Only time can bring a win, and nothing takes one away.
+  // Only time can bring a win. It lasts as long as the plan that earned it, and passes to no other.
   claim every pub method except [tick] {
-    @won_on == old @won_on and (@phase != :triumph or old @phase == :triumph)
+    is_same_plan = @site == old @site
+    @won_on == (if is_same_plan { old @won_on } else { none })
+      and (@phase != :triumph or (is_same_plan and old @phase == :triumph))
   }
 
-  // Only the player moves a lure, and a game stays at its site.
+  // Only the player moves a lure or changes the mark, and a game stays at its site otherwise.
   claim every pub method except [move_lure] { @water == old @water and @salt == old @salt }
-  claim every pub method { @site == old @site }
+  claim every pub method except [change_mark] { @site == old @site }
 
 pub Game is Json
 
@@ -136,6 +140,26 @@ pub fn Game.move_lure(edit self, lure: Lure, x: Int) {
   }
 }
 
+// Carries on with a plan that differs only in its mark, and does nothing for any other.
+pub fn Game.change_mark(edit self, plan: Plan) {
+  require Site.planned(plan).is_allowed()
+
+  // The day, the trees, the giraffes and the lures all stay as they are.
+  claim if (old @site).differs_only_in_mark(plan) {
+    identical(self, Game { ..old self, site: :planned(plan), won_on: none, phase: @phase })
+      and @phase == if old @phase == :triumph { Phase.dusk } else { old @phase }
+  } else {
+    identical(self, old self)
+  }
+
+  if not @site.differs_only_in_mark(plan) { return }
+  @site = :planned(plan)
+
+  // A win at the old mark mustn't become a record at the new one, or stand in the way of one.
+  @won_on = none
+  if @phase == :triumph { @phase = :dusk }
+}
+
 fn Game.outlook(self, member: Member) -> Outlook {
   Outlook { site: @site, lure: @place_of(craving(member, @day)), growth: @growth }
 }
@@ -168,35 +192,37 @@ pub fn Game.is_sculpted(self) -> Bool {
 
 pub fn Game.is_everyone_fed(self) -> Bool { Member.all.all(member => @grove.is_fed(member)) }
 
-pub fn Game.is_waiting(self) -> Bool { @phase is :dawn | :triumph }
+pub fn Game.is_waiting(self) -> Bool { @phase is :dawn | :triumph | :dusk }
 
 // The game as a player who left now would come back to it, or none in the middle of a day. The
 // trees do all their growing as night falls, so the rest of a night is only for show.
 pub fn Game.settled(self) -> Game? {
   claim (result is none) == (@phase is :day(_))
   claim if result is some(kept) {
-    kept.phase == (if @phase == :triumph { Phase.triumph } else { Phase.dawn })
+    kept.phase == (if @phase is :triumph | :dusk { @phase } else { Phase.dawn })
       and identical(self, Game { ..kept, phase: @phase })
   }
 
   match @phase {
-    :dawn | :triumph => self
+    :dawn | :triumph | :dusk => self
     :day(_) => none
     :night(_) => Game { ..self, phase: :dawn }
   }
 }
 
-// Ends the wait at dawn or after a triumph, and does nothing at other times.
+// Ends the wait at dawn or at dusk, and does nothing at other times.
 pub fn Game.carry_on(edit self) {
   claim match old @phase {
     :dawn => identical(self, Game { ..old self, phase: :day(0) })
     :triumph => @phase == :night(0)
+    :dusk => identical(self, Game { ..old self, phase: :day(day_ticks) })
     else => identical(self, old self)
   }
 
   match @phase {
     :dawn => @phase = :day(0)
     :triumph => @begin_night()
+    :dusk => @phase = :day(day_ticks)
     else => {}
   }
 }
@@ -207,7 +233,7 @@ pub fn Game.tick(edit self) -> List<Bite> {
 
   // Time runs from dawn through dusk to the next dawn, and the giraffes eat only by day.
   claim match old @phase {
-    :dawn | :triumph => identical(self, old self) and result.is_empty()
+    :dawn | :triumph | :dusk => identical(self, old self) and result.is_empty()
     :day(elapsed) if elapsed < day_ticks => @phase is :day(later) and elapsed < later <= day_ticks
     :day(_) => @phase is :triumph | :night(0) and result.is_empty()
     :night(elapsed) => result.is_empty()
@@ -263,7 +289,7 @@ pub fn Game.tick(edit self) -> List<Bite> {
     :day(_) => @end_day()
     :night(elapsed) if elapsed < night_ticks => @phase = :night(elapsed + 1)
     :night(_) => @phase = :dawn
-    :dawn | :triumph => {}
+    :dawn | :triumph | :dusk => {}
   }
 
   []

@@ -3,6 +3,7 @@ import json
 import random
 import sha256
 import ./keeper
+import ./old_saves { umbrella_after, umbrella_at }
 import ./plans { Piece, Plan, first_plan }
 import ./referee { Referee }
 import ./sites { Slot }
@@ -279,4 +280,79 @@ test "a plan's lures start by its first and last wild trees, and stop short of i
   expect (play.site.width(), play.water, play.salt) == (width, water, salt)
   play.move_lure(:water, 9000)
   expect play.water == width - 120
+}
+
+test "only the same row with another mark changes a game's plan" {
+  (site, plan) = each<(Site, Plan)>(
+    (:planned(umbrella_at(85)), umbrella_at(85)),
+    (:planned(umbrella_at(85)), Plan { row: [:umbrella, :wild], mark: 90 }),
+    (
+      :planned(Plan { row: [:wild, :own([40; 5])], mark: 85 }),
+      Plan { row: [:wild, :own([40, 40, 40, 40, 60])], mark: 90 },
+    ),
+    (:skyline, Plan { ..first_plan, mark: 90 }),
+  )
+  var play = Game(site)
+  play.change_mark(plan)
+  expect play == Game(site)
+}
+
+test "a dusk that won is judged again by a new mark, and still has its whole night" {
+  mark = each(80, 90)
+  var play = umbrella_after(3, 85)
+  expect play.phase == :triumph
+  play.change_mark(umbrella_at(mark))
+  expect play.phase == :dusk and play.day == 3 and play.won_on is none and play.settled() == play
+  keeper.play_day(edit play)
+  expect play == umbrella_after(3, mark)
+  expect (play.won_on, play.day) == if mark == 80 { (some(3), 3) } else { (none, 4) }
+}
+
+test "a game that was won days ago has to be won again at a new mark, and can be" {
+  var play = umbrella_after(2, 70)
+  keeper.play_day(edit play)
+  expect play.won_on == 2 and play.day == 3
+  play.change_mark(umbrella_at(85))
+  expect play.won_on is none and play.phase == :dawn
+  keeper.play_day(edit play)
+  expect play.won_on == 3 and play.phase == :triumph
+}
+
+// Low marks are reached within days, so these changes come before, at and after wins.
+test "the same moves give the same trees, whatever the mark is and whenever it's changed" {
+  set_time_limit(120s)
+  var changed_wins = 0
+  for seed in 0..8 {
+    var rng = random.new(seed)
+    plan = if seed % 2 == 0 { umbrella_at(100) } else { drawn_plan(seed) }
+    var steady = Game(:planned(plan)), changing = Game(:planned(Plan { ..plan, mark: 50 }))
+    while steady.day <= 6 {
+      if steady.phase == :dawn {
+        keeper.place_lures(edit steady)
+        for lure in Lure.all { changing.move_lure(lure, steady.place_of(lure)) }
+      } else if rng.below(600) == 0 {
+        x = rng.below(plan.width())
+        steady.move_lure(:salt, x)
+        changing.move_lure(:salt, x)
+      }
+
+      steady.carry_on()
+      _ = steady.tick()
+      if steady.phase == :triumph { steady.carry_on() }
+
+      // A game that stops at dusk takes more steps to get as far.
+      while changing.phase != steady.phase {
+        if changing.phase == :triumph or rng.below(200) == 0 {
+          if changing.phase == :triumph { changed_wins += 1 }
+          changing.change_mark(Plan { ..plan, mark: 5 * rng.between(10, 20) })
+        }
+
+        if changing.is_waiting() { changing.carry_on() } else { _ = changing.tick() }
+      }
+
+      expect Game { ..changing, site: steady.site, won_on: steady.won_on } == steady
+    }
+  }
+
+  expect changed_wins > 5
 }

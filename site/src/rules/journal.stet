@@ -72,7 +72,7 @@ pub fn Journal.find(self, slot: Slot) -> Game? {
     some(kept)
       if kept.site.slot() == slot
         and kept.site.is_allowed()
-        and kept.phase is :dawn | :triumph => result
+        and kept.phase is :dawn | :triumph | :dusk => result
           == if layout(kept) == layout(Game(kept.site)) and can_go_on(kept) {
             some(kept)
           } else {
@@ -91,7 +91,7 @@ pub fn Journal.site_in(self, slot: Slot) -> Site { @games.get(slot)?.site else s
 // The game to carry on with in a slot.
 pub fn Journal.open(self, slot: Slot) -> Game {
   // It's never another grove's game, or one that's in the middle of a day.
-  claim result.site.slot() == slot and result.phase is :dawn | :triumph
+  claim result.site.slot() == slot and result.phase is :dawn | :triumph | :dusk
   claim if @find(slot) is some(kept) { result == kept }
 
   // No save can plant a plan that isn't allowed.

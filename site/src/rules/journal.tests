@@ -1,6 +1,6 @@
 import json
 import ./keeper
-import ./old_saves { arch_plan, save_of_arch_plan, save_with, won_in }
+import ./old_saves { arch_plan, save_of_arch_plan, save_with, umbrella_after, umbrella_at, won_in }
 import ./plans { first_plan }
 
 // A game of the first grove that's won after some days of neglect.
@@ -221,4 +221,15 @@ test "a saved plan whose own shape has nothing to clear is damaged, though its t
   journal = from_text(save_with([play], :my_skyline, forged))
   expect journal.open(:my_skyline) == Game(:planned(first_plan))
   expect journal.losses == Losses { groves: [:my_skyline] }
+}
+
+test "a won game whose mark is changed reads back, and its record stays with the old mark" {
+  won = umbrella_after(3, 85)
+  var changed = copy won
+  changed.change_mark(umbrella_at(each(80, 100)))
+  var journal = Journal()
+  for play in [won, changed] { journal.note(play, won) }
+  read = from_text(json.encode(journal))
+  expect read.open(:my_skyline) == changed and read.losses == Losses {}
+  expect read.records.size == 1 and read.records.get(won.site) == 3
 }

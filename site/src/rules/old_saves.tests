@@ -37,6 +37,22 @@ pub fn edited(slot: Slot, was: Str, now: Str) -> Text {
 
 pub const arch_plan = Plan { row: [:arch, :wild], mark: 90 }
 
+pub fn umbrella_at(mark: Int) -> Plan { Plan { row: [:wild, :umbrella], mark } }
+
+// Wild, umbrella after some days, the first three of which end at 37%, 71% and 86%.
+pub fn umbrella_after(days: Int, mark: Int) -> Game {
+  var play = Game(:planned(umbrella_at(mark)))
+  play.move_lure(:water, 1340)
+  play.move_lure(:salt, 1770)
+  for _ in 0..days {
+    keeper.play_day(edit play)
+    play.move_lure(:water, 1780)
+    play.move_lure(:salt, 1350)
+  }
+
+  play
+}
+
 // A first dawn that says it has been won.
 pub fn won_in(site: Site, days: Int) -> Game {
   json.decode<Game>(json.encode(Game(site)).replace(`"day":1`, "\"day\":{days},\"won_on\":{days}"))

@@ -56,6 +56,13 @@ pub fn Site.is_allowed(self) -> Bool {
   if self is :planned(plan) { plan.refusal() is none } else { true }
 }
 
+pub fn Site.differs_only_in_mark(self, plan: Plan) -> Bool {
+  claim result
+    == (self is :planned(planted) and planted != plan and Plan { ..planted, mark: plan.mark } == plan)
+
+  self is :planned(planted) and planted.row == plan.row and planted.mark != plan.mark
+}
+
 pub fn Site.title(self) -> Text { @slot().title }
 
 pub fn Site.width(self) -> Int {
