@@ -64,7 +64,7 @@ pub view FieldGuide(on.close) {
       </li>
       <li>
         <b>"Design your own. "</b>
-        "In My Skyline, press Plan to choose the trees, the shapes and the mark, and to share them as a link. Each plan has its own record. Nothing promises that a plan can be won."
+        "In My Skyline, press Plan to choose the trees, the shapes and the mark, and to share them as a link. To change just the mark and carry on with your game, set it there and press Keep my trees. Each plan has its own record, and another mark makes another plan. Nothing promises that a plan can be won."
       </li>
     </ol>
     <ul class="specimens">

@@ -89,6 +89,9 @@ pub view Planner() {
       <p class="refusal" role="status">
         if planning.refusal is some(refusal) { {words.refusal(refusal)} }
       </p>
+      if session.can_keep_trees(planning.plan) {
+        <button on.click={planning.keep_trees()}>"Keep my trees"</button>
+      }
       <button on.click={planning.close()}>"Cancel"</button>
       <button disabled={planning.refusal is not none} on.click={await share()}>
         <Icon name={icons.link}/>"Share"

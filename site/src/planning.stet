@@ -1,4 +1,4 @@
-// The plan that's being edited in the planner. It touches no game until it's planted.
+// The plan that's being edited in the planner. It touches no game until Plant or Keep my trees.
 import extra/sortable { Move }
 import ./rules/plans { Piece, Plan, first_plan, most_trees }
 import ./rules/shapes { HalfWidths }
@@ -64,6 +64,11 @@ pub fn close() {
 
 pub fn plant() {
   session.plant(@plan)
+  close()
+}
+
+pub fn keep_trees() {
+  session.keep_trees(@plan)
   close()
 }
 

@@ -87,10 +87,24 @@ pub fn plant(plan: Plan) {
   if site != @play.site { replant(Game(site)) }
 }
 
-fn replant(fresh: Game) {
+pub fn can_keep_trees(plan: Plan) -> Bool {
+  planted = if @play.site.slot() == :my_skyline { @play.site } else { site_in(:my_skyline) }
+  planted.differs_only_in_mark(plan)
+}
+
+// Goes to My Skyline, and carries on its game with this plan's mark.
+pub fn keep_trees(plan: Plan) {
+  if not can_keep_trees(plan) or not Site.planned(plan).is_allowed() { return }
+  visit(:my_skyline)
+  change_game((edit grove) => grove.change_mark(plan))
+}
+
+fn replant(fresh: Game) { change_game((edit grove) => grove = fresh) }
+
+fn change_game(make_change: fn(edit Game)) {
   // Undo comes back to a half-played day at its dawn, and gets no step if nothing has changed.
   if @play.settled() is some(kept) { @play = kept } else { @dawns.undo(edit @play) }
-  @dawns.change(edit @play, (edit grove) => grove = fresh)
+  @dawns.change(edit @play, make_change)
   @is_paused = false
   save()
 }

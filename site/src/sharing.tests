@@ -4,7 +4,7 @@ import ./player { enter_row, kinds, open_game, open_text }
 import ./rules/game { Game }
 import ./rules/journal { Journal }
 import ./rules/old_saves { idle_until }
-import ./rules/plans { first_plan }
+import ./rules/plans { Plan, first_plan }
 
 with test_tabs
 
@@ -86,6 +86,27 @@ test "a link to the plan that's already planted goes to its game" {
   tab.visit("/#plan=umbrella-wild-arch-wild-hourglass-75")
   tab.click("Plant")
   expect tab.is_visible("Start day 2") and tab.count(css(".plot")) == 3
+}
+
+test "a link to the planted row at another mark can keep its trees, from another grove" {
+  set_time_limit(120s)
+  tab = open_receiver()
+  tab.visit("/#plan=wild-arch-60")
+  expect tab.is_visible("Plant") and not tab.is_visible("Keep my trees")
+  tab.visit("/#plan=umbrella-wild-arch-wild-hourglass-60")
+  tab.click("Keep my trees")
+  expect tab.attribute("My Skyline", "aria-current") == "true" and tab.is_visible("Start day 2")
+  expect tab.texts(css(".likeness")).map(text => text.ends_with("/60%")) == [true, true, true]
+  expect saved_skyline(tab) == idle_until(:planned(Plan { ..first_plan, mark: 60 }), 2)
+  if each(true, false) {
+    tab.click("Undo")
+    expect saved_skyline(tab) == idle_until(:planned(first_plan), 2) and tab.is_disabled("Undo")
+  }
+
+  tab.reload()
+  expect tab.count(css("dialog")) == 0 and tab.is_visible("Start day 2")
+  tab.click("The Gateway")
+  expect tab.is_visible("Start day 3")
 }
 
 test "a link is shown only until the plan is edited" {
