@@ -2,7 +2,7 @@ header { display: flex; flex-wrap: wrap; align-items: baseline; justify-content:
 h2, p { margin: 0; }
 .plan-record, .to-clear { font-size: 0.84rem; color: #715a44; }
 
-/* Only the pieces scroll, so that the picture and the buttons stay in view while they're edited. */
+/* Only the pieces scroll, so that the picture, the mark and the buttons stay in view while they're edited. */
 .editor { flex: 1; display: grid; grid-auto-rows: max-content; gap: 12px; margin: 0 -4px; padding: 4px; overflow-y: auto; outline: none; }
 .piece { flex: 1; min-width: 0; display: grid; grid-template-columns: auto 1fr auto; align-items: center; gap: 4px 10px; }
 .remove { grid-column: 3; }
@@ -12,10 +12,16 @@ h2, p { margin: 0; }
 .half-widths input { min-width: 0; }
 .half-widths label { gap: 0; font-size: 0.78rem; font-weight: 400; white-space: nowrap; }
 .additions { display: flex; flex-wrap: wrap; gap: 6px; }
-.mark { max-width: 22rem; }
 
-footer { display: flex; flex-wrap: wrap; align-items: center; justify-content: end; gap: 6px; margin: 0; }
-.refusal { flex: 1 1 18rem; color: #b3261e; font-weight: 600; }
+footer { display: flex; flex-wrap: wrap; align-items: end; justify-content: end; gap: 6px; margin: 0; }
+.refusal { flex: 1 1 100%; color: #b3261e; font-weight: 600; }
+
+/* Keep my trees has its room even while it's hidden, so that the slider doesn't jump as it's dragged. */
+.mark { flex: 1 1 21rem; display: grid; grid-template-columns: minmax(0, 22rem) 8rem; justify-content: space-between; align-items: end; gap: 10px; }
+.mark label { gap: 0; white-space: nowrap; }
+.mark input { min-width: 0; }
+.mark button { padding-inline: 0; }
+.choices { display: flex; gap: 6px; }
 
 canvas { flex: none; display: block; width: 100%; height: clamp(110px, min(26vw, 27dvh), 230px); border-radius: 10px; }
 .shared { flex: none; gap: 2px; font-size: 0.84rem; }

@@ -60,18 +60,6 @@ pub view Planner() {
           </button>
         }
       </div>
-      <label class="mark">
-        <span>"Mark to reach: " <b>"{planning.mark}%"</b></span>
-        <input
-          type="range"
-          aria-label="Mark"
-          min={lowest_mark}
-          max={highest_mark}
-          step={mark_step}
-          value={planning.mark}
-          on.input={planning.set_mark(value)}
-        />
-      </label>
     </div>
     if @shared is some(made) and made.plan == planning.plan {
       <label class="shared">
@@ -89,16 +77,32 @@ pub view Planner() {
       <p class="refusal" role="status">
         if planning.refusal is some(refusal) { {words.refusal(refusal)} }
       </p>
-      if session.can_keep_trees(planning.plan) {
-        <button on.click={planning.keep_trees()}>"Keep my trees"</button>
-      }
-      <button on.click={planning.close()}>"Cancel"</button>
-      <button disabled={planning.refusal is not none} on.click={await share()}>
-        <Icon name={icons.link}/>"Share"
-      </button>
-      <button class="primary" disabled={planning.refusal is not none} on.click={planning.plant()}>
-        <Icon name={icons.sprout}/>"Plant"
-      </button>
+      <div class="mark">
+        <label>
+          <span>"Mark to reach: " <b>"{planning.mark}%"</b></span>
+          <input
+            type="range"
+            aria-label="Mark"
+            min={lowest_mark}
+            max={highest_mark}
+            step={mark_step}
+            value={planning.mark}
+            on.input={planning.set_mark(value)}
+          />
+        </label>
+        if session.can_keep_trees(planning.plan) {
+          <button on.click={planning.keep_trees()}>"Keep my trees"</button>
+        }
+      </div>
+      <div class="choices">
+        <button on.click={planning.close()}>"Cancel"</button>
+        <button disabled={planning.refusal is not none} on.click={await share()}>
+          <Icon name={icons.link}/>"Share"
+        </button>
+        <button class="primary" disabled={planning.refusal is not none} on.click={planning.plant()}>
+          <Icon name={icons.sprout}/>"Plant"
+        </button>
+      </div>
     </footer>
   </dialog.AlertDialog>
 }
