@@ -90,7 +90,8 @@ all are. The planner shows the record of the plan that's being edited, and the g
 of the one that's planted. If My Skyline's save is damaged, it starts again with its plan, or with
 the first plan if the plan itself is damaged: unreadable, or not allowed. A record whose plan has
 been edited to one that isn't allowed is kept, and never shown. A version of the page from before
-My Skyline can't read a save that has it, and takes that for damage to everything.
+My Skyline can't read a save that has it, and takes that for damage to everything. One from before
+Keep my trees takes a game that's waiting for End day for damage to My Skyline.
 
 **Share** shows and copies a link that holds the plan alone, such as `/#plan=wild-arch-75`. Opening
 one shows that plan in the planner, and changes no game until Plant or Keep my trees. After either,
@@ -127,7 +128,13 @@ added later.
 - **The calf grows** on each night after a full meal, for twelve such nights, and at no other time.
   Its reach rises each time, and stays below Amara's.
 - **A grove is won at the first dusk that earns it,** with all three giraffes full and the judge
-  giving every shape its mark. The game enters its triumph then, and at no other time.
+  giving every shape the mark that it has then. The game enters its triumph then, and at no other
+  time.
+- **Changing the mark keeps the rest of the game.** It takes just a plan with the same row and another
+  mark, so never changes a fixed grove. The day, the trees, the giraffes, Toto's size and the lures
+  stay as they are. It drops the old mark's win and brings none, and a triumph becomes a dusk that's
+  still to be judged. A row is planted with the same trees whatever its mark. That the same moves
+  then give the same trees is only tested.
 - **Likeness** is the share of twigs cleared outside the outline times the share kept inside it,
   rounded down. Clearing nothing scores 0, as does keeping nothing, and only a perfect trim scores
   100. Which twigs count as inside or outside is only tested.
@@ -135,9 +142,9 @@ added later.
   journal always counts it, and noting any game never loses a record or makes one worse.
 - **A plan is allowed just when it meets the limits above.** Counting an own shape's twigs to clear
   is only tested.
-- **No link or save gives a plan that isn't allowed,** and a game never changes its plan. That a new
-  game's plan is allowed is checked on every call. That a link gives its plan back, and is refused
-  when it's cut short, is only tested.
+- **No link or save gives a plan that isn't allowed,** and a game never changes its row. That the plan
+  of a new game or a new mark is allowed is checked on every call. That a link gives its plan back,
+  and is refused when it's cut short, is only tested.
 - **The journal doesn't lose a grove.** A tab can't replace a saved game that it hasn't seen, and a
   saved game that isn't damaged is the one that's opened.
 - **A damaged grove costs only itself.** Once a damaged save has been split into its groves, every
@@ -175,9 +182,11 @@ These are **only tested**:
 - That the first four groves and the first plan can be won, which a simple test player does by moving
   the lures only at dawn. That those four play and are saved as they were before there were plans,
   and that the first plan plays as The Long Skyline does.
-- Where a plan's trunks and lures stand, an own shape's outline, and that a mark changes no tree.
-- The planner, its picture, Plant and its Undo, which record is shown, and opening a link. Nothing
-  tests the words that are shown when a browser won't copy one.
+- Where a plan's trunks and lures stand, and an own shape's outline.
+- That the mark steers no giraffe. Eight games whose marks change at drawn times, at wins too, are
+  compared after every tick of six days with games whose marks don't.
+- The planner, its picture and what stays in view, Plant, Keep my trees and their Undo, which record
+  is shown, and opening a link. Nothing tests the words that are shown when a browser won't copy one.
 - The page: dragging, with two fingers or canceled by the browser too, keys, undo, the banner, the
   cards' figures, the thought bubbles, sampled pixels of the picture, that the calf and its fan are
   painted at its present size, and that a giraffe's mouth is at the leaves that it bites.

@@ -58,7 +58,9 @@ pub fn Site.is_allowed(self) -> Bool {
 
 pub fn Site.differs_only_in_mark(self, plan: Plan) -> Bool {
   claim result
-    == (self is :planned(planted) and planted != plan and Plan { ..planted, mark: plan.mark } == plan)
+    == (self is :planned(planted)
+      and planted != plan
+      and Plan { ..planted, mark: plan.mark } == plan)
 
   self is :planned(planted) and planted.row == plan.row and planted.mark != plan.mark
 }
@@ -155,6 +157,13 @@ pub fn Site.plant(self) -> List<Twig> {
   }
 
   twigs
+}
+
+// A row is planted with the same trees, whatever its mark.
+pub proof fn mark_moves_no_tree(plan: Plan, mark: Int) {
+  claim if Site.planned(plan).plant() returns one {
+    if Site.planned(Plan { ..plan, mark }).plant() returns other { one == other }
+  }
 }
 
 // Every plan has The Long Skyline's seed, so that the first plan has its very trees.
