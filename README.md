@@ -102,72 +102,77 @@ the page.
 ## The rules
 
 These are **proved**, in site/src/rules/. The rules about a game hold in the first four groves and in
-every allowed plan. They cover every method that other files can change it by, including any that's
-added later.
+every allowed plan, whichever of the game's methods is called, even one that's added later. A *tick*
+is a thirtieth of a second of play, and a *stand* is where a giraffe is and which way it faces. The
+*journal* is the save, with every grove's game and the records.
 
 - **A giraffe takes the tastiest leaves that its neck can reach** from where it stands, at the calf's
-  present size. That's so of every bite in a tick, given what the earlier ones left. Sweeter always
-  tastes better, and more thorns or more bitterness always worse. A neck never stretches or bends
-  back over the body, and nothing out of reach loses a leaf or a bud.
+  present size. That's so of every bite in a tick, given what the earlier ones left. Other things
+  being equal, sweeter tastes better, and thornier or more bitter tastes worse. A neck never stretches
+  or bends back over the body, and nothing out of reach loses a leaf or a bud.
 - **It doesn't refuse good food.** Once it has stretched out to its favorite, it bites, unless it's
   full. Short of its meal, it starts to sulk only if there's nothing tasty from any stand by its
-  lure, and gives up for the day only if there's none from any stand that it would wander to.
+  lure, and gives up for the day only if there's none from any stand that it would wander to. That it
+  walks to its food and stretches out is only tested, and dusk can come before it's full.
 - **Each cluster that's eaten leaves its twig and counts toward one meal,** which is the eater's.
   Every cluster that ever grew is on a twig, in one of today's meals or in an earlier one. A full
   giraffe takes no more.
 - **New shoots come only from surviving buds,** on the same twig or on a twig beside it on the same
   tree. A bud is lost just when its twig is stripped while bitter or thorny, and never on the pale
   wild trees. No leaf grows by day, or is lost in the night's growing.
-- **A browsed branch fights back.** Each bite makes the whole branch more bitter, and it gains a
-  thorn that night, each up to a limit. No other branch does. Bitterness fades every night. A thorny
-  twig's bud that has rested for three nights carries at least two clusters.
+- **A browsed branch fights back.** Each bite makes the whole branch more bitter, and a branch that
+  was bitten gains one thorn that night, each up to a limit. No other branch does. Bitterness fades
+  every night. A thorny twig's bud that has rested for three nights carries at least two clusters.
 - **There are no shears.** A tree changes only by those bites, and by one night's growing as each
   night falls. Moving a lure or starting a day changes none, and only the player moves a lure.
 - **Every night is a whole night,** including the one after a win. The day goes up by one, and each
   giraffe wakes where it stood, hungry just if it was short of its meal.
 - **The calf grows** on each night after a full meal, for twelve such nights, and at no other time.
   Its reach rises each time, and stays below Amara's.
-- **A grove is won at the first dusk that earns it,** with all three giraffes full and the judge
-  giving every shape the mark that it has then. The game enters its triumph then, and at no other
-  time.
-- **Changing the mark keeps the rest of the game.** It takes just a plan with the same row and another
-  mark, so never changes a fixed grove. The day, the trees, the giraffes, Toto's size and the lures
-  stay as they are. It drops the old mark's win and brings none, and a triumph becomes a dusk that's
-  still to be judged. A row is planted with the same trees whatever its mark. That the same moves
-  then give the same trees is only tested.
+- **A grove is won at the first dusk that earns it,** with all three giraffes full and every shape's
+  likeness at or above the present mark. A win comes at no other time.
+- **Changing the mark keeps the rest of the game.** Only a plan with the same row is taken, so a fixed
+  grove never changes. The day, the trees, the giraffes, Toto's size and the lures stay as they are.
+  A win at the old mark doesn't carry over, and the change itself never wins. If the game was waiting
+  on a win, that dusk is judged again. A row is planted with the same trees whatever its mark. That
+  the same moves then give the same trees is only tested.
 - **Likeness** is the share of twigs cleared outside the outline times the share kept inside it,
-  rounded down. Clearing nothing scores 0, as does keeping nothing, and only a perfect trim scores
-  100. Which twigs count as inside or outside is only tested.
-- **A record comes only from a win in that grove, with that very plan.** Noting a won game in the
-  journal always counts it, and noting any game never loses a record or makes one worse.
-- **A plan is allowed just when it meets the limits above.** Counting an own shape's twigs to clear
-  is only tested.
-- **No link or save gives a plan that isn't allowed,** and a game never changes its row. That the plan
-  of a new game or a new mark is allowed is checked on every call. That a link gives its plan back,
-  and is refused when it's cut short, is only tested.
-- **The journal doesn't lose a grove.** A tab can't replace a saved game that it hasn't seen, and a
-  saved game that isn't damaged is the one that's opened.
+  rounded down. Clearing nothing scores 0, as does keeping nothing. A score of 100 takes a perfect
+  trim.
+- **A record comes only from a win in that grove, with that very plan.** Saving a won game always
+  counts it, and saving any game never loses a record or makes one worse.
+- **A plan is allowed just when it meets the limits above,** and no link or save gives any other. A
+  game never changes its row. One limit isn't proved: that an own shape has a twig to clear. That's
+  tested, and checked on every new game and change of mark. That a link gives its plan back, and is
+  refused when it's cut short, is only tested.
+- **Saving one grove leaves the other groves' games alone.** Nor does it replace that grove's game if
+  that has changed since the tab last saw it. A saved game that isn't damaged is the one that's opened.
 - **A damaged grove costs only itself.** Once a damaged save has been split into its groves, every
   record and every undamaged game is kept, and just the groves that were dropped are added to the
-  notice. Only dismissing it clears that. Splitting the text, telling what's damaged and finding a
-  damaged My Skyline's plan are only tested.
+  notice. Only dismissing it clears that.
 - **A lure is always where a player could put it.** A saved one is checked as it's read.
 - **No giraffe can reach an outgrown twig,** from any stand, now or when Toto is older. Every other
   twig to clear, up to Juma's 5.85 m, is at a height that one of them browses. That none is higher
-  is only tested. For each leafy twig, the count of full meals until it's outgrown is exact.
+  is only tested. For each leafy twig, the count of full meals until it's outgrown is exact. A bare
+  twig gets no warning, and may be outgrown as soon as it sprouts.
 
 Where those proofs stop:
 
 - They're about calls that return, and assume that the code which a claim calls returns too. They
   don't rule out a panic, and indexes and ranges that aren't proved are checked at run time.
-- They're about one game or one journal. Undo, Replant and going to another grove swap the whole
-  game for another. The rules about records and saved games are proved of `Journal.note`, which is
-  the only method that changes them today. Of a new one, only "no record is lost" would be proved.
-- The compiler checks that only three functions in session.stet write to the browser's storage, but
-  what they write, and when, is only tested. If two tabs save within a few milliseconds, one save
-  may be lost.
-- They say nothing of what's drawn. That each giraffe gets its turn in every tick, and gets to its
-  food before dusk, is only tested.
+- They take a grove's layout as given. Which twigs are wild or share a branch, which shapes and mark
+  a grove is judged by, and which twigs are inside an outline are only tested.
+- They're about one game or one journal, and not about the page's buttons. Undo, Replant, Plant and
+  going to another grove swap the whole game for another, and Keep my trees first takes a half-played
+  day back to its dawn. All of that is only tested.
+- The rules about records and saved games are proved of `Journal.note`, which is the only method that
+  changes them today. Of a new one, only "no record is lost" would be proved.
+- Reading a save's text, telling what's damaged, splitting the text into groves and finding a damaged
+  My Skyline's plan are only tested.
+- The compiler checks that only three functions in session.stet write to the browser's storage. What
+  they write and when is only tested, as is a tab's memory of the game that it last saw. If two tabs
+  save within a few milliseconds, even in different groves, one save may be lost without a word.
+- They say nothing of what's drawn.
 
 These are **only tested**:
 
