@@ -56,3 +56,75 @@ These follow README.md, but could hurt a player.
   moved in each at the same instant, one move was lost in 10 tries of 10. At 15 ms apart, none was.
 - **One bad record costs every grove and record.** A record edited to 0 days started everything
   again, with the notice. I found no way for play to write one.
+
+## 2027-01-09, a second review, at 93a8ec8
+
+I found four more bugs. The first loses games and records, though it takes a failed save to start it.
+The two above are still open.
+
+**What I tried.** All of this was on the built page in Chromium, apart from the last item.
+
+- Storage that fills and then has room again, with one tab and with two. A frozen tab, a killed
+  browser, a slow script, and a restart of the browser's graphics process.
+- Swipes in the planner, dragging lures that overlap, dark mode, a default font of 24 pixels, and a
+  postcard.
+- Undo after 33 days, a day's speed after twelve changes of grove, shortcuts with Ctrl, Alt or a
+  capital, and where the focus goes. Links opened over the planner and How to play, Back and Forward.
+- Own shapes with very little to clear.
+- In tests that I didn't keep: some giraffe can reach every twig to clear above 130 cm from a lure,
+  in 36 groves and plans at three sizes of Toto. I also looked for hunger in 16 games of up to 20 days.
+
+### Bugs
+
+**1. After one failed save, a tab can stop saving until it's reloaded, even once there's room.**
+
+- Input: play a day of First Shade in tab A, and open tab B. Fill the site's localStorage with other
+  keys. In A press My Skyline, and dismiss "Your changes couldn't be saved on this device". Remove
+  those keys, move a lure in B, and close B. In A plant `/#plan=wild-umbrella-85`, and win it in
+  three days with the moves of the ticket's first case. Reload A, and press My Skyline.
+- Right answer: the won game, and its record. There was room for every one of those saves, B never
+  touched My Skyline, and README.md says that each grove is saved. With no tab B, saving does resume.
+- What it did: A showed the banner and "3 days", and no warning, but had saved nothing. After the
+  reload My Skyline was the first plan at day 1, with no record. In another run, with The Gateway,
+  A's later day in The Timekeeper wasn't saved either.
+
+**2. On a phone, scrolling the planner's pieces changes an own shape.**
+
+- Input: in a touch window of 390 by 760, plant a wild tree and three own shapes at 75%, and play a
+  day. Open a link to that row at 60%, which shows Keep my trees. Swipe straight up by 150 pixels to
+  see the other pieces, starting near the right end of the first own shape's "At 190 cm" slider.
+- Right answer: the pieces scroll, and the plan stays as it is. They can't all be seen without
+  scrolling, and sliders cover much of each one.
+- What it did: the pieces scrolled, and that half-width jumped from 60 to 260. Keep my trees went
+  away, and Plant then replaced the game with a shape that nobody chose. A swipe down does it too.
+  The planner has no way back to the old width but Cancel, which drops the link and any other edits.
+
+**3. Every tree vanishes when the browser resets its graphics.**
+
+- Input: in a Chromium that draws canvases on the GPU, open First Shade at dawn, and have the GPU
+  process restart, as it does after a driver's reset. I used `--use-angle=swiftshader` with
+  `--ignore-gpu-blocklist`, and DevTools' `Browser.crashGpuProcess`.
+- Right answer: once the canvas has had `contextrestored`, the whole picture is back.
+- What it did: the sky, the giraffes, the lures and the fans came back, on a plain with no trees and
+  no outline. Waiting and moving a lure didn't bring them back, and pressing Guides did. The game
+  itself wasn't harmed.
+
+**4. A shape with only two twigs to clear never gets a cross.** This one is small.
+
+- Input: plant `/#plan=wild-own.180.160.240.240.240-50`, put the water at 1280, and play a day.
+- Right answer: a cross on the twig that's left. How to play says "Crosses mark the last twigs to
+  clear", and the card says "1 twig to clear".
+- What it did: there's no cross, then or on day 1. Several clusters stick out over the line, and
+  nothing shows which of them counts, though that one is worth half the score.
+
+### For the owner to decide
+
+- **A browser that's killed loses days that had been saved.** I played five days on Fast, and killed
+  Chromium two seconds after the dawn of day 6. It reopened at day 2, with no notice. Stet's guide
+  says that a slot can lose a minute of saves this way, and README.md doesn't mention it.
+- **Dusk can come before a giraffe with plenty to eat is full,** as README.md says. In
+  `/#plan=wild-umbrella-umbrella-umbrella-umbrella-wild-75`, with the lures never moved, Juma has 30
+  tasty twigs by the lure at the dawn of day 17, never sulks, and ends at 15 of 16. Nothing warns of
+  it, and it would cost a win. It was rare: I saw it once, in a test of the rules.
+- **A reload opens the grove that any tab saved last.** With First Shade in one tab and then The
+  Gateway in another, reloading the first shows The Gateway at day 1. Nothing is lost, but it looks so.
