@@ -1,7 +1,12 @@
 // Playing on while the browser can't save, and what's stored once it can.
-import test_tabs { BrowserTab, css, wait }
+import random
+import test_tabs { BrowserTab, css }
 import ./player { move, open_game, open_saved, place_of, play_day }
-import ./rules/old_saves { idle_until }
+import ./rules/game { Game }
+import ./rules/journal
+import ./rules/keeper
+import ./rules/old_saves { idle_until, umbrella_after }
+import ./rules/sites { Slot }
 
 with test_tabs
 
@@ -80,5 +85,134 @@ test "each unsaved day warns again, and gives way to another tab's save of that 
     expect it.is_visible("Start day 3")
     it.reload()
     expect it.is_visible("Start day 3")
+  }
+}
+
+// What one tab should be holding. `record` is My Skyline's, which is the only grove that's won.
+data Held {
+  slot: Slot = :my_skyline,
+  unsaved: Map<Slot, Game> = Map(),
+  record: Int? = none,
+  has_failed: Bool = false,
+  is_warned: Bool = false,
+}
+
+// A plain model of two tabs and their storage, from the words of README.md.
+data Model {
+  games: Map<Slot, Game>,
+  record: Int? = none,
+  last_slot: Slot = :my_skyline,
+  is_full: Bool = false,
+  tabs: List<Held> = [Held {}, Held {}],
+}
+
+fn best(one: Int?, other: Int?) -> Int? { [one, other].filter_map(days => days).min() }
+
+fn Model.game(self, who: Int) -> Game {
+  slot = @tabs[who].slot
+  @tabs[who].unsaved.get(slot) else @games.get(slot) else Game(slot.first_site())
+}
+
+fn Model.save(edit self, who: Int, play: Game, has_day_ended: Bool = false) {
+  var held = copy @tabs[who]
+  held.unsaved[held.slot] = play
+  held.record = best(held.record, play.won_on)
+
+  // Saving just what's stored already takes no room.
+  is_stored = held.unsaved.all((slot, played) => @games.get(slot) == played)
+    and (best(@record, held.record), held.slot) == (@record, @last_slot)
+  if @is_full and not is_stored {
+    is_warned = held.is_warned or has_day_ended or not held.has_failed
+    @tabs[who] = Held { ..held, has_failed: true, is_warned }
+    return
+  }
+
+  for slot, played in held.unsaved {
+    is_new = played != (@games.get(slot) else Game(slot.first_site()))
+    if is_new { _ = @tabs[1 - who].unsaved.swap_remove(slot) }
+    @games[slot] = played
+  }
+
+  @record = best(@record, held.record)
+  @last_slot = held.slot
+  @tabs[who] = Held { slot: held.slot }
+}
+
+type Step = nudge | travel | play | replant | dismiss | reload
+
+// The chances of each.
+const steps: List<Step> = [
+  :nudge, :nudge, :travel, :travel, :play, :play, :play, :replant, :dismiss, :dismiss, :reload,
+]
+
+fn take_step(edit model: Model, tab: BrowserTab, who: Int, step: Step) {
+  var play = model.game(who)
+  match step {
+    :nudge => if play.phase == :dawn {
+      move(tab, "Salt", play.salt + 20)
+      play.move_lure(:salt, play.salt + 20)
+      model.save(who, play)
+    }
+    :travel => {
+      slot = if model.tabs[who].slot == :shade { Slot.my_skyline } else { :shade }
+      tab.click(slot.title)
+      model.tabs[who].slot = slot
+      model.save(who, model.game(who))
+    }
+    :play => {
+      play_day(tab)
+      keeper.play_day(edit play)
+      model.save(who, play, has_day_ended: true)
+    }
+    :replant => {
+      tab.click("Replant")
+      model.save(who, Game(play.site))
+    }
+    :dismiss => if model.tabs[who].is_warned {
+      tab.click("Dismiss")
+      model.tabs[who].is_warned = false
+    }
+    :reload => {
+      tab.reload()
+      tab.click("Fast")
+      model.tabs[who] = Held { slot: model.last_slot }
+    }
+  }
+}
+
+fn expect_tab_to_match(model: Model, tab: BrowserTab, who: Int) {
+  play = model.game(who)
+  if play.phase == :dawn {
+    expect tab.is_visible("Start day {play.day}") and place_of(tab, "Salt") == play.salt
+  } else {
+    expect tab.is_visible("My Skyline, sculpted in {play.day} days")
+  }
+
+  record = best(model.record, model.tabs[who].record)
+  expect tab.texts(css(".record")) == if record is some(days) { ["{days} days"] } else { [] }
+  expect tab.is_visible(warning) == model.tabs[who].is_warned
+}
+
+test "whatever two tabs do as storage fills and empties, they save, show and warn as the model does" {
+  set_time_limit(10m)
+  var rng = random.new(each(0..3))
+
+  // My Skyline is a day from being won.
+  eve = umbrella_after(2, 80)
+  var model = Model { games: Map.of([eve], play => (Slot.my_skyline, play)) }
+  tabs = [open_saved(eve), open_game()]
+  for tab in tabs { tab.click("Fast") }
+  for turn in 0..30 {
+    model.is_full = turn % 10 < 6
+    tabs[0].set_storage_full(model.is_full)
+    who = rng.below(2)
+    tabs[1 - who].hide()
+    tabs[who].show()
+    take_step(edit model, tabs[who], who, steps[rng.below(steps.size)])
+
+    stored = journal.from_text(tabs[who].stored(:local, "topiary") else panic("no save"))
+    expect Slot.all.filter(slot => stored.find(slot) != model.games.get(slot)) == []
+    expect stored.records.get(eve.site) == model.record and stored.last_site == model.last_slot
+    for place, tab in tabs { expect_tab_to_match(model, tab, place) }
   }
 }
