@@ -38,6 +38,12 @@ Each grove is saved in the browser, lures and all, except between dawn and dusk.
 leave half played begins again. If another tab plays the same grove, this one drops what it was
 doing and carries on from that save.
 
+If a save fails, as when storage is full, a warning says so and the tab plays on. After Dismiss, the
+warning comes back with each day that ends unsaved. Once there's room, the tab's next save stores
+all that it has played and won, in every grove, and the warning goes. Other tabs' games and records
+are left alone. So where another tab has saved the same grove meanwhile, or its save has been
+damaged, this tab's unsaved days there are dropped, though a win among them still counts.
+
 A grove whose save is damaged starts again at day 1. Every other grove stays, and so does every
 record, its own too. Damage outside the groves' games, such as text that's cut short, starts
 everything again. Either way the last damaged text is kept in the browser, as "topiary.unread".
@@ -147,6 +153,10 @@ is a thirtieth of a second of play, and a *stand* is where a giraffe is and whic
   refused when it's cut short, is only tested.
 - **Saving one grove leaves the other groves' games alone.** Nor does it replace that grove's game if
   that has changed since the tab last saw it. A saved game that isn't damaged is the one that's opened.
+- **Catching up after a failed save loses nothing else.** When a tab's unsaved changes are put on top
+  of what's stored, a game that another tab has saved meanwhile stays. So does each other game of
+  this tab's, unless that grove's save has been damaged. Both sides' records are kept, at their
+  best, and none is made up.
 - **A damaged grove costs only itself.** Once a damaged save has been split into its groves, every
   record and every undamaged game is kept, and just the groves that were dropped are added to the
   notice. Only dismissing it clears that.
@@ -165,13 +175,15 @@ Where those proofs stop:
 - They're about one game or one journal, and not about the page's buttons. Undo, Replant, Plant and
   going to another grove swap the whole game for another, and Keep my trees first takes a half-played
   day back to its dawn. All of that is only tested.
-- The rules about records and saved games are proved of `Journal.note`, which is the only method that
-  changes them today. Of a new one, only "no record is lost" would be proved.
+- The rules about records and saved games are proved of `Journal.note` and `Backlog.on_top_of`, which
+  are all that change them today. Of a new method of the journal, only "no record is lost" would be
+  proved.
 - Reading a save's text, telling what's damaged, splitting the text into groves and finding a damaged
   My Skyline's plan are only tested.
 - The compiler checks that only three functions in session.stet write to the browser's storage. What
-  they write and when is only tested, as is a tab's memory of the game that it last saw. If two tabs
-  save within a few milliseconds, even in different groves, one save may be lost without a word.
+  they write and when is only tested, as is a tab's memory of what it last saw and has yet to
+  store. If two tabs save within a few milliseconds, even in different groves, one save may be lost
+  without a word.
 - They say nothing of what's drawn.
 
 These are **only tested**:
@@ -195,8 +207,9 @@ These are **only tested**:
 - The page: dragging, with two fingers or canceled by the browser too, keys, undo, the banner, the
   cards' figures, the thought bubbles, sampled pixels of the picture, that the calf and its fan are
   painted at its present size, and that a giraffe's mouth is at the leaves that it bites.
-- Saving, with two tabs or a full browser too. After every event of every page test, the save has to
-  match the game, unless a day or a lure's move is under way.
+- Saving, with two tabs or a full browser too. After every event of every page test, the tab's
+  journal has to match the game, unless a day or a lure's move is under way. Two tabs take drawn
+  steps as storage fills and empties, and what they store, show and warn of has to match a model.
 - That no save, link or plan makes the page panic. Tests put extreme values in each kind of number
   that a game or a plan has, and play a day of whatever opens. Others draw slips in a grove's text
   and in links.

@@ -10,6 +10,7 @@ import ./keys { Action }
 import ./planner { Planner }
 import ./planning
 import ./postcard
+import ./save_warning { SaveWarning }
 import ./session
 import ./sound
 import ./stage { Stage }
@@ -68,6 +69,7 @@ view Page() {
     </div>
     <Cards/>
     <DamageNotice/>
+    <SaveWarning/>
     <tooltips.Tooltips/>
     if @is_reading_guide { <FieldGuide on.close={@is_reading_guide = false}/> }
     if planning.is_open { <Planner/> }

@@ -1,11 +1,11 @@
 // Playing on while the browser can't save, and what's stored once it can.
 import random
 import test_tabs { BrowserTab, css }
-import ./player { move, open_game, open_saved, place_of, play_day }
+import ./player { move, open_game, open_saved, open_text, place_of, play_day }
 import ./rules/game { Game }
 import ./rules/journal
 import ./rules/keeper
-import ./rules/old_saves { idle_until, umbrella_after }
+import ./rules/old_saves { edited, idle_until, umbrella_after }
 import ./rules/sites { Slot }
 
 with test_tabs
@@ -86,6 +86,46 @@ test "each unsaved day warns again, and gives way to another tab's save of that 
     it.reload()
     expect it.is_visible("Start day 3")
   }
+}
+
+test "a tab that can't save keeps its games when another save goes unheard, or storage is cleared" {
+  set_time_limit(120s)
+  tab = open_text(edited(:gateway, `"day":3`, `"day":3`))
+  tab.set_storage_full(true)
+  move(tab, "Water", 620)
+  tab.click("First Shade")
+  tab.set_storage_full(false)
+  is_cleared = each(true, false)
+  theirs = if is_cleared { none } else { some(edited(:noon, `"water":630`, `"water":650`)) }
+  tab.store(:local, "topiary", theirs, is_heard: each(true, false))
+  tab.click("The Timekeeper")
+  tab.reload()
+  expect tab.is_visible("Start day 2")
+  expect place_of(tab, "Water") == if is_cleared { 630 } else { 650 }
+  tab.click("The Gateway")
+  expect tab.is_visible("Start day 3") and place_of(tab, "Water") == 620
+  expect tab.texts(css(".record")) == ["3 days"] and tab.stored_keys(:local) == ["topiary"]
+}
+
+test "damage that's met with no room is told once, and its text is kept when there's room" {
+  set_time_limit(120s)
+  tab = open_text(edited(:gateway, `"day":3`, `"day":3`))
+  tab.set_storage_full(true)
+  move(tab, "Water", 620)
+  tab.click("Dismiss")
+  tab.set_storage_full(false)
+  damaged = edited(:noon, `"growth":1`, `"growth":99`)
+  tab.store(:local, "topiary", damaged)
+  expect tab.has_text(css(".toast"), "The Timekeeper had to start again")
+  tab.set_storage_full(true)
+  tab.click("Dismiss")
+  tab.set_storage_full(false)
+  tab.click("The Timekeeper")
+  tab.reload()
+  expect tab.is_visible("Start day 1") and tab.count(css(".toast")) == 0
+  expect tab.stored(:local, "topiary.unread") == damaged
+  tab.click("The Gateway")
+  expect place_of(tab, "Water") == 620
 }
 
 // What one tab should be holding. `record` is My Skyline's, which is the only grove that's won.

@@ -2,7 +2,7 @@
 import storage
 import extra/undo
 import ./rules/game { Bite, Game, Lure, ticks_a_second }
-import ./rules/journal { Journal, Losses }
+import ./rules/journal { Backlog, Journal, Losses }
 import ./rules/plans { Plan }
 import ./rules/sites { Site, Slot }
 
@@ -10,8 +10,28 @@ const hurried_pace = 3.0
 const days_to_undo = 30
 const save_key = "topiary"
 
-live saved =
-  storage.slot(save_key, Journal(), from_text: journal.from_text, on.outside_change: catch_up())
+live saved = storage.slot(
+  save_key,
+  Journal(),
+  from_text: journal.from_text,
+  shows_notice: false,
+  on.outside_change: catch_up(),
+)
+
+// Once a save has failed, the slot takes in no other tab's, and won't `change` one. So until a save
+// works again, this tab reads theirs itself, and keeps its own changes on top of them here.
+var backlog: Backlog? = none
+
+live other_tabs = storage.watch(save_key, on.outside_change: {
+  update_backlog()
+  catch_up()
+})
+
+// The journal as this tab has it, stored or not.
+live notes = if @backlog is some(unsaved) { unsaved.wanted } else { @saved.value }
+
+var is_warning_dismissed = false
+pub live warns_of_failed_save = @backlog is not none and not @is_warning_dismissed
 
 pub var play = @saved.value.open(@saved.value.last_site)
 
@@ -33,15 +53,16 @@ var spare_ticks = 0.0
 // How many of the grove's seconds pass in one of ours.
 pub live pace = if @is_paused { 0.0 } else if @is_hurried { hurried_pace } else { 1.0 }
 pub live can_undo = @dawns.can_undo()
-pub live records = @saved.value.records
-pub live losses = @saved.value.losses
+pub live records = @notes.records
+pub live losses = @notes.losses
 
-// Leaving never loses more than a half-played day, or a move that's still being made.
+// Unless a save has failed, leaving loses only a half-played day, or a move that's still being
+// made.
 tested claim if not @is_carrying and @play.settled() is some(kept) {
-  @saved.value.open(@play.site.slot()) == kept
+  @notes.open(@play.site.slot()) == kept
 }
 
-pub fn site_in(slot: Slot) -> Site { @saved.value.site_in(slot) }
+pub fn site_in(slot: Slot) -> Site { @notes.site_in(slot) }
 
 pub fn move_lure(lure: Lure, x: Int) {
   @play.move_lure(lure, x)
@@ -64,7 +85,7 @@ pub fn start_or_pause() {
   put_lure_down()
   @dawns.record(@play)
   @play.carry_on()
-  save()
+  if @play.phase is :night(_) { save_ended_day() }
 }
 
 pub fn pause() { @is_paused = not @play.is_waiting() }
@@ -112,7 +133,7 @@ fn change_game(make_change: fn(edit Game)) {
 pub fn visit(slot: Slot) {
   if slot == @play.site.slot() { return }
   put_lure_down()
-  take_up(@saved.value.open(slot))
+  take_up(@notes.open(slot))
   save()
 }
 
@@ -127,9 +148,7 @@ fn take_up(take other: Game) {
 // If another tab has saved this grove, this one carries on from there. If the save has been
 // damaged, it starts again, as the notice says.
 fn catch_up() {
-  slot = @play.site.slot()
-  newest = @saved.value.find(slot)
-    else if @losses.has(slot) { @saved.value.open(slot) } else { return }
+  newest = @notes.latest(@play.site.slot()) else return
   if newest == @seen or newest == @play.settled() { @seen = newest } else { take_up(newest) }
 }
 
@@ -148,29 +167,64 @@ pub fn pass_time(seconds: F64) -> List<Bite> {
     bites.append(@play.tick())
   }
 
-  if @play.day != day or @play.phase == :triumph { save() }
+  if @play.day != day or @play.phase == :triumph { save_ended_day() }
   bites
 }
+
+// No day ends unsaved without a warning, even if the last one was dismissed.
+fn save_ended_day() {
+  @is_warning_dismissed = false
+  save()
+}
+
+pub fn dismiss_warning() { @is_warning_dismissed = true }
 
 // Nothing is saved by day, so a day that's left half played begins again from its dawn.
 fn save() {
   @is_carrying = false
   kept = @play.settled() else return
   known = copy @seen
+  change_journal((edit it) => it.note(kept, known))
+}
+
+pub fn dismiss_losses() { change_journal((edit it) => it.dismiss_losses()) }
+
+// Makes a change to the newest journal, and stores that along with any backlog.
+fn change_journal(make_change: pure fn(edit Journal)) {
+  update_backlog()
   keep_damaged_text()
-  @saved.change(it => it.note(kept, known))
+  stored = if @backlog is some(unsaved) {
+    var wanted = copy unsaved.wanted
+    make_change(edit wanted)
+    @saved.set(wanted)
+    unsaved.stored
+  } else {
+    @saved.change(it => {
+      before = copy it
+      make_change(edit it)
+      before
+    })
+  }
+
+  if @saved.has_failed {
+    @backlog = Backlog { stored, wanted: @saved.value }
+  } else {
+    @backlog = none
+    @is_warning_dismissed = false
+  }
+
   catch_up()
 }
 
-pub fn dismiss_losses() {
-  keep_damaged_text()
-  @saved.change(it => it.dismiss_losses())
-  catch_up()
+fn update_backlog() {
+  unsaved = @backlog else return
+  newest = Storage.get(:local, save_key).map(text => journal.from_text(text)) else Journal()
+  @backlog = unsaved.on_top_of(newest)
 }
 
 // This comes before each change to the journal, which writes over whatever couldn't be read.
 fn keep_damaged_text() {
-  if @losses == Losses {} { return }
+  if (@backlog?.stored.losses else @losses) == Losses {} { return }
   text = Storage.get(:local, save_key) else return
   if journal.intact(text) is none { _ = Storage.set(:local, "{save_key}.unread", text) }
 }
