@@ -80,6 +80,11 @@ and Undo brings back the earlier plan and game. Planting the plan that's already
 game, and Replant keeps the plan. Winning The Long Skyline leads on to My Skyline. The mark stays in
 view with the planner's buttons while the pieces scroll.
 
+Beside its buttons, the planner says that **Plant will replace the game**, and gives that game's day.
+It does so just when Plant is enabled and would replace a My Skyline game that has reached its first
+dusk, whichever grove is open. If pressing Plant turns up another tab's game that this tab hadn't
+heard of, nothing is planted: the planner stays open, and names that game.
+
 **Keep my trees** is shown just when the plan in the planner, from a link too, has My Skyline's row
 and another mark. It goes to My Skyline and carries on that game with the new mark, as one step for
 Undo. The day, the trees, the giraffes and the lures stay as they are, except that a half-played day
@@ -202,8 +207,9 @@ These are **only tested**:
 - Where a plan's trunks and lures stand, and an own shape's outline.
 - That the mark steers no giraffe. Eight games whose marks change at drawn times, at wins too, are
   compared after every tick of six days with games whose marks don't.
-- The planner, its picture and what stays in view, Plant, Keep my trees and their Undo, which record
-  is shown, and opening a link. Nothing tests the words that are shown when a browser won't copy one.
+- The planner, its picture and what stays in view, Plant and what's said before it, Keep my trees
+  and their Undo, which record is shown, and opening a link. Nothing tests the words that are shown
+  when a browser won't copy one.
 - The page: dragging, with two fingers or canceled by the browser too, keys, undo, the banner, the
   cards' figures, the thought bubbles, sampled pixels of the picture, that the calf and its fan are
   painted at its present size, and that a giraffe's mouth is at the leaves that it bites.

@@ -14,7 +14,9 @@ h2, p { margin: 0; }
 .additions { display: flex; flex-wrap: wrap; gap: 6px; }
 
 footer { display: flex; flex-wrap: wrap; align-items: end; justify-content: end; gap: 6px; margin: 0; }
-.refusal { flex: 1 1 100%; color: #b3261e; font-weight: 600; }
+.caution { flex: 1 1 100%; font-weight: 600; }
+.refusal { color: #b3261e; }
+.replacing { color: #8a4b00; }
 
 /* Keep my trees has its room even while it's hidden, so that the slider doesn't jump as it's dragged. */
 .mark { flex: 1 1 21rem; display: grid; grid-template-columns: minmax(0, 22rem) 8rem; justify-content: space-between; align-items: end; gap: 10px; }

@@ -74,8 +74,12 @@ pub view Planner() {
       </label>
     }
     <footer>
-      <p class="refusal" role="status">
-        if planning.refusal is some(refusal) { {words.refusal(refusal)} }
+      <p class="caution" role="status">
+        if planning.refusal is some(refusal) {
+          <span class="refusal">{words.refusal(refusal)}</span>
+        } else if session.day_at_stake(planning.plan) is some(day) {
+          <span class="replacing">{words.replacing(day)}</span>
+        }
       </p>
       <div class="mark">
         <label>

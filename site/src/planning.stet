@@ -63,8 +63,7 @@ pub fn close() {
 }
 
 pub fn plant() {
-  session.plant(@plan)
-  close()
+  if session.plant(@plan) { close() }
 }
 
 pub fn keep_trees() {

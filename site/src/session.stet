@@ -1,7 +1,7 @@
 // The game that's being played, and everything that the player can do to it.
 import storage
 import extra/undo
-import ./rules/game { Bite, Game, Lure, ticks_a_second }
+import ./rules/game { Bite, Day, Game, Lure, ticks_a_second }
 import ./rules/journal { Backlog, Journal, Losses }
 import ./rules/plans { Plan }
 import ./rules/sites { Site, Slot }
@@ -55,6 +55,7 @@ pub live pace = if @is_paused { 0.0 } else if @is_hurried { hurried_pace } else 
 pub live can_undo = @dawns.can_undo()
 pub live records = @notes.records
 pub live losses = @notes.losses
+live skyline = @notes.open(:my_skyline)
 
 // Unless a save has failed, leaving loses only a half-played day, or a move that's still being
 // made.
@@ -100,12 +101,23 @@ pub fn undo_day() {
 // This needs no "Are you sure?", since it can be undone.
 pub fn start_over() { replant(Game(@play.site)) }
 
-// Goes to My Skyline, and replants it unless it has this plan already.
-pub fn plant(plan: Plan) {
+// The day of the game that planting this plan would replace, if that has reached its first dusk.
+pub fn day_at_stake(plan: Plan) -> Day? {
+  game = if @play.site.slot() == :my_skyline { @seen } else { @skyline }
+  if game.site != :planned(plan) and game.has_reached_dusk() { game.day } else { none }
+}
+
+// Goes to My Skyline, and replants it unless it has this plan already. Returns whether it has now.
+pub fn plant(plan: Plan) -> Bool {
   site = Site.planned(plan)
-  if not site.is_allowed() { return }
+  if not site.is_allowed() { return false }
+  announced = day_at_stake(plan)
   visit(:my_skyline)
+
+  // Going there can turn up another tab's game, which the planner has yet to name.
+  if day_at_stake(plan) is some(day) and day != announced { return false }
   if site != @play.site { replant(Game(site)) }
+  site == @play.site
 }
 
 pub fn can_keep_trees(plan: Plan) -> Bool {

@@ -72,6 +72,8 @@ pub fn refusal(reason: Refusal) -> Text {
   }
 }
 
+pub fn replacing(day: Int) -> Text { "Plant will replace the game at day {day} in My Skyline." }
+
 pub fn damage(losses: Losses) -> Text? {
   if losses.is_total {
     return "Your save couldn't be read, so every grove and record had to start again."

@@ -194,6 +194,9 @@ pub fn Game.is_everyone_fed(self) -> Bool { Member.all.all(member => @grove.is_f
 
 pub fn Game.is_waiting(self) -> Bool { @phase is :dawn | :triumph | :dusk }
 
+// Whether any day has been played to its end.
+pub fn Game.has_reached_dusk(self) -> Bool { @day > 1 or @phase is :triumph | :dusk }
+
 // The game as a player who left now would come back to it, or none in the middle of a day. The
 // trees do all their growing as night falls, so the rest of a night is only for show.
 pub fn Game.settled(self) -> Game? {
