@@ -1,6 +1,6 @@
 // The steps and questions that the page tests share.
 import json
-import test_tabs { BrowserTab, TestColor, becomes_true, css, open_tab }
+import test_tabs { BrowserTab, TestColor, becomes_true, css, open_blank_tab, open_tab }
 import ./rules/game { Game }
 import ./rules/journal { Journal }
 import ./rules/plans { Piece }
@@ -17,6 +17,18 @@ pub fn open_saved(saved_game: Game) -> BrowserTab {
   var notes = Journal()
   notes.note(saved_game, saved_game)
   open_text(json.encode(notes))
+}
+
+pub fn open_phone(width: Int, height: Int, saved_game: Game) -> BrowserTab {
+  var notes = Journal()
+  notes.note(saved_game, saved_game)
+  tab = open_blank_tab()
+  tab.add_touch_screen()
+  tab.store(:local, "topiary", json.encode(notes))
+  tab.visit("/")
+  tab.set_frame_rate(4)
+  tab.resize(width, height)
+  tab
 }
 
 pub fn open_text(save: Str) -> BrowserTab {
