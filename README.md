@@ -80,6 +80,9 @@ and Undo brings back the earlier plan and game. Planting the plan that's already
 game, and Replant keeps the plan. Winning The Long Skyline leads on to My Skyline. The mark stays in
 view with the planner's buttons while the pieces scroll.
 
+A swipe up or down leaves the plan as it was, unless it starts on a piece's handle. A slider is set
+by a tap, a sideways drag or its keys.
+
 Beside its buttons, the planner says that **Plant will replace the game**, and gives that game's day.
 It does so just when Plant is enabled and would replace a My Skyline game that has reached its first
 dusk, whichever grove is open. If pressing Plant turns up another tab's game that this tab hadn't
@@ -209,7 +212,7 @@ These are **only tested**:
   compared after every tick of six days with games whose marks don't.
 - The planner, its picture and what stays in view, Plant and what's said before it, Keep my trees
   and their Undo, which record is shown, and opening a link. Nothing tests the words that are shown
-  when a browser won't copy one.
+  when a browser won't copy one. Swipes are tried with Chromium's emulated touch, not on a phone.
 - The page: dragging, with two fingers or canceled by the browser too, keys, undo, the banner, the
   cards' figures, the thought bubbles, sampled pixels of the picture, that the calf and its fan are
   painted at its present size, and that a giraffe's mouth is at the leaves that it bites.

@@ -9,8 +9,7 @@ h2, p { margin: 0; }
 .to-clear { line-height: 1.15; }
 .half-widths { grid-column: 1 / -1; display: grid; grid-template-columns: repeat(auto-fit, minmax(max(6.2rem, 17%), 1fr)); gap: 2px 12px; }
 .half-widths small { grid-column: 1 / -1; color: #715a44; }
-.half-widths input { min-width: 0; }
-.half-widths label { gap: 0; font-size: 0.78rem; font-weight: 400; white-space: nowrap; }
+.half-widths :global(label) { font-size: 0.78rem; font-weight: 400; }
 .additions { display: flex; flex-wrap: wrap; gap: 6px; }
 
 footer { display: flex; flex-wrap: wrap; align-items: end; justify-content: end; gap: 6px; margin: 0; }
@@ -20,8 +19,6 @@ footer { display: flex; flex-wrap: wrap; align-items: end; justify-content: end;
 
 /* Keep my trees has its room even while it's hidden, so that the slider doesn't jump as it's dragged. */
 .mark { flex: 1 1 21rem; display: grid; grid-template-columns: minmax(0, 22rem) 8rem; justify-content: space-between; align-items: end; gap: 10px; }
-.mark label { gap: 0; white-space: nowrap; }
-.mark input { min-width: 0; }
 .mark button { padding-inline: 0; }
 .choices { display: flex; gap: 6px; }
 

@@ -10,6 +10,7 @@ import ./rules/plans { Plan, highest_mark, lowest_mark, mark_step }
 import ./rules/shapes { half_width_step, own_heights, widest_half }
 import ./session
 import ./sharing
+import ./slider { Slider }
 import ./words
 
 // A link that has been made. It's shown only until the plan is edited.
@@ -82,18 +83,16 @@ pub view Planner() {
         }
       </p>
       <div class="mark">
-        <label>
-          <span>"Mark to reach: " <b>"{planning.mark}%"</b></span>
-          <input
-            type="range"
-            aria-label="Mark"
-            min={lowest_mark}
-            max={highest_mark}
-            step={mark_step}
-            value={planning.mark}
-            on.input={planning.set_mark(value)}
-          />
-        </label>
+        <Slider
+          aria-label="Mark"
+          min={lowest_mark}
+          max={highest_mark}
+          step={mark_step}
+          number={planning.mark}
+          on.set={planning.set_mark(value)}
+        >
+          "Mark to reach: " <b>"{planning.mark}%"</b>
+        </Slider>
         if session.can_keep_trees(planning.plan) {
           <button on.click={planning.keep_trees()}>"Keep my trees"</button>
         }
@@ -161,18 +160,16 @@ view PieceRow(entry: Entry) {
       <div class="half-widths">
         <small>"Half-widths in cm, from the ground up"</small>
         for level, height in own_heights key level {
-          <label>
-            <span>"At {height} cm: " <b>"{entry.half_widths[level]}"</b></span>
-            <input
-              type="range"
-              aria-label="Half-width of {name} at {height} cm"
-              min="0"
-              max={widest_half}
-              step={half_width_step}
-              value={entry.half_widths[level]}
-              on.input={planning.set_half_width(entry.id, level, value)}
-            />
-          </label>
+          <Slider
+            aria-label="Half-width of {name} at {height} cm"
+            min="0"
+            max={widest_half}
+            step={half_width_step}
+            number={entry.half_widths[level]}
+            on.set={planning.set_half_width(entry.id, level, value)}
+          >
+            "At {height} cm: " <b>"{entry.half_widths[level]}"</b>
+          </Slider>
         }
       </div>
     }

@@ -57,7 +57,7 @@ test "no swipe up or down changes the plan even for a moment, from anything but 
   set_time_limit(120s)
   tab = open_link()
   (right, down, rest) =
-    each((0.0, -150.0, 0s), (0.0, 20.0, 0s), (-25.0, -60.0, 0s), (5.0, 60.0, 1s))
+    each((0.0, -100.0, 0s), (0.0, 20.0, 0s), (-25.0, -60.0, 0s), (5.0, 60.0, 1s))
   before = plan_shown(tab)
   for start in [
     waist,
@@ -73,7 +73,7 @@ test "no swipe up or down changes the plan even for a moment, from anything but 
     (x, y) = near_right_end(tab, start)
     tab.finger_down(css(".planner"), x, y)
     wait(rest)
-    expect tab.texts(css(".planner label b")) == before.1
+    expect plan_shown(tab) == before
     tab.finger_move(css(".planner"), x + right, y + down)
     tab.finger_up()
     expect plan_shown(tab) == before and tab.is_visible("Keep my trees")
@@ -103,8 +103,9 @@ test "after a swipe, each slider is still set by a tap, a sideways drag, a mouse
         tab.finger_up()
       }
       else => {
-        tab.point_at(slider, box.width - 2.0, box.height / 2.0)
+        tab.point_at(slider, box.width / 2.0, box.height / 2.0)
         tab.pointer_down()
+        tab.point_at(slider, box.width - 2.0, box.height / 2.0)
         tab.pointer_up()
       }
     }
