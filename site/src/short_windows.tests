@@ -1,0 +1,64 @@
+// The planner on a phone that's held sideways.
+import test_tabs { BoundingBox, BrowserTab, css }
+import ./player { open_phone }
+import ./rules/old_saves { idle_until }
+import ./rules/plans { first_plan }
+
+with test_tabs
+
+fn open_planner(width: Int, height: Int) -> BrowserTab {
+  tab = open_phone(width, height, idle_until(:planned(first_plan), 2))
+  tab.click("Plan")
+  tab
+}
+
+fn is_inside(inner: BoundingBox, outer: BoundingBox) -> Bool {
+  outer.x <= inner.x
+    and inner.x + inner.width <= outer.x + outer.width
+    and outer.y <= inner.y
+    and inner.y + inner.height <= outer.y + outer.height
+}
+
+// The second piece fits in the part that scrolls, and that, the mark and the buttons are in view.
+fn expect_room(tab: BrowserTab, also: [Text] = []) {
+  planner = tab.bounding_box(css(".planner"))
+  expect is_inside(planner, tab.bounding_box(css("html")))
+  piece = tab.bounding_box(css(".planner li:nth-child(2)"))
+  expect tab.bounding_box(css(".editor")).height >= piece.height
+
+  parts = [css(".editor"), css(".mark label"), "Cancel", "Share", "Plant"] + also
+  boxes = parts.map(part => tab.bounding_box(part))
+  for place, box in boxes {
+    expect is_inside(box, planner) and not boxes[..place].any(other => other.overlaps(box))
+  }
+}
+
+test "a phone held sideways has room for a piece at each step, and for the link after Share" {
+  set_time_limit(120s)
+  (width, height) = each((640, 300), (568, 320), (740, 280), (844, 340))
+  tab = open_planner(width, height)
+  expect_room(tab)
+  tab.type("Kind of piece 1", "Own shape")
+  expect_room(tab, also: [css(".replacing")])
+  tab.type("Half-width of piece 1 at 520 cm", "200")
+  expect_room(tab, also: [css(".replacing")])
+  tab.click("Share")
+  expect_room(tab, also: [css(".replacing"), "Link to this plan"])
+  for button in ["Remove piece 5", "Add hourglass"] {
+    tab.click(button)
+    expect_room(tab, also: [css(".replacing")])
+  }
+}
+
+test "upright and on a desktop, the picture stays in view while the pieces scroll" {
+  set_time_limit(120s)
+  (width, height) = each((390, 760), (1440, 800))
+  tab = open_planner(width, height)
+  for piece in 1..=3 { tab.type("Kind of piece {piece}", "Own shape") }
+  tab.scroll_by(css(".editor"), 0.0, -2000.0)
+  (picture, top) = (tab.bounding_box(css("#sketch")), tab.bounding_box("Kind of piece 1").y)
+  tab.scroll_by(css(".editor"), 0.0, 2000.0)
+  expect tab.bounding_box("Kind of piece 1").y < top and tab.bounding_box(css("#sketch")) == picture
+  expect picture.height >= 110.0
+  expect_room(tab, also: [css("#sketch")])
+}
