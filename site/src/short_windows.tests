@@ -6,6 +6,8 @@ import ./rules/plans { first_plan }
 
 with test_tabs
 
+const sideways = [(640, 300), (568, 320), (740, 280), (844, 340)]
+
 fn open_planner(width: Int, height: Int) -> BrowserTab {
   tab = open_phone(width, height, idle_until(:planned(first_plan), 2))
   tab.click("Plan")
@@ -35,7 +37,7 @@ fn expect_room(tab: BrowserTab, also: [Text] = []) {
 
 test "a phone held sideways has room for a piece at each step, and for the link after Share" {
   set_time_limit(120s)
-  (width, height) = each((640, 300), (568, 320), (740, 280), (844, 340))
+  (width, height) = each(sideways)
   tab = open_planner(width, height)
   expect_room(tab)
   tab.type("Kind of piece 1", "Own shape")
@@ -61,4 +63,47 @@ test "upright and on a desktop, the picture stays in view while the pieces scrol
   expect tab.bounding_box("Kind of piece 1").y < top and tab.bounding_box(css("#sketch")) == picture
   expect picture.height >= 110.0
   expect_room(tab, also: [css("#sketch")])
+}
+
+test "at its fullest, the planner has room for a piece in windows of every shape" {
+  set_time_limit(120s)
+  tab = open_planner(1440, 800)
+  is_refused = each(true, false)
+  if is_refused { tab.click("Add arch") } else { tab.type("Mark", "100") }
+  if not is_refused { tab.click("Share") }
+  shown: List<Text> = if is_refused {
+    [css(".refusal")]
+  } else {
+    [css(".replacing"), "Keep my trees", "Link to this plan"]
+  }
+
+  for width in [320, 390, 539, 540, 568, 640, 740, 844, 1440] {
+    for height in [280, 320, 400, 480, 520, 521, 600] {
+      // No phone is both this narrow and this short.
+      if width < 540 and height < 480 { continue }
+      tab.resize(width, height)
+      expect_room(tab, also: shown)
+      expect not tab.overflows_horizontally(css(".planner, .editor, .mark label"))
+    }
+  }
+}
+
+test "sideways, every slider and Add button can be scrolled wholly into view" {
+  set_time_limit(120s)
+  (width, height) = each(sideways)
+  tab = open_planner(width, height)
+  for piece in [1, 5] { tab.type("Kind of piece {piece}", "Own shape") }
+  tab.click("Share")
+  tab.scroll_by(css(".editor"), 0.0, -2000.0)
+  editor = tab.bounding_box(css(".editor"))
+  var reached = Set<Int>()
+  for _ in 0..25 {
+    for place, box in tab.bounding_boxes(css(".half-widths label, .additions button")) {
+      if is_inside(box, editor) { reached.add(place) }
+    }
+
+    tab.scroll_by(css(".editor"), 0.0, 40.0)
+  }
+
+  expect reached.size == 2 * 5 + 5
 }
