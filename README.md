@@ -78,7 +78,8 @@ by its handle: drag it, tap it and then its new place, or press Space and the ar
 Escape change nothing, and leave the day paused. **Plant** opens My Skyline at day 1 with that plan,
 and Undo brings back the earlier plan and game. Planting the plan that's already there keeps its
 game, and Replant keeps the plan. Winning The Long Skyline leads on to My Skyline. The mark stays in
-view with the planner's buttons while the pieces scroll.
+view with the planner's buttons while the pieces scroll. In a short window the picture shrinks to
+leave room for a piece, and on a phone held sideways it moves beside the pieces.
 
 A swipe up or down leaves the plan as it was, unless it starts on a piece's handle. A slider is set
 by a tap, a sideways drag or its keys.

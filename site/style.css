@@ -153,6 +153,11 @@ button[aria-pressed="true"]:not(.primary, .sortable-handle) { background: #ecd3a
 
 .planner > * { margin: 0; }
 
+/* On a phone held sideways, the pieces are beside the picture. planner.css places each part. */
+@media (max-height: 520px) and (min-width: 540px) {
+  .planner[open] { display: grid; grid-template: auto minmax(0, 1fr) / minmax(19rem, 3fr) minmax(0, 2fr); gap: 6px 10px; padding: 8px 10px; }
+}
+
 .specimens, .field-guide dl.shortcuts {
   display: grid;
   grid-template-columns: repeat(auto-fit, minmax(min(19rem, 100%), 1fr));

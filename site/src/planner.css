@@ -3,7 +3,7 @@ h2, p { margin: 0; }
 .plan-record, .to-clear { font-size: 0.84rem; color: #715a44; }
 
 /* Only the pieces scroll, so that the picture, the mark and the buttons stay in view while they're edited. */
-.editor { flex: 1; display: grid; grid-auto-rows: max-content; gap: 12px; margin: 0 -4px; padding: 4px; overflow-y: auto; outline: none; }
+.editor { flex: 1; min-height: 4.5rem; display: grid; grid-auto-rows: max-content; gap: 12px; margin: 0 -4px; padding: 4px; overflow-y: auto; outline: none; }
 .piece { flex: 1; min-width: 0; display: grid; grid-template-columns: auto 1fr auto; align-items: center; gap: 4px 10px; }
 .remove { grid-column: 3; }
 .to-clear { line-height: 1.15; }
@@ -22,5 +22,20 @@ footer { display: flex; flex-wrap: wrap; align-items: end; justify-content: end;
 .mark button { padding-inline: 0; }
 .choices { display: flex; gap: 6px; }
 
-canvas { flex: none; display: block; width: 100%; height: clamp(110px, min(26vw, 27dvh), 230px); border-radius: 10px; }
+@media (max-width: 340px) {
+  .mark :global(label) { font-size: 0.875rem; }
+}
+
+/* The picture gives up its room before the pieces do. */
+canvas { min-height: 0; display: block; width: 100%; height: clamp(110px, min(26vw, 27dvh), 230px); border-radius: 10px; }
 .shared { flex: none; gap: 2px; font-size: 0.84rem; }
+
+@media (max-height: 520px) and (min-width: 540px) {
+  .editor { grid-area: 1 / 1 / 3; min-height: 0; }
+  canvas { height: 100%; }
+  .shared, footer { grid-column: 1 / -1; }
+  .shared { display: flex; flex-flow: row; align-items: center; gap: 10px; }
+  .shared span { max-width: 40%; }
+  .shared input { flex: 1; min-width: 0; min-height: 2rem; height: 2rem; }
+  .mark { flex-basis: 19rem; }
+}
