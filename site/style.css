@@ -130,8 +130,13 @@ button[aria-pressed="true"]:not(.primary, .sortable-handle) { background: #ecd3a
 
 .triumph h2 { margin: 0; font-size: 1.25rem; }
 
-/* The notice of a damaged save hangs in the sky, clear of the lures, the buttons and the cards. */
+/* A notice about the save hangs in the sky, clear of the lures, the buttons and the cards. */
 .toasts { --toasts-inset: 6rem 1rem auto auto; }
+
+/* On an upright phone, the groves' buttons take two rows. */
+@media (max-width: 700px) and (min-height: 521px) {
+  .toasts { --toasts-inset: 10rem 1rem auto auto; }
+}
 
 .field-guide { width: min(52rem, 100vw - 24px); max-width: none; background: #fffaf0; }
 .field-guide header { display: flex; flex-wrap: wrap; justify-content: space-between; align-items: center; gap: 8px; }

@@ -1,7 +1,7 @@
 // Playing on while the browser can't save, and what's stored once it can.
 import random
 import test_tabs { BrowserTab, css }
-import ./player { move, open_game, open_saved, open_text, place_of, play_day }
+import ./player { move, open_game, open_phone, open_saved, open_text, place_of, play_day }
 import ./rules/game { Game }
 import ./rules/journal
 import ./rules/keeper
@@ -126,6 +126,16 @@ test "damage that's met with no room is told once, and its text is kept when the
   expect tab.stored(:local, "topiary.unread") == damaged
   tab.click("The Gateway")
   expect place_of(tab, "Water") == 620
+}
+
+test "on a phone the warning covers no button" {
+  set_time_limit(120s)
+  tab = open_phone(390, 760, Game(:shade))
+  tab.set_storage_full(true)
+  tab.click("The Gateway")
+  toast = tab.bounding_box(css(".toast"))
+  buttons = tab.bounding_boxes(css("header button, .controls button, .lure"))
+  expect not buttons.any(button => button.overlaps(toast))
 }
 
 // What one tab should be holding. `record` is My Skyline's, which is the only grove that's won.
