@@ -10,10 +10,12 @@ from chromium import Chromium, serve
 # Canvases are lost only if the GPU draws them, so this gives Chromium one that's made of software.
 GPU_FLAGS = ["--use-angle=swiftshader", "--ignore-gpu-blocklist", "--enable-unsafe-swiftshader"]
 
-# Each screen's address, and the labels of the buttons that lead to it.
+# Every screen that has a canvas, with its address and the buttons that lead to it.
 SCREENS = {
     "First Shade at dawn": ("/", []),
+    "a paused day in My Skyline": ("/", ["[aria-label='My Skyline']", "#go", "#go"]),
     "the planner": ("/#plan=wild-arch-75", []),
+    "How to play": ("/", ["[aria-label='How to play']"]),
 }
 
 COUNT_RESTORED = """
@@ -42,8 +44,8 @@ def comes_back(address, buttons):
     with Chromium(*GPU_FLAGS, "--force-prefers-reduced-motion", "--window-size=900,1100") as browser:
         tab = browser.open(address)
         tab.wait_for("document.querySelector('#go')")
-        for label in buttons:
-            tab.run(f"document.querySelector('[aria-label=\"{label}\"]').click()")
+        for button in buttons:
+            tab.run(f"document.querySelector(`{button}`).click()")
         before = still_picture(tab)
         tab.run(COUNT_RESTORED)
         browser.call("Browser.crashGpuProcess")
