@@ -10,6 +10,7 @@ It's written in Stet, whose pages are experimental. It has only been tried in Ch
     stet run --watch    # serves it at http://127.0.0.1:8080
     stet prove          # proves the claims
     stet test           # runs the tests, which need Node 22.15 or later, and Chromium
+    stet test --scripts # also restarts Chromium's graphics under the built page, by Python 3
     stet release        # writes the site to site/dist
 
 ## How to play
@@ -21,7 +22,8 @@ lure at any time. You win at a dusk when every shape is at its mark and all thre
 
 On a narrow screen the picture scrolls sideways. While the middle of a lure's handle is out of view,
 a marker shows under the picture at that edge, clear of the crowns and the handles. Pressing it
-scrolls to the handle and gives that the focus.
+scrolls to the handle and gives that the focus. If the browser resets its graphics, every picture
+comes back by itself.
 
 As Toto grows, he gets too tall for the lowest twigs. A twig is **outgrown** when it has leaves, is
 to be cleared, and is lower than any giraffe now browses. It still counts against the likeness. It
@@ -220,6 +222,8 @@ These are **only tested**:
 - Saving, with two tabs or a full browser too. After every event of every page test, the tab's
   journal has to match the game, unless a day or a lure's move is under way. Two tabs take drawn
   steps as storage fills and empties, and what they store, show and warn of has to match a model.
+- That the grove, the planner's picture and the key to the leaves come back after Chromium's graphics
+  process restarts.
 - That no save, link or plan makes the page panic. Tests put extreme values in each kind of number
   that a game or a plan has, and play a day of whatever opens. Others draw slips in a grove's text
   and in links.

@@ -79,8 +79,8 @@ class Tab:
         assert "exceptionDetails" not in reply, reply
         return reply["result"].get("value")
 
-    def wait_for(self, script):
+    def wait_for(self, script, pause=0.1):
         deadline = time.monotonic() + 60
-        while not self.run(f"Boolean({script})"):
+        while not self.run(f"(async () => Boolean({script}))()"):
             assert time.monotonic() < deadline, f"this never became true: {script}"
-            time.sleep(0.1)
+            time.sleep(pause)

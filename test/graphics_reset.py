@@ -18,40 +18,45 @@ SCREENS = {
     "How to play": ("/", ["[aria-label='How to play']"]),
 }
 
-COUNT_RESTORED = """
+# The new process rounds colors a little differently, out of 255. A missing tree is off by over 200.
+ROUNDING = 16
+
+PROBES = """
 window.restored = 0
 document.addEventListener("contextrestored", () => restored++, true)
+
+// Each canvas is read from a copy, since reading it directly would take it off the GPU.
+window.pixels = async () => {
+  await new Promise(drawn => requestAnimationFrame(() => requestAnimationFrame(drawn)))
+  return [...document.querySelectorAll("canvas")].map(canvas => {
+    const pen = new OffscreenCanvas(canvas.width, canvas.height).getContext("2d")
+    pen.drawImage(canvas, 0, 0)
+    return pen.getImageData(0, 0, canvas.width, canvas.height).data
+  })
+}
+
+// The most that any color on any canvas has changed since the last call.
+window.change = async () => {
+  const [before, now] = [window.last, window.last = await pixels()]
+  return Math.max(...now.map((colors, canvas) => colors.reduce(
+    (most, color, at) => Math.max(most, Math.abs(color - (before?.[canvas][at] ?? 0))), 0)))
+}
 """
 
 
-def picture(tab):
-    tab.run("new Promise(drawn => requestAnimationFrame(() => requestAnimationFrame(drawn)))")
-    return tab.call("Page.captureScreenshot")["data"]
-
-
-def still_picture(tab):
-    last = None
-    for _ in range(30):
-        time.sleep(1)
-        last, previous = picture(tab), last
-        if last == previous:
-            return last
-    sys.exit("the page never stood still")
-
-
 def comes_back(address, buttons):
-    """Whether the window looks just as it did, a second after its canvases are restored."""
-    with Chromium(*GPU_FLAGS, "--force-prefers-reduced-motion", "--window-size=900,1100") as browser:
+    """Whether every canvas looks as it did, a second after they're all restored."""
+    with Chromium(*GPU_FLAGS, "--force-prefers-reduced-motion") as browser:
         tab = browser.open(address)
         tab.wait_for("document.querySelector('#go')")
         for button in buttons:
             tab.run(f"document.querySelector(`{button}`).click()")
-        before = still_picture(tab)
-        tab.run(COUNT_RESTORED)
+        tab.run(PROBES)
+        tab.wait_for("await change() == 0", pause=1)
         browser.call("Browser.crashGpuProcess")
         tab.wait_for("restored >= document.querySelectorAll('canvas').length")
         time.sleep(1)
-        return picture(tab) == before
+        return tab.run("change()") <= ROUNDING
 
 
 site = serve(os.environ["SITE"])

@@ -74,7 +74,7 @@ pub view FieldGuide(on.close) {
             width="128"
             height="112"
             aria-hidden="true"
-            on.mount={paint(element, specimen.twig)}
+            on.mount={keep_painted(element, specimen.twig)}
           ></canvas>
           <p><b>"{specimen.name}. "</b>{specimen.note}</p>
         </li>
@@ -82,6 +82,12 @@ pub view FieldGuide(on.close) {
     </ul>
     <shortcuts.Sheet commands={keys.commands}/>
   </dialog.Dialog>
+}
+
+// The browser empties a canvas each time that it resets its graphics.
+fn keep_painted(canvas: HTMLCanvasElement, sample: Twig) {
+  paint(canvas, sample)
+  canvas.on_contextrestored(_ => paint(canvas, sample))
 }
 
 fn paint(canvas: HTMLCanvasElement, sample: Twig) {

@@ -113,6 +113,9 @@ pub view Planner() {
 view Sketch() {
   var size = (0.0, 0.0)
 
+  // The browser empties a canvas each time that it resets its graphics.
+  var resets = 0
+
   task measure {
     await page.watch_rect("#sketch", box => if box is some(shown) {
       @size = (shown.width, shown.height)
@@ -120,7 +123,7 @@ view Sketch() {
   }
 
   task paint {
-    restart on planning.plan, @size
+    restart on planning.plan, @size, @resets
 
     await next_draw()
     canvas = document.element("canvas#sketch")
@@ -130,7 +133,12 @@ view Sketch() {
     sketch.draw(canvas.get_context("2d") else return, planning.plan, ratio)
   }
 
-  <canvas id="sketch" role="img" aria-label="The plan's trees and outlines"></canvas>
+  <canvas
+    id="sketch"
+    role="img"
+    aria-label="The plan's trees and outlines"
+    on.mount={element.on_contextrestored(_ => @resets += 1)}
+  ></canvas>
 }
 
 view PieceRow(entry: Entry) {

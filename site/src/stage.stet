@@ -11,6 +11,9 @@ import ./sound
 // A hidden tab gets no frames, so a long gap counts as a short one.
 const longest_frame_ms = 250.0
 
+// Whether a reset of the browser's graphics has emptied the trees' canvas since the last frame.
+var are_trees_wiped = false
+
 // On a narrow screen the picture scrolls sideways, and starts in the middle.
 pub view Stage() {
   <div
@@ -38,6 +41,7 @@ pub view Stage() {
 fn animate(canvas: HTMLCanvasElement) {
   pen = canvas.get_context("2d") else return
   var picture = Scene()
+  picture.tree_layer.on_contextrestored(_ => @are_trees_wiped = true)
   var last_frame = await Window.next_frame()
   loop {
     now = await Window.next_frame()
@@ -49,6 +53,7 @@ fn animate(canvas: HTMLCanvasElement) {
     }
 
     picture.advance(session.play, seconds, viewing())
+    if replace(edit @are_trees_wiped, false) { picture.forget_trees() }
     fit_to_screen(canvas)
     picture.draw(pen, session.play)
   }

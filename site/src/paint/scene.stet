@@ -21,7 +21,7 @@ pub data Viewing { pace: F64, shows_guides: Bool, prefers_stillness: Bool }
 
 pub type Scene {
   // The trees have thousands of shapes and seldom change, so they're kept on a canvas of their own.
-  tree_layer: HTMLCanvasElement,
+  pub readonly tree_layer: HTMLCanvasElement,
   painted: List<Twig> = [],
   painted_growth: Growth = 0,
   fullness: List<F64> = [],
@@ -51,6 +51,9 @@ pub fn Scene.advance(edit self, play: Game, seconds: F64, viewing: Viewing) {
   @blossom = if play.phase == :triumph { min(@blossom + seconds / 1.5, 1.0) } else { 0.0 }
   @fade_guides(play, seconds, viewing)
 }
+
+// The trees are painted again at the next `draw`.
+pub fn Scene.forget_trees(edit self) { @is_stale = true }
 
 pub fn Scene.show_bite(edit self, play: Game, bite: Bite) {
   @crumbs.push(Crumbs { place: trees.place_of(play.grove.twigs[bite.twig]) })
