@@ -25,6 +25,11 @@ a marker shows under the picture at that edge, clear of the crowns and the handl
 scrolls to the handle and gives that the focus. If the browser resets its graphics, every picture
 comes back by itself.
 
+Twigs within 28 cm of the dotted line don't count. That's measured straight across and straight up
+and down, so a twig that's nearer than that to a slanted line can still count. Red crosses mark a
+shape's twigs to clear only once at most two fifths of them are left, so a shape that has just one or
+two never gets any.
+
 As Toto grows, he gets too tall for the lowest twigs. A twig is **outgrown** when it has leaves, is
 to be cleared, and is lower than any giraffe now browses. It still counts against the likeness. It
 never gets a red cross, and has a gray square whenever the dotted line is shown. A shape's card says
@@ -38,7 +43,8 @@ this one in another tab. Replant doesn't ask first, and there's no Redo. The key
 
 Each grove is saved in the browser, lures and all, except between dawn and dusk. So a day that you
 leave half played begins again. If another tab plays the same grove, this one drops what it was
-doing and carries on from that save.
+doing and carries on from that save. A reload opens the grove that any tab saved last, which may not
+be this tab's. A browser that's killed can lose its last minute of saves, with no notice.
 
 If a save fails, as when storage is full, a warning says so and the tab plays on. After Dismiss, the
 warning comes back with each day that ends unsaved. Once there's room, the tab's next save stores
@@ -206,7 +212,7 @@ These are **only tested**:
 - The sizes of the necks, and how much a thorn or bitterness takes from a twig's taste.
 - That a neighbor's shoot does come. It fills a hole after 4 nights, and creeps over an edge after
   12. Thorns wear off, and a twig that's never browsed keeps its one cluster.
-- Which side of an outline a twig is on, and that twigs within 28 cm of the line don't count.
+- Which side of an outline a twig is on, and which twigs are too near the line to count.
 - That the first four groves and the first plan can be won, which a simple test player does by moving
   the lures only at dawn. That those four play and are saved as they were before there were plans,
   and that the first plan plays as The Long Skyline does.
@@ -246,8 +252,11 @@ Nothing tests how the sound sounds, or the falling leaflets.
 - site/src/paint/ draws a game on a canvas, and can't change it.
 - site/src/session.stet has the page's state, and planning.stet the plan that's being edited. The
   files beside them have the views.
+- test/ has the script that restarts Chromium's graphics, which no page test can do.
 
 The page uses Stet's look, icons, dialog, toasts, tooltips, shortcuts, storage, router, extra/sortable
 and extra/undo. It leaves widgets/tabs, since going to another grove ends a half-played day and is
 more than a change of panel. It leaves extra/zoomable, whose drags and arrow keys are the ones that
-move the lures, so on a phone the picture just scrolls sideways.
+move the lures, so on a phone the picture just scrolls sideways. It leaves widgets/range_slider,
+which has two thumbs. It shows a failed save as a toast and not by storage's own notice, which stays
+away once it's dismissed.
