@@ -44,7 +44,8 @@ this one in another tab. Replant doesn't ask first, and there's no Redo. The key
 Each grove is saved in the browser, lures and all, except between dawn and dusk. So a day that you
 leave half played begins again. If another tab plays the same grove, this one drops what it was
 doing and carries on from that save. A reload opens the grove that any tab saved last, which may not
-be this tab's. A browser that's killed can lose its last minute of saves, with no notice.
+be this tab's. A browser that's killed can lose its last minute of saves, with no notice. A tab that's
+left open across a deploy may not save until it's reloaded, and shows the warning below meanwhile.
 
 If a save fails, as when storage is full, a warning says so and the tab plays on. After Dismiss, the
 warning comes back with each day that ends unsaved. Once there's room, the tab's next save stores
