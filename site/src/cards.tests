@@ -1,7 +1,7 @@
 import test_tabs { BrowserTab, becomes_true, css }
 import ./player { open_game, open_saved, play_day }
-import ./rules/old_saves { idle_until }
 import ./rules/plans { Piece, Plan, first_plan }
+import ./rules/sample_games { idle_until }
 import ./rules/sites { Site }
 
 with test_tabs

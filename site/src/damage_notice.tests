@@ -1,6 +1,6 @@
 import test_tabs { BrowserTab, css, wait }
 import ./player { open_game, open_text }
-import ./rules/old_saves { edited, save_of_arch_plan }
+import ./rules/sample_saves { edited, save_of_arch_plan }
 
 with test_tabs
 

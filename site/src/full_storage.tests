@@ -5,7 +5,8 @@ import ./player { move, open_game, open_phone, open_saved, open_text, place_of, 
 import ./rules/game { Game }
 import ./rules/journal
 import ./rules/keeper
-import ./rules/old_saves { edited, idle_until, umbrella_after }
+import ./rules/sample_games { idle_until, umbrella_after }
+import ./rules/sample_saves { edited }
 import ./rules/sites { Slot }
 
 with test_tabs

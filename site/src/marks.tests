@@ -4,7 +4,7 @@ import test_tabs { BrowserTab, TestColor, css, wait }
 import ./player { color_in_grove, is_red, open_saved }
 import ./rules/game { Game }
 import ./rules/grove { Grove }
-import ./rules/old_saves { idle_until }
+import ./rules/sample_games { forged, idle_until, with_twigs }
 import ./rules/twig { Twig }
 
 with test_tabs
@@ -21,7 +21,7 @@ fn nearly_trimmed(play: Game) -> Game {
     if twig.tree == 1 and 170 <= twig.y < 509 { twig.clusters = 0 }
   }
 
-  json.decode<Game>(json.encode(play).replace(json.encode(play.grove), json.encode(Grove(twigs))))
+  with_twigs(play, twigs)
 }
 
 fn is_gray(color: TestColor) -> Bool {
@@ -44,8 +44,7 @@ test "at every size of the calf, a twig is crossed just if some giraffe browses 
   set_time_limit(5m)
 
   // By this day no giraffe is standing in front of the tree.
-  saved = json.encode(nearly_trimmed(idle_until(:shade, 8)))
-  play = json.decode<Game>(saved.replace(`"growth":7`, "\"growth\":{each(0..=12)}"))
+  play = forged(nearly_trimmed(idle_until(:shade, 8)), `"growth":7`, "\"growth\":{each(0..=12)}")
   necks = play.herd.map(animal => animal.neck(play.growth))
   browsed =
     low_twigs(play).filter(twig => necks.any(reach => reach.lowest() <= twig.y <= reach.highest()))

@@ -1,9 +1,8 @@
 import test_tabs { BrowserTab, TestColor, css, wait }
 import ./player { enter_row, is_leaf, kinds, open_game, open_saved, place_of }
 import ./rules/game { Game }
-import ./rules/old_saves { idle_until }
-import ./rules/keeper
 import ./rules/plans { Piece, first_plan }
+import ./rules/sample_games { idle_until, played_to_win }
 
 with test_tabs
 
@@ -132,13 +131,7 @@ test "of two tabs that are planning at once, the later planting can be undone to
 
 test "a record belongs to the plan that earned it, and comes back with that plan" {
   set_time_limit(120s)
-  var won = Game(:planned(first_plan))
-  while won.won_on is none {
-    keeper.place_lures(edit won)
-    keeper.play_day(edit won)
-  }
-
-  tab = open_saved(won)
+  tab = open_saved(played_to_win(Game(:planned(first_plan))))
   expect tab.is_visible("My Skyline, sculpted in 17 days")
   expect tab.texts(css(".record")) == ["17 days"] and tab.has_text("My Skyline", "17 days")
   tab.click("Plan")

@@ -1,7 +1,7 @@
 // Changing the mark with Keep my trees.
 import test_tabs { BrowserTab, becomes_true, css, wait }
 import ./player { enter_row, kinds, move, open_game, open_saved, place_of, play_day }
-import ./rules/old_saves { idle_until, umbrella_after }
+import ./rules/sample_games { idle_until, umbrella_after }
 
 with test_tabs
 

@@ -5,8 +5,8 @@ import ./player { enter_row, open_text }
 import ./rules/game { Game }
 import ./rules/journal { Journal }
 import ./rules/links
-import ./rules/old_saves { arch_plan, idle_until, umbrella_at }
 import ./rules/plans { Plan, first_plan }
+import ./rules/sample_games { arch_plan, forged, idle_until, umbrella_at }
 
 with test_tabs
 
@@ -51,8 +51,7 @@ fn saved_skyline(tab: BrowserTab) -> Game {
 
 // A game that says it was won at its first dusk.
 fn first_day_win() -> Game {
-  fresh = json.encode(Game(:planned(arch_plan)))
-  json.decode<Game>(fresh.replace(`"phase":"dawn"`, `"phase":"triumph","won_on":1`))
+  forged(Game(:planned(arch_plan)), `"phase":"dawn"`, `"phase":"triumph","won_on":1`)
 }
 
 // How far My Skyline has got, and the day that it's at once it has reached its first dusk.

@@ -1,11 +1,10 @@
-import json
 import test_tabs { BrowserTab, becomes_true, css, wait }
 import ./player {
   color_in_grove, is_red, move, open_game, open_saved, open_text, place_of, play_day,
 }
-import ./rules/grove { Grove }
 import ./rules/keeper
-import ./rules/old_saves { edited }
+import ./rules/sample_games { eve_of_triumph, idle_until, with_twigs }
+import ./rules/sample_saves { edited }
 import ./rules/twig { Twig }
 
 with test_tabs
@@ -41,15 +40,9 @@ test "Undo takes back a day, even a paused one, and a replanting" {
   expect tab.is_visible("Pause")
 }
 
-fn second_dawn() -> Game {
-  var dawn = Game(:shade)
-  keeper.play_day(edit dawn)
-  dawn
-}
-
 test "one Undo brings a grove back, however many times Replant was pressed" {
   set_time_limit(120s)
-  tab = open_saved(second_dawn())
+  tab = open_saved(idle_until(:shade, 2))
   for _ in 0..each(2, days_to_undo + 1) { tab.click("Replant") }
   tab.click("Undo")
   expect tab.is_visible("Start day 2")
@@ -61,7 +54,7 @@ fn outward_state(tab: BrowserTab) -> (List<Text>, Int) {
 
 test "whatever was pressed, each Undo takes something back, and the last restores the grove" {
   set_time_limit(10m)
-  tab = open_saved(second_dawn())
+  tab = open_saved(idle_until(:shade, 2))
   first = outward_state(tab)
   for _ in 0..3 {
     match each("Replant", "p", "left") {
@@ -129,18 +122,6 @@ test "a damaged save starts a new game" {
   expect tab.is_visible("Start day 1")
 }
 
-// The dawn of the day on which the test player wins the first grove.
-fn eve_of_triumph() -> Game {
-  var dawn = Game(:shade)
-  loop {
-    keeper.place_lures(edit dawn)
-    var dusk = copy dawn
-    keeper.play_day(edit dusk)
-    if dusk.won_on is not none { return dawn }
-    dawn = dusk
-  }
-}
-
 test "once few twigs are left to clear, those and no others are crossed" {
   set_time_limit(120s)
   var dawn = eve_of_triumph()
@@ -164,8 +145,7 @@ test "bare twigs inside the outline are ringed, and no others" {
     if twig.tree == 1 and index % 3 == 0 { twig.clusters = 0 }
   }
 
-  forged = json.encode(fresh).replace(json.encode(fresh.grove), json.encode(Grove(twigs)))
-  tab = open_saved(json.decode<Game>(forged))
+  tab = open_saved(with_twigs(fresh, twigs))
   tab.set_reduced_motion(true)
   wait(1s)
 
@@ -316,9 +296,7 @@ test "a finished shape brings no banner and no record while a giraffe goes hungr
   var won = eve_of_triumph()
   keeper.play_day(edit won)
   twigs = won.grove.twigs.map(twig => Twig { ..twig, bitterness: 9, thorns: 3 })
-  fresh = Game(:shade)
-  forged = json.encode(fresh).replace(json.encode(fresh.grove), json.encode(Grove(twigs)))
-  tab = open_saved(json.decode<Game>(forged))
+  tab = open_saved(with_twigs(Game(:shade), twigs))
   tab.click("Fast")
   tab.click("Start day 1")
   wait(500ms)

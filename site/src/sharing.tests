@@ -3,8 +3,8 @@ import test_tabs { BrowserTab, css, open_tab }
 import ./player { enter_row, kinds, open_game, open_text }
 import ./rules/game { Game }
 import ./rules/journal { Journal }
-import ./rules/old_saves { idle_until }
 import ./rules/plans { Plan, first_plan }
+import ./rules/sample_games { idle_until }
 
 with test_tabs
 

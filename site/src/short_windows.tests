@@ -1,8 +1,8 @@
 // The planner on a phone that's held sideways.
 import test_tabs { BoundingBox, BrowserTab, css }
 import ./player { open_phone }
-import ./rules/old_saves { idle_until }
 import ./rules/plans { first_plan }
+import ./rules/sample_games { idle_until }
 
 with test_tabs
 

@@ -1,13 +1,13 @@
-import json
 import test_tabs { BrowserTab, TestColor, css, wait }
 import ./player { color_in_grove, move, open_game, open_saved }
 import ./rules/game { Game }
+import ./rules/sample_games { forged }
 
 with test_tabs
 
 // The first dawn of First Shade, with a change to its saved form. The heads are kept from bobbing.
 fn open_edited(was: Str, now: Str) -> BrowserTab {
-  tab = open_saved(json.decode<Game>(json.encode(Game(:shade)).replace(was, now)))
+  tab = open_saved(forged(Game(:shade), was, now))
   tab.set_reduced_motion(true)
   tab.reload()
   wait(1s)

@@ -1,9 +1,9 @@
 // A finger on the planner's sliders.
 import test_tabs { BrowserTab, css, wait }
 import ./player { kinds, open_phone }
-import ./rules/old_saves { idle_until }
 import ./rules/links
 import ./rules/plans { Piece, Plan }
+import ./rules/sample_games { idle_until }
 
 with test_tabs
 

@@ -3,8 +3,8 @@ import json { Tree }
 import ./paint/pose { Pose }
 import ./rules/game { Game, Lure }
 import ./rules/journal
-import ./rules/old_saves { save_with }
 import ./rules/plans { Plan, first_plan }
+import ./rules/sample_saves { save_with }
 import ./words
 
 // The ends of an Int, a Place, Ticks and a Size.

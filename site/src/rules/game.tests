@@ -3,9 +3,9 @@ import json
 import random
 import sha256
 import ./keeper
-import ./old_saves { umbrella_after, umbrella_at }
 import ./plans { Piece, Plan, first_plan }
 import ./referee { Referee }
+import ./sample_games { umbrella_after, umbrella_at }
 import ./sites { Slot }
 import ./some_plans { drawn_plan }
 import ./twig { Twig }

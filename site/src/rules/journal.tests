@@ -1,19 +1,13 @@
 import json
 import ./keeper
-import ./old_saves { arch_plan, save_of_arch_plan, save_with, umbrella_after, umbrella_at, won_in }
 import ./plans { first_plan }
+import ./sample_games {
+  arch_plan, forged, idle_until, played_to_win, umbrella_after, umbrella_at, won_in,
+}
+import ./sample_saves { save_of_arch_plan, save_with }
 
 // A game of the first grove that's won after some days of neglect.
-fn won_after(idle_days: Int) -> Game {
-  var play = Game(:shade)
-  for _ in 0..idle_days { keeper.play_day(edit play) }
-  while play.won_on is none {
-    keeper.place_lures(edit play)
-    keeper.play_day(edit play)
-  }
-
-  play
-}
+fn won_after(idle_days: Int) -> Game { played_to_win(idle_until(:shade, idle_days + 1)) }
 
 test "the quickest win is the record, whichever came first" {
   (quick, slow) = (won_after(0), won_after(2))
@@ -43,9 +37,8 @@ test "a game that another tab has overtaken isn't kept, though its win counts" {
 }
 
 test "a saved game of other trees is set aside" {
-  moved = json.encode(Game(:shade)).replace(`"shade"`, `"gateway"`)
   var journal = Journal {}
-  journal.note(json.decode<Game>(moved), Game(:gateway))
+  journal.note(forged(Game(:shade), `"shade"`, `"gateway"`), Game(:gateway))
   expect journal.open(:gateway) == Game(:gateway)
 
   // It doesn't stand in the way of the next save.
@@ -56,13 +49,13 @@ test "a saved game of other trees is set aside" {
 }
 
 test "a saved game whose leaves don't add up can't be read" {
-  forged = json.encode(Game(:shade)).replace(`"digested":0`, `"digested":1`)
-  expect json.try_decode<Game>(forged) is none
+  text = json.encode(Game(:shade)).replace(`"digested":0`, `"digested":1`)
+  expect json.try_decode<Game>(text) is none
 }
 
 test "a saved game that hasn't one giraffe of each size can't be read" {
-  forged = json.encode(Game(:shade)).replace(`"member":"calf"`, `"member":"tall"`)
-  expect json.try_decode<Game>(forged) is none
+  text = json.encode(Game(:shade)).replace(`"member":"calf"`, `"member":"tall"`)
+  expect json.try_decode<Game>(text) is none
 }
 
 // Each differs from a new game, so that starting it again would show.
@@ -217,8 +210,8 @@ test "no slip in a plan costs another grove or a record" (place: u8, lost: u8, t
 
 test "a saved plan whose own shape has nothing to clear is damaged, though its trees are right" {
   play = Game(:planned(Plan { row: [:wild, :own([40; 5])], mark: 75 }))
-  forged = json.encode(play).replace("[40,40,40,40,40]", "[240,240,240,240,240]")
-  journal = from_text(save_with([play], :my_skyline, forged))
+  text = json.encode(play).replace("[40,40,40,40,40]", "[240,240,240,240,240]")
+  journal = from_text(save_with([play], :my_skyline, text))
   expect journal.open(:my_skyline) == Game(:planned(first_plan))
   expect journal.losses == Losses { groves: [:my_skyline] }
 }

@@ -2,16 +2,9 @@
 import json
 import ./game { Game }
 import ./journal { Journal }
-import ./keeper
-import ./plans { Plan, first_plan }
-import ./sites { Site, Slot }
-
-// The dawn of a day, with the lures never moved.
-pub fn idle_until(site: Site, day: Int) -> Game {
-  var play = Game(site)
-  while play.day < day { keeper.play_day(edit play) }
-  play
-}
+import ./plans { first_plan }
+import ./sample_games { arch_plan, idle_until, won_in }
+import ./sites { Slot }
 
 pub fn three_games() -> List<Game> {
   [idle_until(:shade, 4), idle_until(:gateway, 3), idle_until(:noon, 2)]
@@ -33,29 +26,6 @@ pub fn edited(slot: Slot, was: Str, now: Str) -> Text {
   text = json.encode(games[Int(slot)])
   expect text.contains(was)
   save_with(games, slot, text.replace(was, now))
-}
-
-pub const arch_plan = Plan { row: [:arch, :wild], mark: 90 }
-
-pub fn umbrella_at(mark: Int) -> Plan { Plan { row: [:wild, :umbrella], mark } }
-
-// Wild, umbrella after some days, the first three of which end at 37%, 71% and 86%.
-pub fn umbrella_after(days: Int, mark: Int) -> Game {
-  var play = Game(:planned(umbrella_at(mark)))
-  play.move_lure(:water, 1340)
-  play.move_lure(:salt, 1770)
-  for _ in 0..days {
-    keeper.play_day(edit play)
-    play.move_lure(:water, 1780)
-    play.move_lure(:salt, 1350)
-  }
-
-  play
-}
-
-// A first dawn that says it has been won.
-pub fn won_in(site: Site, days: Int) -> Game {
-  json.decode<Game>(json.encode(Game(site)).replace(`"day":1`, "\"day\":{days},\"won_on\":{days}"))
 }
 
 // Arch, wild at day 2, beside The Gateway at day 3 and a record for each of two plans.
