@@ -1,13 +1,13 @@
 import test_tabs { BrowserTab, css, wait }
-import ./player { open_game, open_text }
-import ./rules/sample_saves { edited, save_of_arch_plan }
+import ./player { damaged_copy, open_game, open_text, store_save, stored_save }
+import ./rules/sample_saves { edited, old_save, save_of_arch_plan }
 
 with test_tabs
 
 fn overgrown_calf() -> Text { edited(:noon, `"growth":1`, `"growth":99`) }
 
 // The grove that's open, and what its main button says.
-fn standing(tab: BrowserTab) -> Text {
+fn grove_and_button(tab: BrowserTab) -> Text {
   grove = tab.attribute(css(".groves [aria-current=true]"), "aria-label") else panic("no grove")
   "{grove}: {tab.texts(css("#go"))[0]}"
 }
@@ -16,14 +16,15 @@ fn standing(tab: BrowserTab) -> Text {
 fn tour(tab: BrowserTab) -> List<Text> {
   ["First Shade", "The Timekeeper", "The Gateway"].map(grove => {
     tab.click(grove)
-    standing(tab)
+    grove_and_button(tab)
   })
 }
 
 test "a damaged grove costs no other grove, and no record" {
   set_time_limit(120s)
   tab = open_text(overgrown_calf())
-  expect standing(tab) == "The Gateway: Start day 3" and tab.texts(css(".record")) == ["3 days"]
+  expect grove_and_button(tab) == "The Gateway: Start day 3"
+    and tab.texts(css(".record")) == ["3 days"]
   expect tour(tab)
     == ["First Shade: Start day 4", "The Timekeeper: Start day 1", "The Gateway: Start day 3"]
 }
@@ -36,7 +37,7 @@ test "the damaged text is still in the browser after later saves" {
   tab = open_text(text)
   tab.click(each("Dismiss", "Replant"))
   _ = tour(tab)
-  expect tab.stored(:local, "topiary") != text and tab.stored(:local, "topiary.unread") == text
+  expect stored_save(tab) != text and damaged_copy(tab) == text
 }
 
 const noon_notice = "The Timekeeper had to start again at day 1, because its save was damaged."
@@ -56,7 +57,8 @@ test "the damaged grove is named until that's dismissed, and not afterward" {
   expect not has_notice(tab)
   tab.reload()
   expect not has_notice(tab)
-  expect standing(tab) == "The Gateway: Start day 3" and tab.texts(css(".record")) == ["3 days"]
+  expect grove_and_button(tab) == "The Gateway: Start day 3"
+    and tab.texts(css(".record")) == ["3 days"]
   expect tour(tab)[..2] == ["First Shade: Start day 4", "The Timekeeper: Start day 1"]
 }
 
@@ -65,7 +67,8 @@ test "two damaged groves are both named" {
   expect tab.is_visible(
     "First Shade and The Timekeeper had to start again at day 1, because their saves were damaged."
   )
-  expect standing(tab) == "The Gateway: Start day 3" and tab.texts(css(".record")) == ["3 days"]
+  expect grove_and_button(tab) == "The Gateway: Start day 3"
+    and tab.texts(css(".record")) == ["3 days"]
 }
 
 test "a first visit has no notice, and a save that's cut short has one until it's dismissed" {
@@ -73,7 +76,7 @@ test "a first visit has no notice, and a save that's cut short has one until it'
   expect not has_notice(first)
   first.close()
   tab = open_text(cut_short)
-  expect standing(tab) == "First Shade: Start day 1"
+  expect grove_and_button(tab) == "First Shade: Start day 1"
   expect tab.is_visible("Your save couldn't be read, so every grove and record had to start again.")
   tab.click("Dismiss")
   tab.reload()
@@ -82,11 +85,11 @@ test "a first visit has no notice, and a save that's cut short has one until it'
 
 test "tabs that are open hear of damage, and one dismisses it for both without ending a day" {
   set_time_limit(120s)
-  tab = open_text(edited(:gateway, `"day":3`, `"day":3`))
+  tab = open_text(old_save())
   other = open_game()
-  tab.store(:local, "topiary", edited(:gateway, `"growth":2`, `"growth":99`))
+  store_save(tab, edited(:gateway, `"growth":2`, `"growth":99`))
   for each_tab in [tab, other] {
-    expect has_notice(each_tab) and standing(each_tab) == "The Gateway: Start day 1"
+    expect has_notice(each_tab) and grove_and_button(each_tab) == "The Gateway: Start day 1"
   }
 
   tab.click("Start day 1")
@@ -99,7 +102,7 @@ test "a lure where no player could put it is damage, and one at the very edge is
   set_time_limit(120s)
   (water, is_damaged) = each((9990, true), (119, true), (120, false), (2780, false))
   tab = open_text(edited(:gateway, `"water":600`, "\"water\":{water}"))
-  expect standing(tab) == "The Gateway: Start day {if is_damaged { 1 } else { 3 }}"
+  expect grove_and_button(tab) == "The Gateway: Start day {if is_damaged { 1 } else { 3 }}"
   expect has_notice(tab) == is_damaged and tab.texts(css(".record")) == ["3 days"]
   expect tab.is_visible("The Gateway had to start again at day 1, because its save was damaged.")
     == is_damaged
@@ -116,15 +119,15 @@ test "a damaged My Skyline keeps its plan if it can, and is the only grove that'
 
   // The damage is met either as the page opens, or by a tab that's open already.
   tab = open_text(save_of_arch_plan())
-  expect standing(tab) == "My Skyline: Start day 2"
-  tab.store(:local, "topiary", save_of_arch_plan().replace(was, now))
+  expect grove_and_button(tab) == "My Skyline: Start day 2"
+  store_save(tab, save_of_arch_plan().replace(was, now))
   if each(true, false) { tab.reload() }
 
-  expect standing(tab) == "My Skyline: Start day 1" and tab.texts(css(".likeness")) == marks
+  expect grove_and_button(tab) == "My Skyline: Start day 1" and tab.texts(css(".likeness")) == marks
   expect tab.is_visible("My Skyline had to start again at day 1, because its save was damaged.")
   expect tab.texts(css(".record")) == [record]
   tab.click("The Gateway")
-  expect standing(tab) == "The Gateway: Start day 3"
+  expect grove_and_button(tab) == "The Gateway: Start day 3"
   tab.click("My Skyline")
   expect tab.texts(css(".likeness")) == marks
 }

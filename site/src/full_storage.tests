@@ -1,12 +1,15 @@
 // Playing on while the browser can't save, and what's stored once it can.
 import random
 import test_tabs { BrowserTab, css }
-import ./player { move, open_game, open_phone, open_saved, open_text, place_of, play_day }
+import ./player {
+  damaged_copy, move, open_game, open_phone, open_saved, open_text, place_of, play_day, save_key,
+  store_save, stored_journal,
+}
 import ./rules/game { Game }
 import ./rules/journal
 import ./rules/keeper
 import ./rules/sample_games { idle_until, umbrella_after }
-import ./rules/sample_saves { edited }
+import ./rules/sample_saves { edited, old_save }
 import ./rules/sites { Slot }
 
 with test_tabs
@@ -91,32 +94,32 @@ test "each unsaved day warns again, and gives way to another tab's save of that 
 
 test "a tab that can't save keeps its games when another save goes unheard, or storage is cleared" {
   set_time_limit(120s)
-  tab = open_text(edited(:gateway, `"day":3`, `"day":3`))
+  tab = open_text(old_save())
   tab.set_storage_full(true)
   move(tab, "Water", 620)
   tab.click("First Shade")
   tab.set_storage_full(false)
   is_cleared = each(true, false)
   theirs = if is_cleared { none } else { some(edited(:noon, `"water":630`, `"water":650`)) }
-  tab.store(:local, "topiary", theirs, is_heard: each(true, false))
+  store_save(tab, theirs, is_heard: each(true, false))
   tab.click("The Timekeeper")
   tab.reload()
   expect tab.is_visible("Start day 2")
   expect place_of(tab, "Water") == if is_cleared { 630 } else { 650 }
   tab.click("The Gateway")
   expect tab.is_visible("Start day 3") and place_of(tab, "Water") == 620
-  expect tab.texts(css(".record")) == ["3 days"] and tab.stored_keys(:local) == ["topiary"]
+  expect tab.texts(css(".record")) == ["3 days"] and tab.stored_keys(:local) == [save_key]
 }
 
 test "damage that's met with no room is told once, and its text is kept when there's room" {
   set_time_limit(120s)
-  tab = open_text(edited(:gateway, `"day":3`, `"day":3`))
+  tab = open_text(old_save())
   tab.set_storage_full(true)
   move(tab, "Water", 620)
   tab.click("Dismiss")
   tab.set_storage_full(false)
   damaged = edited(:noon, `"growth":1`, `"growth":99`)
-  tab.store(:local, "topiary", damaged)
+  store_save(tab, damaged)
   expect tab.has_text(css(".toast"), "The Timekeeper had to start again")
   tab.set_storage_full(true)
   tab.click("Dismiss")
@@ -124,7 +127,7 @@ test "damage that's met with no room is told once, and its text is kept when the
   tab.click("The Timekeeper")
   tab.reload()
   expect tab.is_visible("Start day 1") and tab.count(css(".toast")) == 0
-  expect tab.stored(:local, "topiary.unread") == damaged
+  expect damaged_copy(tab) == damaged
   tab.click("The Gateway")
   expect place_of(tab, "Water") == 620
 }
@@ -261,7 +264,7 @@ test "whatever two tabs do as storage fills and empties, they save, show and war
     tabs[who].show()
     take_step(edit model, tabs[who], who, steps[rng.below(steps.size)])
 
-    stored = journal.from_text(tabs[who].stored(:local, "topiary") else panic("no save"))
+    stored = stored_journal(tabs[who])
     expect Slot.all.filter(slot => stored.find(slot) != model.games.get(slot)) == []
     expect stored.records.get(eve.site) == model.record and stored.last_site == model.last_slot
     for place, tab in tabs { expect_tab_to_match(model, tab, place) }

@@ -1,5 +1,5 @@
 import test_tabs { BrowserTab, css }
-import ./player { open_game, place_of }
+import ./player { open_game, place_of, stored_save }
 
 with test_tabs
 
@@ -99,7 +99,7 @@ test "a move is saved as it ends, however it ends, and not before" {
     for _ in 0..11 { tab.key_repeat("right") }
   }
 
-  expect tab.stored(:local, "topiary") is none
+  expect stored_save(tab) is none
   match ending {
     :lift => tab.finger_up()
     :cancel => tab.cancel_touch()

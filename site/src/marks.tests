@@ -1,7 +1,7 @@
 // The marks that the picture puts on twigs to clear.
 import json
 import test_tabs { BrowserTab, TestColor, css, wait }
-import ./player { color_in_grove, is_red, open_saved }
+import ./player { color_in_grove, is_red, open_saved, store_save, stored_save }
 import ./rules/game { Game }
 import ./rules/grove { Grove }
 import ./rules/sample_games { forged, idle_until, with_twigs }
@@ -69,7 +69,7 @@ test "the marks follow the calf's size, even if the trees haven't changed" {
   play = idle_until(:shade, 8)
   tab = open_saved(play)
   expect marked(tab, play, is_gray).size == 8
-  save = tab.stored(:local, "topiary") else panic("no save")
-  tab.store(:local, "topiary", save.replace(`"growth":7`, `"growth":5`))
+  save = stored_save(tab) else panic("no save")
+  store_save(tab, save.replace(`"growth":7`, `"growth":5`))
   expect marked(tab, play, is_gray).size == 4
 }

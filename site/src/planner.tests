@@ -1,5 +1,5 @@
 import test_tabs { BrowserTab, TestColor, css, wait }
-import ./player { enter_row, is_leaf, kinds, open_game, open_saved, place_of }
+import ./player { enter_row, is_leaf, kinds, open_game, open_saved, place_of, stored_save }
 import ./rules/game { Game }
 import ./rules/plans { Piece, first_plan }
 import ./rules/sample_games { idle_until, played_to_win }
@@ -80,13 +80,13 @@ test "Plan pauses the day, and Cancel changes nothing" {
   tab.click("Start day 2")
   wait(2s)
   tab.click("Plan")
-  (save, meals) = (tab.stored(:local, "topiary"), tab.texts(css(".count")))
+  (save, meals) = (stored_save(tab), tab.texts(css(".count")))
   enter_row(tab, [])
   for key in ["p", "u"] { tab.press(key) }
   wait(3s)
   if each(true, false) { tab.click("Cancel") } else { tab.press("escape") }
   expect tab.is_visible("Resume") and tab.texts(css(".count")) == meals
-  expect tab.stored(:local, "topiary") == save
+  expect stored_save(tab) == save
   tab.click("Plan")
   expect kinds(tab) == first_kinds
 }

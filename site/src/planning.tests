@@ -26,7 +26,7 @@ fn change_mark(tab: BrowserTab, percent: Int) {
 }
 
 // The main button, and the card's likeness and twigs to clear.
-fn standing(tab: BrowserTab) -> Text {
+fn button_and_score(tab: BrowserTab) -> Text {
   (work, _) = tab.texts(css(".work"))[0].cut(',')
   "{tab.texts(css("#go"))[0]}: {tab.texts(css(".likeness"))[0]}, {work}"
 }
@@ -51,9 +51,9 @@ fn likeness_at_dusk(tab: BrowserTab) -> Text {
 test "a lower mark keeps the game, and its win is that mark's record" {
   set_time_limit(120s)
   tab = plant_and_play(100, 2)
-  expect standing(tab) == "Start day 3: 71/100%, 23 twigs to clear"
+  expect button_and_score(tab) == "Start day 3: 71/100%, 23 twigs to clear"
   change_mark(tab, 85)
-  expect standing(tab) == "Start day 3: 71/85%, 23 twigs to clear"
+  expect button_and_score(tab) == "Start day 3: 71/85%, 23 twigs to clear"
   expect (place_of(tab, "Water"), place_of(tab, "Salt")) == (1780, 1350)
   expect likeness_at_dusk(tab) == "86/85%" and tab.is_visible("My Skyline, sculpted in 3 days")
   expect record_at(tab, 85) == "This plan's record is 3 days."
@@ -69,7 +69,7 @@ test "a higher mark isn't won at the old one, and Replant keeps it" {
   change_mark(tab, 90)
   expect likeness_at_dusk(tab) == "71/90%" and tab.is_visible("Start day 3")
   expect likeness_at_dusk(tab) == "86/90%" and tab.count(css(".record")) == 0
-  expect standing(tab) == "Start day 4: 68/90%, 26 twigs to clear"
+  expect button_and_score(tab) == "Start day 4: 68/90%, 26 twigs to clear"
   tab.click("Replant")
   expect tab.is_visible("Start day 1") and tab.texts(css(".likeness")) == ["0/90%"]
 }
@@ -79,9 +79,9 @@ test "the new mark is in every tab, and is one step for Undo" {
   tab = plant_and_play(100, 2)
   other = open_game()
   change_mark(tab, 85)
-  expect standing(other) == "Start day 3: 71/85%, 23 twigs to clear"
+  expect button_and_score(other) == "Start day 3: 71/85%, 23 twigs to clear"
   tab.click("Undo")
-  expect [tab, other].all(it => standing(it) == "Start day 3: 71/100%, 23 twigs to clear")
+  expect [tab, other].all(it => button_and_score(it) == "Start day 3: 71/100%, 23 twigs to clear")
   tab.click("Undo")
   expect [tab, other].all(it => it.is_visible("Start day 2"))
 }
@@ -91,7 +91,7 @@ test "the new mark lasts through a reload, and is the one that's shared" {
   tab = open_saved(umbrella_after(2, 100))
   change_mark(tab, 85)
   tab.reload()
-  expect standing(tab) == "Start day 3: 71/85%, 23 twigs to clear"
+  expect button_and_score(tab) == "Start day 3: 71/85%, 23 twigs to clear"
   for button in ["Plan", "Share"] { tab.click(button) }
   expect tab.value("Link to this plan").ends_with("=wild-umbrella-85")
 }
@@ -103,10 +103,10 @@ test "a half-played day goes back to its dawn, and Undo gives that dawn at the o
   expect becomes_true(15s, () => not tab.has_text(css(".work"), "23 twigs"))
   move(tab, "Water", 1760)
   change_mark(tab, 85)
-  expect standing(tab) == "Start day 3: 71/85%, 23 twigs to clear"
+  expect button_and_score(tab) == "Start day 3: 71/85%, 23 twigs to clear"
   expect place_of(tab, "Water") == 1780
   tab.click("Undo")
-  expect standing(tab) == "Start day 3: 71/100%, 23 twigs to clear"
+  expect button_and_score(tab) == "Start day 3: 71/100%, 23 twigs to clear"
   tab.click("Undo")
   expect tab.is_visible("Start day 2")
 }
@@ -117,7 +117,7 @@ test "a day that has ended isn't lost by changing the mark in the night" {
   for button in ["Fast", "Start day 3"] { tab.click(button) }
   expect becomes_true(15s, () => tab.texts(css(".doing")) == List.filled(3, "Digesting"))
   change_mark(tab, 85)
-  expect standing(tab) == "Start day 4: 68/85%, 26 twigs to clear"
+  expect button_and_score(tab) == "Start day 4: 68/85%, 26 twigs to clear"
   expect tab.count(css(".record")) == 0
 }
 
@@ -130,7 +130,8 @@ test "a new mark takes the banner away, and has that dusk judged again" {
   if each(true, false) { tab.reload() }
   wait(2s)
   for it in [tab, other] {
-    expect standing(it).starts_with("End day 3: 86/{percent}%") and it.count(css(".toast")) == 0
+    expect button_and_score(it).starts_with("End day 3: 86/{percent}%")
+      and it.count(css(".toast")) == 0
     expect it.count(css(".triumph")) == 0 and it.count(css(".record")) == 0
   }
 
@@ -140,7 +141,7 @@ test "a new mark takes the banner away, and has that dusk judged again" {
     expect tab.is_visible("My Skyline, sculpted in 3 days")
     expect record_at(tab, 80) == "This plan's record is 3 days."
   } else {
-    expect standing(tab) == "Start day 4: 68/90%, 26 twigs to clear"
+    expect button_and_score(tab) == "Start day 4: 68/90%, 26 twigs to clear"
     expect record_at(tab, 90) == "This plan has no record."
   }
 
@@ -198,5 +199,5 @@ test "the button follows what another tab plants, and keeps that tab's days" {
   for button in ["Undo", "Fast"] { other.click(button) }
   play_day(other)
   tab.click("Keep my trees")
-  expect [tab, other].all(it => standing(it) == "Start day 3: 71/85%, 23 twigs to clear")
+  expect [tab, other].all(it => button_and_score(it) == "Start day 3: 71/85%, 23 twigs to clear")
 }

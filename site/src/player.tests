@@ -1,9 +1,9 @@
 // The steps and questions that the page tests share.
-import json
 import test_tabs { BrowserTab, TestColor, becomes_true, css, open_blank_tab, open_tab }
 import ./rules/game { Game }
 import ./rules/journal { Journal }
 import ./rules/plans { Piece }
+import ./rules/sample_saves { save_of }
 
 // Painting is what makes these tests slow, so they take few frames, in a small window.
 pub fn open_game() -> BrowserTab {
@@ -13,30 +13,41 @@ pub fn open_game() -> BrowserTab {
   tab
 }
 
-pub fn open_saved(saved_game: Game) -> BrowserTab {
-  var notes = Journal()
-  notes.note(saved_game, saved_game)
-  open_text(json.encode(notes))
+pub fn open_text(save: Str) -> BrowserTab {
+  tab = open_game()
+  store_save(tab, save)
+  tab.reload()
+  tab
 }
 
+pub fn open_saved(saved_game: Game) -> BrowserTab { open_text(save_of([saved_game])) }
+
 pub fn open_phone(width: Int, height: Int, saved_game: Game) -> BrowserTab {
-  var notes = Journal()
-  notes.note(saved_game, saved_game)
   tab = open_blank_tab()
   tab.add_touch_screen()
-  tab.store(:local, "topiary", json.encode(notes))
+  store_save(tab, save_of([saved_game]))
   tab.visit("/")
   tab.set_frame_rate(4)
   tab.resize(width, height)
   tab
 }
 
-pub fn open_text(save: Str) -> BrowserTab {
-  tab = open_game()
-  tab.store(:local, "topiary", save)
-  tab.reload()
-  tab
+// This isn't the page's own constant, since a change to that would lose everyone's saves.
+pub const save_key = "topiary"
+
+// Writes the save as another tab would, or clears it.
+pub fn store_save(tab: BrowserTab, save: Str?, is_heard: Bool = true) {
+  tab.store(:local, save_key, save, is_heard: is_heard)
 }
+
+pub fn stored_save(tab: BrowserTab) -> Text? { tab.stored(:local, save_key) }
+pub fn damaged_copy(tab: BrowserTab) -> Text? { tab.stored(:local, "{save_key}.unread") }
+
+pub fn stored_journal(tab: BrowserTab) -> Journal {
+  journal.from_text(stored_save(tab) else panic("no save"))
+}
+
+pub fn saved_skyline(tab: BrowserTab) -> Game { stored_journal(tab).open(:my_skyline) }
 
 // The color at a place in the first grove, in the rules' centimeters.
 pub fn color_in_grove(tab: BrowserTab, x: Int, y: Int) -> TestColor {

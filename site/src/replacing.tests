@@ -1,21 +1,15 @@
 // What the planner says before Plant replaces a game.
 import json
 import test_tabs { BrowserTab, css, wait }
-import ./player { enter_row, open_text }
+import ./player { enter_row, open_text, saved_skyline, store_save }
 import ./rules/game { Game }
 import ./rules/journal { Journal }
 import ./rules/links
 import ./rules/plans { Plan, first_plan }
 import ./rules/sample_games { arch_plan, forged, idle_until, umbrella_at }
+import ./rules/sample_saves { save_of }
 
 with test_tabs
-
-// A save of these games, the last of which is open.
-fn save_of(games: [Game]) -> Text {
-  var notes = Journal()
-  for play in games { notes.note(play, play) }
-  json.encode(notes)
-}
 
 fn said(tab: BrowserTab) -> List<Text> { tab.texts(css(".replacing")) }
 
@@ -43,10 +37,6 @@ test "the planner names the day of the game that Plant would replace, from anoth
   expect said(tab) == [] and tab.is_enabled("Plant")
   for button in ["Cancel", "Undo"] { tab.click(button) }
   expect tab.is_visible("Start day 18")
-}
-
-fn saved_skyline(tab: BrowserTab) -> Game {
-  journal.from_text(tab.stored(:local, "topiary") else panic("no save")).open(:my_skyline)
 }
 
 // A game that says it was won at its first dusk.
@@ -107,7 +97,7 @@ test "Plant doesn't replace a game that another tab has played until the planner
 
   theirs = idle_until(:planned(first_plan), 3)
   is_heard = each(true, false)
-  tab.store(:local, "topiary", save_of([theirs]), is_heard: is_heard)
+  store_save(tab, save_of([theirs]), is_heard: is_heard)
   if not is_heard { tab.click("Plant") }
   expect said(tab) == sentence(3) and saved_skyline(tab) == theirs
   tab.click("Plant")

@@ -1,10 +1,10 @@
 import test_tabs { BrowserTab, becomes_true, css, wait }
 import ./player {
-  color_in_grove, is_red, move, open_game, open_saved, open_text, place_of, play_day,
+  color_in_grove, is_red, move, open_game, open_saved, open_text, place_of, play_day, store_save,
 }
 import ./rules/keeper
 import ./rules/sample_games { eve_of_triumph, idle_until, with_twigs }
-import ./rules/sample_saves { edited }
+import ./rules/sample_saves { old_save }
 import ./rules/twig { Twig }
 
 with test_tabs
@@ -117,7 +117,7 @@ test "a lure that's moved at dawn is still there on coming back" {
 
 test "a damaged save starts a new game" {
   tab = open_game()
-  tab.store(:local, "topiary", `{"games": 7`)
+  store_save(tab, `{"games": 7`)
   tab.reload()
   expect tab.is_visible("Start day 1")
 }
@@ -307,7 +307,7 @@ test "a finished shape brings no banner and no record while a giraffe goes hungr
 
 test "a save from before My Skyline opens as it was, and My Skyline starts with the first plan" {
   set_time_limit(120s)
-  tab = open_text(edited(:gateway, `"day":3`, `"day":3`))
+  tab = open_text(old_save())
   expect tab.is_visible("Start day 3") and tab.texts(css(".plot h2")) == ["Arch"]
   expect tab.texts(css(".record")) == ["3 days"] and tab.count(css(".toast")) == 0
   tab.click("My Skyline")

@@ -1,10 +1,8 @@
-import json
 import test_tabs { BrowserTab, css, open_tab }
-import ./player { enter_row, kinds, open_game, open_text }
-import ./rules/game { Game }
-import ./rules/journal { Journal }
-import ./rules/plans { Plan, first_plan }
+import ./player { enter_row, kinds, open_game, open_text, saved_skyline, stored_save }
+import ./rules/plans { first_plan }
 import ./rules/sample_games { idle_until }
+import ./rules/sample_saves { save_of }
 
 with test_tabs
 
@@ -12,16 +10,7 @@ const address = "/#plan=own.40.40.40.40.40-wild-own.180.180.180.180.180-own.0.0.
 
 // The Gateway is open at day 3, and My Skyline is at day 2 of the first plan.
 fn open_receiver() -> BrowserTab {
-  var notes = Journal()
-  for play in [idle_until(:planned(first_plan), 2), idle_until(:gateway, 3)] {
-    notes.note(play, play)
-  }
-
-  open_text(json.encode(notes))
-}
-
-fn saved_skyline(tab: BrowserTab) -> Game {
-  journal.from_text(tab.stored(:local, "topiary") else panic("no save")).open(:my_skyline)
+  open_text(save_of([idle_until(:planned(first_plan), 2), idle_until(:gateway, 3)]))
 }
 
 test "a shared plan is offered once, and planted with the sender's twigs" {
@@ -40,14 +29,14 @@ test "a shared plan is offered once, and planted with the sender's twigs" {
   sender.close()
 
   tab = open_receiver()
-  save = tab.stored(:local, "topiary")
+  save = stored_save(tab)
   tab.visit(address)
   expect kinds(tab) == ["own", "wild", "own", "own"] and tab.value("Mark") == "60"
   expect tab.texts(css(".to-clear")) == [66, 8, 44].map(twigs => "{twigs} twigs to clear")
   tab.click("Cancel")
   tab.reload()
   expect tab.count(css("dialog")) == 0 and tab.is_visible("Start day 3")
-  expect tab.stored(:local, "topiary") == save
+  expect stored_save(tab) == save
 
   tab.visit(address)
   tab.click("Plant")
@@ -63,10 +52,10 @@ test "a shared plan is offered once, and planted with the sender's twigs" {
 test "a link that's cut short, or holds no allowed plan, says so and changes nothing" {
   set_time_limit(120s)
   tab = open_receiver()
-  save = tab.stored(:local, "topiary")
+  save = stored_save(tab)
   tab.visit(each(address[..address.size - 1], "/#pl", "/#plan=arch-75", "/#plan=%E0%A4%"))
   expect tab.is_visible(refusal) and tab.count(css("dialog")) == 0
-  expect tab.is_visible("Start day 3") and tab.stored(:local, "topiary") == save
+  expect tab.is_visible("Start day 3") and stored_save(tab) == save
   if each(true, false) { tab.visit(address) } else { tab.click("OK") }
   expect not tab.is_visible(refusal)
   tab.reload()
@@ -77,7 +66,7 @@ test "a page that's first opened by a link offers its plan, or refuses it, and s
   is_whole = each(true, false)
   tab = open_tab(if is_whole { address } else { address[..address.size - 1] })
   expect tab.is_visible("Plant") == is_whole and tab.is_visible(refusal) != is_whole
-  expect tab.stored(:local, "topiary") is none
+  expect stored_save(tab) is none
 }
 
 test "a link to the plan that's already planted goes to its game" {
