@@ -1,5 +1,5 @@
 import test_tabs { BrowserTab, becomes_true, css }
-import ./player { open_game, open_saved, play_day }
+import ./player { move, open_game, open_saved, play_day }
 import ./rules/plans { Piece, Plan, first_plan }
 import ./rules/sample_games { idle_until }
 import ./rules/sites { Site }
@@ -9,6 +9,27 @@ with test_tabs
 // What a shape's card says below its gauge.
 fn lines(tab: BrowserTab, card: Int = 1) -> List<Text> {
   tab.texts(css(".plot:nth-child({card}) p"))
+}
+
+test "the cards show each meal, each reach and the umbrella's likeness" {
+  set_time_limit(120s)
+  tab = open_game()
+  expect tab.texts(css(".reach")) == ["tall, to 5.85 m", "middling, to 4.55 m", "calf, to 2.46 m"]
+  expect tab.texts(css(".likeness")) == ["0/90%"]
+
+  // The nine rows below the canopy have 8 + 9 + 8 + 9 + 10 + 9 + 10 + 9 + 10 twigs.
+  expect tab.texts(css(".work")) == ["82 twigs to clear, 0 gaps"]
+
+  // Amara and Toto eat 12 + 8 twigs below the canopy, while Juma stays by a wild tree.
+  move(tab, "Water", 990)
+  tab.click("Fast")
+  tab.click("Start day 1")
+  expect becomes_true(10s, () => tab.texts(css(".doing")) == ["Full", "Full", "Full"])
+  expect tab.texts(css(".count")) == ["16/16", "12/12", "8/8"] and tab.count(css(".eaten")) == 36
+  expect tab.texts(css(".work")) == ["62 twigs to clear, 0 gaps"]
+  expect tab.texts(css(".likeness")) == ["24/90%"]
+  expect becomes_true(10s, () => tab.is_visible("Start day 2"))
+  expect tab.texts(css(".reach"))[2] == "calf, to 2.53 m"
 }
 
 test "a new grove warns of the twigs that Toto will outgrow, if it has any" {
@@ -69,6 +90,17 @@ test "each of the skyline's cards has its own figures, and they all fit" {
   }
 
   expect tab.bounding_box(css("main")).height <= 800.0
+}
+
+test "nothing spills out of the six cards of the last grove" {
+  tab = open_game()
+  tab.click("The Long Skyline")
+  for width in [1366, 1100, 390] {
+    tab.resize(width, 768)
+    for card in [".giraffe-tall", ".giraffe-middling", ".plot:first-child", ".plot:last-child"] {
+      expect not tab.overflows_horizontally(css(card))
+    }
+  }
 }
 
 test "five shapes' cards are all readable, at any width" {

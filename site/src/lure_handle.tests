@@ -1,5 +1,5 @@
-import test_tabs { BrowserTab, css }
-import ./player { open_game, place_of, stored_save }
+import test_tabs { BrowserTab, css, open_tab, wait }
+import ./player { color_in_grove, open_game, place_of, point_at_ground, stored_save }
 
 with test_tabs
 
@@ -11,6 +11,43 @@ fn open_on_phone() -> BrowserTab {
 }
 
 fn is_near(place: Int, expected: Int) -> Bool { (place - expected).abs() <= 3 }
+
+test "a lure follows a drag, stops at the grove's edge, and stays where it's dropped" {
+  tab = open_tab("/")
+  point_at_ground(tab, 640)
+  tab.pointer_down()
+  point_at_ground(tab, 1010)
+  expect (place_of(tab, "Water") - 1000).abs() <= 2
+  point_at_ground(tab, 5)
+  tab.pointer_up()
+  point_at_ground(tab, 130)
+  point_at_ground(tab, 900)
+  expect place_of(tab, "Water") == 120 and place_of(tab, "Salt") == 1800
+}
+
+test "the arrow keys move a lure, and the trough is painted there" {
+  tab = open_tab("/")
+  tab.press_in("Water", "shift+right")
+  tab.press_in("Water", "left")
+  expect place_of(tab, "Water") == 810
+  wait(600ms)
+  water = color_in_grove(tab, 810 + 40, 10)
+  expect water.b > water.r + 100
+}
+
+test "on a phone the page fits, and a finger drags a lure" {
+  tab = open_game()
+  tab.resize(390, 800)
+  tab.click("The Long Skyline")
+  expect not tab.overflows_horizontally(css("html"))
+  tab.click("First Shade")
+  tab.finger_down("Water", 38.0, 30.0)
+  tab.finger_move("Water", 38.0 + 66.0, 30.0)
+  tab.finger_up()
+
+  // The picture is 660 pixels wide here, so that was a tenth of the grove.
+  expect (place_of(tab, "Water") - 870).abs() <= 3
+}
 
 test "a drag that the browser cancels leaves the lure where it was, and free to be taken again" {
   tab = open_on_phone()

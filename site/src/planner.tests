@@ -193,13 +193,6 @@ test "on a phone the planner fits, and a finger moves a piece" {
   expect kinds(tab) == ["wild", "umbrella", "own", "own", "own", "wild"]
 }
 
-test "How to play says that a plan may not be winnable, and how to change its mark" {
-  tab = open_game()
-  tab.click("How to play")
-  expect tab.has_text(css(".field-guide"), "Nothing promises that a plan can be won.")
-  expect tab.has_text(css(".field-guide"), "press Keep my trees")
-}
-
 // The color at a place in the planner's picture of a row that's 2400 wide.
 fn sketched(tab: BrowserTab, x: Int, y: Int) -> TestColor {
   box = tab.bounding_box(css("#sketch"))

@@ -1,5 +1,5 @@
 // The steps and questions that the page tests share.
-import test_tabs { BrowserTab, TestColor, becomes_true, css, open_blank_tab, open_tab }
+import test_tabs { BrowserTab, TestColor, becomes_true, css, open_blank_tab, open_tab, wait }
 import ./rules/game { Game }
 import ./rules/journal { Journal }
 import ./rules/plans { Piece }
@@ -21,6 +21,15 @@ pub fn open_text(save: Str) -> BrowserTab {
 }
 
 pub fn open_saved(saved_game: Game) -> BrowserTab { open_text(save_of([saved_game])) }
+
+// The heads are kept from bobbing, so that their pixels can be read.
+pub fn open_still(saved_game: Game) -> BrowserTab {
+  tab = open_saved(saved_game)
+  tab.set_reduced_motion(true)
+  tab.reload()
+  wait(1s)
+  tab
+}
 
 pub fn open_phone(width: Int, height: Int, saved_game: Game) -> BrowserTab {
   tab = open_blank_tab()
@@ -86,6 +95,19 @@ pub fn is_red(color: TestColor) -> Bool {
 pub fn play_day(tab: BrowserTab) {
   tab.click(css("#go"))
   expect becomes_true(15s, () => not tab.is_visible("Pause"))
+}
+
+// What each shape's card says is left to do.
+pub fn work(tab: BrowserTab) -> List<Text> { tab.texts(css(".work")) }
+
+// A game with one day played, on which 20 of the umbrella's 82 twigs were cleared.
+pub fn after_one_day() -> BrowserTab {
+  tab = open_game()
+  tab.click("Fast")
+  move(tab, "Water", 990)
+  play_day(tab)
+  expect work(tab) == ["62 twigs to clear, 0 gaps"]
+  tab
 }
 
 // Replaces the row in the open planner. A piece with half-widths is an own shape.

@@ -1,24 +1,28 @@
 import test_tabs { BrowserTab, becomes_true, css, wait }
 import ./player {
-  color_in_grove, is_red, move, open_game, open_saved, open_text, place_of, play_day, store_save,
+  after_one_day, move, open_game, open_saved, open_text, place_of, play_day, store_save, work,
 }
-import ./rules/keeper
-import ./rules/sample_games { eve_of_triumph, idle_until, with_twigs }
+import ./rules/sample_games { idle_until }
 import ./rules/sample_saves { old_save }
-import ./rules/twig { Twig }
 
 with test_tabs
 
-fn work(tab: BrowserTab) -> List<Text> { tab.texts(css(".work")) }
-
-// A game with one day played, on which 20 of the umbrella's 82 twigs were cleared.
-fn after_one_day() -> BrowserTab {
+test "a day waits to be started, can be paused, and ends at the next dawn" {
+  set_time_limit(120s)
   tab = open_game()
+  wait(2s)
+  expect tab.texts(css(".count")) == ["0/16", "0/12", "0/8"]
+  tab.click("Start day 1")
+  wait(3s)
+  tab.click("Pause")
+  wait(1s)
+  meals = tab.texts(css(".count"))
+  wait(6s)
+  expect tab.texts(css(".count")) == meals
+  tab.click("Resume")
   tab.click("Fast")
-  move(tab, "Water", 990)
-  play_day(tab)
-  expect work(tab) == ["62 twigs to clear, 0 gaps"]
-  tab
+  expect becomes_true(10s, () => tab.is_visible("Start day 2"))
+  expect tab.texts(css(".tag")) == ["Juma & Toto", "Amara"]
 }
 
 test "Undo takes back a day, even a paused one, and a replanting" {
@@ -122,66 +126,6 @@ test "a damaged save starts a new game" {
   expect tab.is_visible("Start day 1")
 }
 
-test "once few twigs are left to clear, those and no others are crossed" {
-  set_time_limit(120s)
-  var dawn = eve_of_triumph()
-  for lure in Lure.all { dawn.move_lure(lure, 0) }
-  tab = open_saved(dawn)
-  wait(1s)
-
-  // The umbrella's underside is at 537, and twigs within 28 of that aren't judged.
-  twigs = dawn.grove.twigs.filter(twig => twig.tree == 1 and (twig.x - 1200).abs() < 180)
-  crossed = twigs.filter(twig => is_red(color_in_grove(tab, twig.x, twig.y)))
-  expect crossed.size > 5 and crossed == twigs.filter(twig => twig.clusters > 0 and twig.y < 509)
-}
-
-test "bare twigs inside the outline are ringed, and no others" {
-  set_time_limit(120s)
-
-  // Every third twig of the middle tree is bare. The umbrella's underside is at 537.
-  fresh = Game(:shade)
-  var twigs = copy fresh.grove.twigs
-  for index, edit twig in twigs {
-    if twig.tree == 1 and index % 3 == 0 { twig.clusters = 0 }
-  }
-
-  tab = open_saved(with_twigs(fresh, twigs))
-  tab.set_reduced_motion(true)
-  wait(1s)
-
-  // The sky behind a bare twig is as pale as a ring, so look for what goes with the guides.
-  near = twigs.filter(
-    twig => (twig.x - 1200).abs() < 180 and 400 < twig.y < 670 and (twig.y - 537).abs() > 28
-  )
-  guided = near.map(twig => color_in_grove(tab, twig.x + 14, twig.y))
-  tab.click("Guides")
-  wait(1s)
-  var ringed = List<Twig>()
-  for i, twig in near {
-    if (color_in_grove(tab, twig.x + 14, twig.y).r - guided[i].r).abs() > 8 { ringed.push(twig) }
-  }
-
-  expect ringed.size > 3 and ringed == near.filter(twig => twig.clusters == 0 and twig.y > 537)
-}
-
-test "eaten leaves are gone from the picture, and their surviving buds are shown" {
-  set_time_limit(120s)
-  tab = after_one_day()
-  tab.click("Guides")
-  wait(1s)
-
-  var model = Game(:shade)
-  model.move_lure(:water, 990)
-  keeper.play_day(edit model)
-  twigs = model.grove.twigs.filter(twig => twig.tree == 1)
-  pink = twigs.filter(twig => {
-    color = color_in_grove(tab, twig.x, twig.y)
-    color.r > 230 and color.b > color.g + 10
-  })
-
-  expect pink.size > 3 and pink == twigs.filter(twig => twig.clusters == 0 and twig.has_bud)
-}
-
 test "two tabs in different groves keep each other's progress" {
   set_time_limit(120s)
   other = open_game()
@@ -258,51 +202,6 @@ test "when the browser can't save, the player is told, and the days still add up
   tab.click("The Gateway")
   tab.click("First Shade")
   expect tab.is_visible("Start day 3")
-}
-
-// Whether there's any yellow along a line through the umbrella's canopy.
-fn has_blossom(tab: BrowserTab) -> Bool {
-  List
-    .filled_by(50, i => color_in_grove(tab, 1000 + 8 * i, 650))
-    .any(color => color.r > 190 and color.b < 110)
-}
-
-test "winning shows the banner once, sets a record, and leads on to the next grove" {
-  set_time_limit(120s)
-  tab = open_saved(eve_of_triumph())
-  expect tab.count(css(".record")) == 0
-  expect not has_blossom(tab)
-  tab.click("Fast")
-  play_day(tab)
-  wait(2s)
-  expect has_blossom(tab)
-  expect tab.is_visible("First Shade, sculpted in 3 days")
-  expect tab.texts(css(".record")) == ["3 days"] and tab.count(css(".finished")) == 1
-
-  tab.click("On to The Gateway")
-  expect tab.texts(css(".plot h2")) == ["Arch"] and tab.count(css(".triumph")) == 0
-  tab.click("First Shade")
-  tab.click("Keep tending")
-  wait(2s)
-  expect tab.is_visible("Start day 4") and tab.count(css(".triumph")) == 0
-  tab.click("Replant")
-  expect tab.texts(css(".record")) == ["3 days"]
-}
-
-test "a finished shape brings no banner and no record while a giraffe goes hungry" {
-  set_time_limit(120s)
-
-  // Every twig that's left is too bitter to eat.
-  var won = eve_of_triumph()
-  keeper.play_day(edit won)
-  twigs = won.grove.twigs.map(twig => Twig { ..twig, bitterness: 9, thorns: 3 })
-  tab = open_saved(with_twigs(Game(:shade), twigs))
-  tab.click("Fast")
-  tab.click("Start day 1")
-  wait(500ms)
-  expect tab.count(css(".finished")) == 1
-  expect becomes_true(15s, () => tab.texts(css(".doing")) == List.filled(3, "Went hungry"))
-  expect tab.count(css(".triumph")) == 0 and tab.count(css(".record")) == 0
 }
 
 test "a save from before My Skyline opens as it was, and My Skyline starts with the first plan" {

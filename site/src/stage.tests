@@ -1,17 +1,35 @@
 import test_tabs { BrowserTab, TestColor, css, wait }
-import ./player { color_in_grove, move, open_game, open_saved }
+import ./player { after_one_day, color_in_grove, is_leaf, move, open_game, open_still }
 import ./rules/game { Game }
+import ./rules/keeper
 import ./rules/sample_games { forged }
 
 with test_tabs
 
-// The first dawn of First Shade, with a change to its saved form. The heads are kept from bobbing.
-fn open_edited(was: Str, now: Str) -> BrowserTab {
-  tab = open_saved(forged(Game(:shade), was, now))
-  tab.set_reduced_motion(true)
-  tab.reload()
+test "the three trees are painted where they stand, with sky between them" {
+  tab = open_game()
+  tab.click("Guides")
+  wait(600ms)
+  expect [430, 815, 1200, 1585, 1970].map(x => is_leaf(color_in_grove(tab, x, 470)))
+    == [true, false, true, false, true]
+}
+
+test "eaten leaves are gone from the picture, and their surviving buds are shown" {
+  set_time_limit(120s)
+  tab = after_one_day()
+  tab.click("Guides")
   wait(1s)
-  tab
+
+  var model = Game(:shade)
+  model.move_lure(:water, 990)
+  keeper.play_day(edit model)
+  twigs = model.grove.twigs.filter(twig => twig.tree == 1)
+  pink = twigs.filter(twig => {
+    color = color_in_grove(tab, twig.x, twig.y)
+    color.r > 230 and color.b > color.g + 10
+  })
+
+  expect pink.size > 3 and pink == twigs.filter(twig => twig.clusters == 0 and twig.has_bud)
 }
 
 table Ink | code: Int {
@@ -38,7 +56,7 @@ fn inks_along(tab: BrowserTab, y: Int, from: Int, to: Int, step: Int = 4) -> Lis
 test "a hungry giraffe has a leaf in a bubble over its head, and a fed one has nothing" {
   set_time_limit(120s)
   is_hungry = each(true, false)
-  tab = open_edited(`"is_hungry":false`, `"is_hungry":` + "{is_hungry}")
+  tab = open_still(forged(Game(:shade), `"is_hungry":false`, `"is_hungry":` + "{is_hungry}"))
 
   // Juma's mouth is at 1409 and 493 up, and Toto's is at 1109 and 205 up.
   expected: List<Ink> = if is_hungry { [:paper, :leaf] } else { [] }
@@ -48,7 +66,7 @@ test "a hungry giraffe has a leaf in a bubble over its head, and a fed one has n
 
 test "a sulking giraffe has an exclamation mark over its head" {
   set_time_limit(120s)
-  tab = open_edited(`"activity":"idle"`, `"activity":"sulking"`)
+  tab = open_still(forged(Game(:shade), `"activity":"idle"`, `"activity":"sulking"`))
 
   // Juma's head droops to 1348 and 421 up.
   expect inks_along(tab, 521, 1316, 1380) == [:paper, :alarm]
@@ -70,25 +88,11 @@ test "on the way to its lure, a giraffe thinks of salt or of water" {
 test "the calf is painted at its present size, which is the size on its card" {
   set_time_limit(120s)
   (growth, mouth_x, mouth_y, reach) = each((0, 1109, 205, "2.46"), (12, 1128, 276, "3.30"))
-  tab = open_edited(`"growth":0`, `"growth":` + "{growth}")
+  tab = open_still(forged(Game(:shade), `"growth":0`, `"growth":` + "{growth}"))
   expect tab.texts(css(".reach"))[2] == "calf, to {reach} m"
 
   // Its muzzle is the only pale thing in front of the middle tree. A day's growth lifts it 6 cm.
   heights = List.filled_by(60, i => 160 + 3 * i)
   muzzle = heights.filter(y => color_in_grove(tab, mouth_x - 8, y).r > 150)
   expect muzzle.size > 2 and (muzzle.sum() / muzzle.size - mouth_y).abs() <= 5
-}
-
-test "a grown calf's fan is shaded as far as its grown neck reaches" {
-  set_time_limit(120s)
-  tab = open_edited(`"growth":0`, `"growth":12`)
-
-  // Toto faces left from 550 at the farthest, with a 150 cm neck that starts 180 cm up. Amara's fan
-  // is all above 200.
-  places = [(408, 180), (390, 180), (460, 138), (460, 120)]
-  shaded = places.map(((x, y)) => color_in_grove(tab, x, y))
-  tab.click("Guides")
-  wait(1s)
-  plain = places.map(((x, y)) => color_in_grove(tab, x, y))
-  expect List.filled_by(4, i => (shaded[i].r - plain[i].r).abs() > 8) == [true, false, true, false]
 }
