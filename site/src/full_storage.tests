@@ -2,8 +2,8 @@
 import random
 import test_tabs { BrowserTab, css }
 import ./player {
-  damaged_copy, move, open_game, open_phone, open_saved, open_text, place_of, play_day, save_key,
-  store_save, stored_journal,
+  after_one_day, damaged_copy, move, open_game, open_phone, open_saved, open_text, place_of,
+  play_day, save_key, store_save, stored_journal,
 }
 import ./rules/game { Game }
 import ./rules/journal
@@ -15,6 +15,17 @@ import ./rules/sites { Slot }
 with test_tabs
 
 const warning = "Your changes couldn't be saved on this device."
+
+test "when the browser can't save, the player is told, and the days still add up" {
+  set_time_limit(120s)
+  tab = after_one_day()
+  tab.set_storage_full(true)
+  play_day(tab)
+  expect tab.is_visible(warning)
+  tab.click("The Gateway")
+  tab.click("First Shade")
+  expect tab.is_visible("Start day 3")
+}
 
 // Both are at the dawn of day 2 of First Shade, with the water at 630, and storage is full.
 fn two_tabs_with_no_room() -> (BrowserTab, BrowserTab) {

@@ -1,3 +1,4 @@
+// What a damaged save costs, and what the page says of it.
 import test_tabs { BrowserTab, css, wait }
 import ./player { damaged_copy, open_game, open_text, store_save, stored_save }
 import ./rules/sample_saves { edited, old_save, save_of_arch_plan }
