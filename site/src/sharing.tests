@@ -98,38 +98,6 @@ test "a link to the planted row at another mark can keep its trees, from another
   expect tab.is_visible("Start day 3")
 }
 
-fn is_in_view(tab: BrowserTab, control: Str) -> Bool {
-  (box, planner) = (tab.bounding_box(control), tab.bounding_box(css(".planner")))
-  planner.x <= box.x
-    and box.x + box.width <= planner.x + planner.width
-    and planner.y <= box.y
-    and box.y + box.height <= planner.y + planner.height
-}
-
-test "the longest plan's mark is in view with the buttons, and stays still as it's changed" {
-  set_time_limit(120s)
-  (width, height) = each((1440, 800), (390, 760), (320, 568))
-  tab = open_game()
-  tab.resize(width, height)
-  link = "/#plan={"own.40.40.40.40.40-".repeat(5)}wild-100"
-  tab.visit(link)
-  planner = tab.bounding_box(css(".planner"))
-  expect planner.y >= 0.0 and planner.y + planner.height <= F64(height)
-  expect ["Mark", "Cancel", "Share", "Plant"].all(control => is_in_view(tab, control))
-  expect tab.is_visible("Mark to reach: 100%")
-    and not tab.overflows_horizontally(css(".mark label"))
-
-  tab.click("Plant")
-  tab.visit(link)
-  tab.click("Share")
-  slider = tab.bounding_box("Mark")
-  tab.type("Mark", "95")
-  expect tab.bounding_box("Mark") == slider and not tab.overflows_horizontally("Keep my trees")
-  expect ["Mark", "Keep my trees", "Cancel", "Share", "Plant"].all(
-    control => is_in_view(tab, control)
-  )
-}
-
 test "a link is shown only until the plan is edited" {
   tab = open_game()
   for button in ["My Skyline", "Plan", "Share"] { tab.click(button) }

@@ -1,6 +1,6 @@
-// The planner on a phone that's held sideways.
+// What the planner keeps in view, in windows of every shape.
 import test_tabs { BoundingBox, BrowserTab, css }
-import ./player { open_phone }
+import ./player { open_game, open_phone }
 import ./rules/plans { first_plan }
 import ./rules/sample_games { idle_until }
 
@@ -8,7 +8,7 @@ with test_tabs
 
 const sideways = [(640, 300), (568, 320), (740, 280), (844, 340)]
 
-fn open_planner(width: Int, height: Int) -> BrowserTab {
+fn open_planner_by_touch(width: Int, height: Int) -> BrowserTab {
   tab = open_phone(width, height, idle_until(:planned(first_plan), 2))
   tab.click("Plan")
   tab
@@ -38,7 +38,7 @@ fn expect_room(tab: BrowserTab, also: [Text] = []) {
 test "a phone held sideways has room for a piece at each step, and for the link after Share" {
   set_time_limit(120s)
   (width, height) = each(sideways)
-  tab = open_planner(width, height)
+  tab = open_planner_by_touch(width, height)
   expect_room(tab)
   tab.type("Kind of piece 1", "Own shape")
   expect_room(tab, also: [css(".replacing")])
@@ -55,7 +55,7 @@ test "a phone held sideways has room for a piece at each step, and for the link 
 test "upright and on a desktop, the picture stays in view while the pieces scroll" {
   set_time_limit(120s)
   (width, height) = each((390, 760), (1440, 800))
-  tab = open_planner(width, height)
+  tab = open_planner_by_touch(width, height)
   for piece in 1..=3 { tab.type("Kind of piece {piece}", "Own shape") }
   tab.scroll_by(css(".editor"), 0.0, -2000.0)
   (picture, top) = (tab.bounding_box(css("#sketch")), tab.bounding_box("Kind of piece 1").y)
@@ -67,7 +67,7 @@ test "upright and on a desktop, the picture stays in view while the pieces scrol
 
 test "at its fullest, the planner has room for a piece in windows of every shape" {
   set_time_limit(120s)
-  tab = open_planner(1440, 800)
+  tab = open_planner_by_touch(1440, 800)
   is_refused = each(true, false)
   if is_refused { tab.click("Add arch") } else { tab.type("Mark", "100") }
   if not is_refused { tab.click("Share") }
@@ -91,7 +91,7 @@ test "at its fullest, the planner has room for a piece in windows of every shape
 test "sideways, every slider and Add button can be scrolled wholly into view" {
   set_time_limit(120s)
   (width, height) = each(sideways)
-  tab = open_planner(width, height)
+  tab = open_planner_by_touch(width, height)
   for piece in [1, 5] { tab.type("Kind of piece {piece}", "Own shape") }
   tab.click("Share")
   tab.scroll_by(css(".editor"), 0.0, -2000.0)
@@ -106,4 +106,31 @@ test "sideways, every slider and Add button can be scrolled wholly into view" {
   }
 
   expect reached.size == 2 * 5 + 5
+}
+
+fn expect_in_planner(tab: BrowserTab, controls: [Text]) {
+  planner = tab.bounding_box(css(".planner"))
+  for control in controls { expect is_inside(tab.bounding_box(control), planner) }
+}
+
+test "the longest plan's mark is in view with the buttons, and stays still as it's changed" {
+  set_time_limit(120s)
+  (width, height) = each((1440, 800), (390, 760), (320, 568))
+  tab = open_game()
+  tab.resize(width, height)
+  link = "/#plan={"own.40.40.40.40.40-".repeat(5)}wild-100"
+  tab.visit(link)
+  planner = tab.bounding_box(css(".planner"))
+  expect planner.y >= 0.0 and planner.y + planner.height <= F64(height)
+  expect_in_planner(tab, ["Mark", "Cancel", "Share", "Plant"])
+  expect tab.is_visible("Mark to reach: 100%")
+    and not tab.overflows_horizontally(css(".mark label"))
+
+  tab.click("Plant")
+  tab.visit(link)
+  tab.click("Share")
+  slider = tab.bounding_box("Mark")
+  tab.type("Mark", "95")
+  expect tab.bounding_box("Mark") == slider and not tab.overflows_horizontally("Keep my trees")
+  expect_in_planner(tab, ["Mark", "Keep my trees", "Cancel", "Share", "Plant"])
 }

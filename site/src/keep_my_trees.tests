@@ -1,6 +1,7 @@
 // Changing the mark with Keep my trees.
 import test_tabs { BrowserTab, becomes_true, css, wait }
 import ./player { enter_row, kinds, move, open_game, open_saved, place_of, play_day }
+import ./rules/plans { first_plan }
 import ./rules/sample_games { idle_until, umbrella_after }
 
 with test_tabs
