@@ -103,6 +103,38 @@ test "each unsaved day warns again, and gives way to another tab's save of that 
   }
 }
 
+test "a dismissed warning stays away for moves and visits, and comes back with an unsaved day" {
+  set_time_limit(120s)
+  tab = open_game()
+  tab.set_storage_full(true)
+  move(tab, "Water", 650)
+  expect tab.is_visible(warning)
+  tab.click("OK")
+  move(tab, "Water", 670)
+  for button in ["The Gateway", "Fast"] { tab.click(button) }
+  expect not tab.is_visible(warning)
+  play_day(tab)
+  expect tab.is_visible(warning)
+}
+
+test "an unsaved win gives way to another tab's save, but its record is kept, and stored later" {
+  set_time_limit(120s)
+  (tab, other) = (open_saved(umbrella_after(2, 85)), open_game())
+  tab.set_storage_full(true)
+  tab.click("Fast")
+  play_day(tab)
+  expect tab.is_visible("My Skyline, sculpted in 3 days")
+
+  tab.set_storage_full(false)
+  move(other, "Water", 1800)
+  expect tab.is_visible("Start day 3") and place_of(tab, "Water") == 1800
+  expect tab.texts(css(".record")) == ["3 days"] and tab.is_visible(warning)
+  expect other.count(css(".record")) == 0
+
+  move(tab, "Salt", 1370)
+  expect not tab.is_visible(warning) and other.texts(css(".record")) == ["3 days"]
+}
+
 test "a tab that can't save keeps its games when another save goes unheard, or storage is cleared" {
   set_time_limit(120s)
   tab = open_text(old_save())

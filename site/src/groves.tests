@@ -1,10 +1,10 @@
 import json
 import test_tabs { BrowserTab, becomes_true, css, wait }
-import ./player { color_in_grove, open_saved, open_text, play_day }
+import ./player { color_in_grove, open_saved, open_text, play_day, saved_skyline }
 import ./rules/game { Game }
 import ./rules/keeper
 import ./rules/plans { first_plan }
-import ./rules/sample_games { eve_of_triumph, with_twigs }
+import ./rules/sample_games { eve_of_triumph, umbrella_after, with_twigs }
 import ./rules/twig { Twig }
 
 with test_tabs
@@ -18,7 +18,7 @@ fn has_blossom(tab: BrowserTab) -> Bool {
 
 test "winning shows the banner once, sets a record, and leads on to the next grove" {
   set_time_limit(120s)
-  tab = open_saved(eve_of_triumph())
+  tab = open_saved(eve_of_triumph(:shade))
   expect tab.count(css(".record")) == 0
   expect not has_blossom(tab)
   tab.click("Fast")
@@ -38,11 +38,28 @@ test "winning shows the banner once, sets a record, and leads on to the next gro
   expect tab.texts(css(".record")) == ["3 days"]
 }
 
+test "winning The Long Skyline leads on to the first plan, which has no record yet" {
+  set_time_limit(120s)
+  tab = open_saved(eve_of_triumph(:skyline))
+  tab.click("Fast")
+  play_day(tab)
+  tab.click("On to My Skyline")
+  expect tab.is_visible("Start day 1") and saved_skyline(tab) == Game(:planned(first_plan))
+  expect tab.attribute("My Skyline", "aria-current") == "true"
+  expect tab.count(css(".record")) == 1 and tab.has_text("The Long Skyline", "17 days")
+}
+
+test "My Skyline's banner leads nowhere, and offers only a postcard" {
+  set_time_limit(120s)
+  tab = open_saved(umbrella_after(3, 85))
+  expect tab.texts(css(".triumph button")) == ["Save a postcard"]
+}
+
 test "a finished shape brings no banner and no record while a giraffe goes hungry" {
   set_time_limit(120s)
 
   // Every twig that's left is too bitter to eat.
-  var won = eve_of_triumph()
+  var won = eve_of_triumph(:shade)
   keeper.play_day(edit won)
   twigs = won.grove.twigs.map(twig => Twig { ..twig, bitterness: 9, thorns: 3 })
   tab = open_saved(with_twigs(Game(:shade), twigs))

@@ -160,6 +160,23 @@ test "Undo brings back the old mark's banner" {
     and tab.texts(css(".record")) == ["3 days"]
 }
 
+test "Undo takes back the last 30 changes of mark, and no more" {
+  set_time_limit(5m)
+  tab = open_saved(umbrella_after(1, 100))
+  change_mark(tab, 50)
+  for turn in 0..30 {
+    change_mark(tab, if turn % 2 == 0 { 60 } else { 70 })
+  }
+
+  for _ in 0..30 {
+    expect tab.is_enabled("Undo")
+    tab.click("Undo")
+  }
+
+  expect tab.is_disabled("Undo") and tab.is_visible("Start day 2")
+  expect tab.has_text(css(".likeness"), "/50%")
+}
+
 // Swaps the first plan's first and last pieces.
 fn swap_ends(tab: BrowserTab) {
   tab.focus(css(".planner li:first-child .sortable-handle"))

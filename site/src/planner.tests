@@ -74,6 +74,32 @@ test "the planner and then the cards count each own shape's twigs" {
   expect tab.texts(css(".likeness")) == List.filled(3, "0/75%")
 }
 
+// The first piece's half-widths from the ground up, and its twigs to clear.
+fn first_own_shape(tab: BrowserTab) -> (List<Text>, Text) {
+  widths = [80, 190, 300, 410, 520].map(height => tab.value("Half-width of piece 1 at {height} cm"))
+  (widths, tab.texts(css(".to-clear"))[0])
+}
+
+test "an own shape keeps its widths while it's tried as another kind, but not after Cancel" {
+  set_time_limit(120s)
+  goblet: (List<Text>, Text) = (["200", "60", "60", "160", "260"], "28 twigs to clear")
+  narrowed: (List<Text>, Text) = (["40", "60", "60", "160", "260"], "35 twigs to clear")
+  tab = open_planner()
+  tab.type("Kind of piece 1", "Own shape")
+  expect first_own_shape(tab) == goblet
+  tab.type("Half-width of piece 1 at 80 cm", "40")
+  expect first_own_shape(tab) == narrowed
+
+  tab.type("Kind of piece 1", "Umbrella")
+  expect tab.texts(css(".to-clear"))[0] == "82 twigs to clear"
+  tab.type("Kind of piece 1", "Own shape")
+  expect first_own_shape(tab) == narrowed
+
+  for button in ["Cancel", "Plan"] { tab.click(button) }
+  tab.type("Kind of piece 1", "Own shape")
+  expect first_own_shape(tab) == goblet
+}
+
 test "Plan pauses the day, and Cancel changes nothing" {
   set_time_limit(120s)
   tab = open_saved(idle_until(:planned(first_plan), 2))

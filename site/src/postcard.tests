@@ -29,3 +29,15 @@ test "My Skyline's postcard is of the plan that's planted" {
   expect cards.all(card => card.name == "My Skyline, day 1.png")
   expect cards[0].body != cards[1].body and cards[0].body == cards[2].body
 }
+
+test "a postcard is the same whatever the guides and the window are" {
+  set_time_limit(120s)
+  tab = open_game()
+  tab.click("Postcard")
+  expect becomes_true(5s, () => tab.downloads().size == 1)
+  tab.click("Guides")
+  tab.resize(390, 760)
+  tab.click("Postcard")
+  expect becomes_true(5s, () => tab.downloads().size == 2)
+  expect tab.downloads()[0].body == tab.downloads()[1].body
+}

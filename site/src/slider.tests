@@ -3,7 +3,7 @@ import test_tabs { BrowserTab, css, wait }
 import ./player { kinds, open_phone }
 import ./rules/links
 import ./rules/plans { Piece, Plan }
-import ./rules/sample_games { idle_until }
+import ./rules/sample_games { idle_until, umbrella_after }
 
 with test_tabs
 
@@ -114,4 +114,17 @@ test "after a swipe, each slider is still set by a tap, a sideways drag, a mouse
     expect tab.value(slider) == expected
     expect tab.texts(css(".planner label b"))[label].replace("%", "") == expected
   }
+}
+
+test "a drag that the browser cancels puts the mark back" {
+  set_time_limit(120s)
+  tab = open_phone(390, 760, umbrella_after(0, 100))
+  tab.click("Plan")
+  (x, y) = near_right_end(tab, "Mark")
+  tab.finger_down(css(".planner"), x, y)
+  tab.finger_move(css(".planner"), x + 16.0 - tab.bounding_box("Mark").width, y)
+  expect tab.is_visible("Mark to reach: 50%") and tab.is_visible("Keep my trees")
+  tab.cancel_touch()
+  expect tab.is_visible("Mark to reach: 100%") and tab.value("Mark") == "100"
+  expect not tab.is_visible("Keep my trees")
 }

@@ -75,7 +75,7 @@ test "the squares follow the calf's size, even if the trees haven't changed" {
 
 test "once few twigs are left to clear, those and no others are crossed" {
   set_time_limit(120s)
-  var dawn = eve_of_triumph()
+  var dawn = eve_of_triumph(:shade)
   for lure in Lure.all { dawn.move_lure(lure, 0) }
   tab = open_saved(dawn)
   wait(1s)

@@ -24,9 +24,9 @@ pub fn played_to_win(take play: Game) -> Game {
   play
 }
 
-// The dawn of the day on which the test player wins the first grove.
-pub fn eve_of_triumph() -> Game {
-  var dawn = Game(:shade)
+// The dawn of the day on which the test player wins a grove.
+pub fn eve_of_triumph(site: Site) -> Game {
+  var dawn = Game(site)
   loop {
     keeper.place_lures(edit dawn)
     var dusk = copy dawn
