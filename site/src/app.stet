@@ -11,17 +11,16 @@ import ./planner { Planner }
 import ./planning
 import ./postcard
 import ./save_warning { SaveWarning }
+import ./saving
 import ./session
 import ./sound
 import ./stage { Stage }
 import ./words
 
-// Only these write to the browser's storage, so no other handler can erase a record or a game.
-claim never uses Storage.set except [
-  session.save,
-  session.dismiss_losses,
-  session.keep_damaged_text,
-]
+// Only `write` changes the browser's storage, and only to save the game that's being played or to
+// dismiss the notice of damage. So no other handler can erase a record or a game.
+claim never uses Storage.set except [saving.write]
+claim never uses saving.write except [session.save, session.dismiss_losses]
 
 var listener = shortcuts.Listener()
 var is_reading_guide = false

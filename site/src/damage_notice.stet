@@ -4,7 +4,7 @@ import ./session
 import ./words
 
 pub view DamageNotice() {
-  live notice = words.damage(session.losses)
+  live notice = words.damage(session.saved.journal.losses)
 
   task tell {
     restart on @notice

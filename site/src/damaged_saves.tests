@@ -41,6 +41,14 @@ test "the damaged text is still in the browser after later saves" {
   expect stored_save(tab) != text and damaged_copy(tab) == text
 }
 
+test "a damaged text is kept even by a tab that hadn't heard of it until it saved" {
+  set_time_limit(120s)
+  tab = open_text(old_save())
+  store_save(tab, overgrown_calf(), is_heard: false)
+  tab.click("Replant")
+  expect tab.is_visible(noon_notice) and damaged_copy(tab) == overgrown_calf()
+}
+
 const noon_notice = "The Timekeeper had to start again at day 1, because its save was damaged."
 
 fn has_notice(tab: BrowserTab) -> Bool { tab.count(css(".toast")) > 0 }

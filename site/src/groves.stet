@@ -5,6 +5,8 @@ import ./rules/sites { Slot }
 import ./session
 
 pub view GrovePicker() {
+  journal = session.saved.journal
+
   <nav class="groves" aria-label="Groves">
     for slot in Slot.all {
       <button
@@ -14,7 +16,7 @@ pub view GrovePicker() {
         on.click={session.visit(slot)}
       >
         {slot.title}
-        if session.records.get(session.site_in(slot)) is some(days) {
+        if journal.records.get(journal.site_in(slot)) is some(days) {
           <small class="record"><Icon name={icons.award}/>{days.with_noun("day", "days")}</small>
         }
       </button>

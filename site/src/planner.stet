@@ -35,7 +35,9 @@ pub view Planner() {
   >
     <header>
       <h2>"Plan My Skyline"</h2>
-      <p class="plan-record">{words.plan_record(session.records.get(:planned(planning.plan)))}</p>
+      <p class="plan-record">
+        {words.plan_record(session.saved.journal.records.get(:planned(planning.plan)))}
+      </p>
     </header>
     <Sketch/>
     <div class="editor" id="editor" tabindex="-1">

@@ -6,9 +6,9 @@ const warning = "Your changes couldn't be saved on this device."
 
 pub view SaveWarning() {
   task warn {
-    run while session.warns_of_failed_save
+    run while session.saved.warns_of_failure
 
     _ = await toasts.show_with_button(warning, "OK", kind: :warning, duration: 0s)
-    session.dismiss_warning()
+    session.saved.dismiss_warning()
   }
 }

@@ -1,42 +1,19 @@
 // The game that's being played, and everything that the player can do to it.
-import storage
 import extra/undo
 import ./rules/game { Bite, Day, Game, Lure, ticks_a_second }
-import ./rules/journal { Backlog, Journal, Losses }
 import ./rules/plans { Plan }
 import ./rules/sites { Site, Slot }
+import ./saving
 
 const hurried_pace = 3.0
 const days_to_undo = 30
-const save_key = "topiary"
 
-live saved = storage.slot(
-  save_key,
-  Journal(),
-  from_text: journal.from_text,
-  shows_notice: false,
-  on.outside_change: catch_up(),
-)
+pub live saved = saving.saved_journal(on.change: catch_up())
 
-// Once a save has failed, the slot takes in no other tab's, and won't `change` one. So until a save
-// works again, this tab reads theirs itself, and keeps its own changes on top of them here.
-var backlog: Backlog? = none
-
-live other_tabs = storage.watch(save_key, on.outside_change: {
-  update_backlog()
-  catch_up()
-})
-
-// The journal as this tab has it, stored or not.
-live notes = if @backlog is some(unsaved) { unsaved.wanted } else { @saved.value }
-
-var is_warning_dismissed = false
-pub live warns_of_failed_save = @backlog is not none and not @is_warning_dismissed
-
-pub var play = @saved.value.open(@saved.value.last_site)
+pub var play = @saved.journal.open(@saved.journal.last_site)
 
 // This grove's game as this tab last read or saved it.
-var seen = @saved.value.open(@saved.value.last_site)
+var seen = @saved.journal.open(@saved.journal.last_site)
 
 pub var is_paused = false
 pub var is_hurried = false
@@ -53,17 +30,13 @@ var spare_ticks = 0.0
 // How many of the grove's seconds pass in one of ours.
 pub live pace = if @is_paused { 0.0 } else if @is_hurried { hurried_pace } else { 1.0 }
 pub live can_undo = @dawns.can_undo()
-pub live records = @notes.records
-pub live losses = @notes.losses
-live skyline = @notes.open(:my_skyline)
+live skyline = @saved.journal.open(:my_skyline)
 
 // Unless a save has failed, leaving loses only a half-played day, or a move that's still being
 // made.
 tested claim if not @is_carrying and @play.settled() is some(kept) {
-  @notes.open(@play.site.slot()) == kept
+  @saved.journal.open(@play.site.slot()) == kept
 }
-
-pub fn site_in(slot: Slot) -> Site { @notes.site_in(slot) }
 
 pub fn move_lure(lure: Lure, x: Int) {
   @play.move_lure(lure, x)
@@ -121,7 +94,12 @@ pub fn plant(plan: Plan) -> Bool {
 }
 
 pub fn can_keep_trees(plan: Plan) -> Bool {
-  planted = if @play.site.slot() == :my_skyline { @play.site } else { site_in(:my_skyline) }
+  planted = if @play.site.slot() == :my_skyline {
+    @play.site
+  } else {
+    @saved.journal.site_in(:my_skyline)
+  }
+
   planted.differs_only_in_mark(plan)
 }
 
@@ -145,7 +123,7 @@ fn change_game(make_change: fn(edit Game)) {
 pub fn visit(slot: Slot) {
   if slot == @play.site.slot() { return }
   put_lure_down()
-  take_up(@notes.open(slot))
+  take_up(@saved.journal.open(slot))
   save()
 }
 
@@ -160,7 +138,7 @@ fn take_up(take other: Game) {
 // If another tab has saved this grove, this one carries on from there. If the save has been
 // damaged, it starts again, as the notice says.
 fn catch_up() {
-  newest = @notes.latest(@play.site.slot()) else return
+  newest = @saved.journal.latest(@play.site.slot()) else return
   if newest == @seen or newest == @play.settled() { @seen = newest } else { take_up(newest) }
 }
 
@@ -185,58 +163,16 @@ pub fn pass_time(seconds: F64) -> List<Bite> {
 
 // No day ends unsaved without a warning, even if the last one was dismissed.
 fn save_ended_day() {
-  @is_warning_dismissed = false
+  @saved.renew_warning()
   save()
 }
-
-pub fn dismiss_warning() { @is_warning_dismissed = true }
 
 // Nothing is saved by day, so a day that's left half played begins again from its dawn.
 fn save() {
   @is_carrying = false
   kept = @play.settled() else return
-  known = copy @seen
-  change_journal((edit it) => it.note(kept, known))
+  @saved.note(kept, copy @seen)
 }
 
-pub fn dismiss_losses() { change_journal((edit it) => it.dismiss_losses()) }
-
-// Makes a change to the newest journal, and stores that along with any backlog.
-fn change_journal(make_change: pure fn(edit Journal)) {
-  update_backlog()
-  keep_damaged_text()
-  stored = if @backlog is some(unsaved) {
-    var wanted = copy unsaved.wanted
-    make_change(edit wanted)
-    @saved.set(wanted)
-    unsaved.stored
-  } else {
-    @saved.change(it => {
-      before = copy it
-      make_change(edit it)
-      before
-    })
-  }
-
-  if @saved.has_failed {
-    @backlog = Backlog { stored, wanted: @saved.value }
-  } else {
-    @backlog = none
-    @is_warning_dismissed = false
-  }
-
-  catch_up()
-}
-
-fn update_backlog() {
-  unsaved = @backlog else return
-  newest = Storage.get(:local, save_key).map(text => journal.from_text(text)) else Journal()
-  @backlog = unsaved.on_top_of(newest)
-}
-
-// This comes before each change to the journal, which writes over whatever couldn't be read.
-fn keep_damaged_text() {
-  if (@backlog?.stored.losses else @losses) == Losses {} { return }
-  text = Storage.get(:local, save_key) else return
-  if journal.intact(text) is none { _ = Storage.set(:local, "{save_key}.unread", text) }
-}
+// This is here so that app.stet's claim can name it.
+pub fn dismiss_losses() { @saved.dismiss_losses() }

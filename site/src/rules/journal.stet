@@ -111,6 +111,9 @@ pub fn Journal.latest(self, slot: Slot) -> Game? {
 // journal with all that the tab has done since.
 pub data Backlog { stored: Journal, wanted: Journal }
 
+// A backlog with nothing waiting to be saved.
+pub fn Backlog.new(stored: Journal) -> Backlog { Backlog { stored, wanted: stored } }
+
 // The same backlog, on top of what's in storage now.
 pub fn Backlog.on_top_of(self, newest: Journal) -> Backlog {
   claim result.stored == newest and result.wanted.last_site == @wanted.last_site
