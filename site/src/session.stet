@@ -30,7 +30,14 @@ var spare_ticks = 0.0
 // How many of the grove's seconds pass in one of ours.
 pub live pace = if @is_paused { 0.0 } else if @is_hurried { hurried_pace } else { 1.0 }
 pub live can_undo = @dawns.can_undo()
-live skyline = @saved.journal.open(:my_skyline)
+
+// My Skyline's game as of its last save, which is what Plant and Keep my trees would change. While
+// it's open, that's this tab's own copy, which lasts even if the storage is cleared.
+live skyline = if @play.site.slot() == :my_skyline {
+  @seen
+} else {
+  @saved.journal.open(:my_skyline)
+}
 
 // Unless a save has failed, leaving loses only a half-played day, or a move that's still being
 // made.
@@ -76,8 +83,7 @@ pub fn start_over() { replant(Game(@play.site)) }
 
 // The day of the game that planting this plan would replace, if that has reached its first dusk.
 pub fn day_at_stake(plan: Plan) -> Day? {
-  game = if @play.site.slot() == :my_skyline { @seen } else { @skyline }
-  if game.site != :planned(plan) and game.has_reached_dusk() { game.day } else { none }
+  if @skyline.site != :planned(plan) and @skyline.has_reached_dusk() { @skyline.day } else { none }
 }
 
 // Goes to My Skyline, and replants it unless it has this plan already. Returns whether it has now.
@@ -93,15 +99,7 @@ pub fn plant(plan: Plan) -> Bool {
   site == @play.site
 }
 
-pub fn can_keep_trees(plan: Plan) -> Bool {
-  planted = if @play.site.slot() == :my_skyline {
-    @play.site
-  } else {
-    @saved.journal.site_in(:my_skyline)
-  }
-
-  planted.differs_only_in_mark(plan)
-}
+pub fn can_keep_trees(plan: Plan) -> Bool { @skyline.site.differs_only_in_mark(plan) }
 
 // Goes to My Skyline, and carries on its game with this plan's mark.
 pub fn keep_trees(plan: Plan) {
@@ -135,13 +133,6 @@ fn take_up(take other: Game) {
   @is_paused = false
 }
 
-// If another tab has saved this grove, this one carries on from there. If the save has been
-// damaged, it starts again, as the notice says.
-fn catch_up() {
-  newest = @saved.journal.latest(@play.site.slot()) else return
-  if newest == @seen or newest == @play.settled() { @seen = newest } else { take_up(newest) }
-}
-
 pub fn toggle_hurry() { @is_hurried = not @is_hurried }
 pub fn toggle_guides() { @shows_guides = not @shows_guides }
 
@@ -172,6 +163,13 @@ fn save() {
   @is_carrying = false
   kept = @play.settled() else return
   @saved.note(kept, copy @seen)
+}
+
+// If another tab has saved this grove, this one carries on from there. If the save has been
+// damaged, it starts again, as the notice says.
+fn catch_up() {
+  newest = @saved.journal.latest(@play.site.slot()) else return
+  if newest == @seen or newest == @play.settled() { @seen = newest } else { take_up(newest) }
 }
 
 // This is here so that app.stet's claim can name it.
