@@ -309,7 +309,7 @@ test "whatever two tabs do as storage fills and empties, they save, show and war
 
     stored = stored_journal(tabs[who])
     expect Slot.all.filter(slot => stored.find(slot) != model.games.get(slot)) == []
-    expect stored.records.get(eve.site) == model.record and stored.last_site == model.last_slot
+    expect stored.records.get(eve.site) == model.record and stored.last_slot == model.last_slot
     for place, tab in tabs { expect_tab_to_match(model, tab, place) }
   }
 }

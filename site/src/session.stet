@@ -10,10 +10,10 @@ const days_to_undo = 30
 
 pub live saved = saving.saved_journal(on.change: catch_up())
 
-pub var play = @saved.journal.open(@saved.journal.last_site)
+pub var play = @saved.journal.open(@saved.journal.last_slot)
 
 // This grove's game as this tab last read or saved it.
-var seen = @saved.journal.open(@saved.journal.last_site)
+var seen = @saved.journal.open(@saved.journal.last_slot)
 
 pub var is_paused = false
 pub var is_hurried = false

@@ -10,7 +10,7 @@ pub fn Backlog.new(stored: Journal) -> Backlog { Backlog { stored, wanted: store
 
 // The same backlog, on top of what's in storage now.
 pub fn Backlog.on_top_of(self, newest: Journal) -> Backlog {
-  claim result.stored == newest and result.wanted.last_site == @wanted.last_site
+  claim result.stored == newest and result.wanted.last_slot == @wanted.last_slot
 
   // A game that another tab has saved meanwhile is never replaced.
   claim every slot: Slot {
@@ -61,6 +61,6 @@ pub fn Backlog.on_top_of(self, newest: Journal) -> Backlog {
   losses = if newest.losses == @stored.losses { @wanted.losses } else { newest.losses }
   Backlog {
     stored: newest,
-    wanted: Journal { last_site: @wanted.last_site, games, records, losses },
+    wanted: Journal { last_slot: @wanted.last_slot, games, records, losses },
   }
 }

@@ -15,7 +15,7 @@ pub Losses is Json
 pub fn Losses.has(self, slot: Slot) -> Bool { @is_total or @groves.has(slot) }
 
 pub type Journal {
-  pub readonly last_site: Slot = :shade,
+  pub readonly last_slot: Slot = :shade,
   games: Map<Slot, Game> = Map(),
   pub readonly records: Map<Site, Day> = Map(),
   // These are saved too, so that a reload doesn't take the notice away.
@@ -29,7 +29,8 @@ pub type Journal {
   // Only the player ends the notice.
   claim every pub method except [dismiss_losses] { @losses == old @losses }
 
-pub Journal is Json
+// Saves have had that name since before there were slots.
+pub Journal is Json { last_slot as "last_site" }
 
 pub fn Journal.new() -> Journal { Journal {} }
 
@@ -49,7 +50,7 @@ pub fn Journal.note(edit self, play: Game, seen: Game) {
     @games.get(play.site.slot()) == play
   }
 
-  claim @last_site == play.site.slot()
+  claim @last_slot == play.site.slot()
   claim every other: Slot {
     other == play.site.slot() or @games.get(other) == (old @games).get(other)
   }
@@ -57,7 +58,7 @@ pub fn Journal.note(edit self, play: Game, seen: Game) {
   slot = play.site.slot()
   is_overtaken = @find(slot) is some(kept) and kept != seen
   if not is_overtaken { @games[slot] = play }
-  @last_site = slot
+  @last_slot = slot
   days = play.won_on else return
   @records[play.site] = min(days, @records.get(play.site) else days)
 }

@@ -21,7 +21,7 @@ test "each grove is picked up where it was left" {
   journal.note(play, Game(:gateway))
   journal.note(Game(:noon), Game(:noon))
   expect journal.open(:gateway) == play and journal.open(:skyline) == Game(:skyline)
-  expect journal.last_site == :noon
+  expect journal.last_slot == :noon
 }
 
 test "a game that another tab has overtaken isn't kept, though its win counts" {

@@ -3,13 +3,13 @@ part of journal
 
 // A saved journal whose games are still text, so that each can be read by itself.
 data HalfReadSave {
-  last_site: Slot = :shade,
+  last_slot: Slot = :shade,
   games: Map<Slot, json.RawJson> = Map(),
   records: Map<Site, Day> = Map(),
   losses: Losses = Losses {},
 }
 
-HalfReadSave is Json
+HalfReadSave is Json { last_slot as "last_site" }
 
 // A save that has no damage.
 pub fn intact(text: Str) -> Journal? {
@@ -51,7 +51,7 @@ fn salvage_plan(saved: Str) -> Plan? {
 
 fn HalfReadSave.mended(self) -> Journal {
   // Damage to a grove costs no record and no other grove.
-  claim result.records == @records and result.last_site == @last_site
+  claim result.records == @records and result.last_slot == @last_slot
   claim every slot: Slot {
     result.games.get(slot)
       == if slot == :my_skyline and @game(slot) is none { @restarted() } else { @game(slot) }
@@ -72,7 +72,7 @@ fn HalfReadSave.mended(self) -> Journal {
   groves =
     Slot.all.filter(slot => @losses.groves.has(slot) or (@games.has(slot) and not games.has(slot)))
   if not games.has(:my_skyline) and @restarted() is some(play) { games[:my_skyline] = play }
-  Journal { last_site: @last_site, games, records: @records, losses: Losses { ..@losses, groves } }
+  Journal { last_slot: @last_slot, games, records: @records, losses: Losses { ..@losses, groves } }
 }
 
 // The text with just the plan, or a null, for each game that isn't even JSON. Such a game's own

@@ -13,7 +13,7 @@ fn five_games() -> List<Game> {
 fn expect_others_to_outlast(slot: Slot, damaged: Str) {
   games = five_games()
   journal = from_text(save_with(games, slot, damaged))
-  expect journal.last_site == :gateway and journal.records.get(:shade) == 3
+  expect journal.last_slot == :gateway and journal.records.get(:shade) == 3
   expect games.all(play => play.site.slot() == slot or journal.open(play.site.slot()) == play)
   is_lost = journal.open(slot) == Game(journal.site_in(slot))
   expect journal.losses == Losses { groves: if is_lost { [slot] } else { [] } }
