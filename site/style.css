@@ -130,7 +130,7 @@ button[aria-pressed="true"]:not(.primary, .sortable-handle) { background: #ecd3a
 
 .triumph h2 { margin: 0; font-size: 1.25rem; }
 
-/* A notice about the save hangs in the sky, clear of the lures, the buttons and the cards. */
+/* A notice hangs in the sky, clear of the lures, the buttons and the cards. */
 .toasts { --toasts-inset: 6rem 1rem auto auto; }
 
 /* On an upright phone, the groves' buttons take two rows. */

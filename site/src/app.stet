@@ -3,14 +3,13 @@ import widgets/shortcuts
 import widgets/tooltips
 import ./cards { Cards }
 import ./controls { Controls }
-import ./damage_notice { DamageNotice }
 import ./field_guide { FieldGuide }
 import ./groves { GrovePicker, Triumph }
 import ./keys { Action }
+import ./notices { Notices }
 import ./planner { Planner }
 import ./planning
 import ./postcard
-import ./save_warning { SaveWarning }
 import ./saving
 import ./session
 import ./sound
@@ -67,8 +66,7 @@ view Page() {
       <p class="advice" role="status">{words.advice(session.play)}</p>
     </div>
     <Cards/>
-    <DamageNotice/>
-    <SaveWarning/>
+    <Notices/>
     <tooltips.Tooltips/>
     if @is_reading_guide { <FieldGuide on.close={@is_reading_guide = false}/> }
     if planning.is_open { <Planner/> }

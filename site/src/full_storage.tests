@@ -3,7 +3,7 @@ import random
 import test_tabs { BrowserTab, css }
 import ./player {
   after_one_day, damaged_copy, move, open_game, open_phone, open_saved, open_text, place_of,
-  play_day, save_key, store_save, stored_journal,
+  play_day, save_key, save_warning, store_save, stored_journal,
 }
 import ./rules/game { Game }
 import ./rules/journal
@@ -14,14 +14,12 @@ import ./rules/sites { Slot }
 
 with test_tabs
 
-const warning = "Your changes couldn't be saved on this device."
-
 test "when the browser can't save, the player is told, and the days still add up" {
   set_time_limit(120s)
   tab = after_one_day()
   tab.set_storage_full(true)
   play_day(tab)
-  expect tab.is_visible(warning)
+  expect tab.is_visible(save_warning)
   tab.click("The Gateway")
   tab.click("First Shade")
   expect tab.is_visible("Start day 3")
@@ -62,7 +60,7 @@ test "a tab whose save failed saves again once there's room, though another has 
   move(other, "Water", 650)
   other.close()
   win(tab)
-  expect not tab.is_visible(warning)
+  expect not tab.is_visible(save_warning)
   tab.reload()
   expect_win_and_other_tabs_move(tab)
 }
@@ -75,9 +73,9 @@ test "one save stores what was played and won in every grove while there was no 
   play_day(tab)
   tab.set_storage_full(false)
   move(other, "Water", 650)
-  expect tab.is_visible(warning)
+  expect tab.is_visible(save_warning)
   move(tab, "Water", 620)
-  expect not tab.is_visible(warning)
+  expect not tab.is_visible(save_warning)
   tab.reload()
   expect tab.attribute("The Gateway", "aria-current") == "true"
   expect tab.is_visible("Start day 2") and place_of(tab, "Water") == 620
@@ -89,9 +87,9 @@ test "each unsaved day warns again, and gives way to another tab's save of that 
   (tab, other) = two_tabs_with_no_room()
   play_day(tab)
   tab.click("Dismiss")
-  expect not tab.is_visible(warning)
+  expect not tab.is_visible(save_warning)
   play_day(tab)
-  expect tab.is_visible(warning)
+  expect tab.is_visible(save_warning)
   tab.set_storage_full(false)
   move(other, "Water", 650)
   expect tab.is_visible("Start day 2") and place_of(tab, "Water") == 650
@@ -108,13 +106,13 @@ test "a dismissed warning stays away for moves and visits, and comes back with a
   tab = open_game()
   tab.set_storage_full(true)
   move(tab, "Water", 650)
-  expect tab.is_visible(warning)
+  expect tab.is_visible(save_warning)
   tab.click("OK")
   move(tab, "Water", 670)
   for button in ["The Gateway", "Fast"] { tab.click(button) }
-  expect not tab.is_visible(warning)
+  expect not tab.is_visible(save_warning)
   play_day(tab)
-  expect tab.is_visible(warning)
+  expect tab.is_visible(save_warning)
 }
 
 test "an unsaved win gives way to another tab's save, but its record is kept, and stored later" {
@@ -128,11 +126,11 @@ test "an unsaved win gives way to another tab's save, but its record is kept, an
   tab.set_storage_full(false)
   move(other, "Water", 1800)
   expect tab.is_visible("Start day 3") and place_of(tab, "Water") == 1800
-  expect tab.texts(css(".record")) == ["3 days"] and tab.is_visible(warning)
+  expect tab.texts(css(".record")) == ["3 days"] and tab.is_visible(save_warning)
   expect other.count(css(".record")) == 0
 
   move(tab, "Salt", 1370)
-  expect not tab.is_visible(warning) and other.texts(css(".record")) == ["3 days"]
+  expect not tab.is_visible(save_warning) and other.texts(css(".record")) == ["3 days"]
 }
 
 test "a tab that can't save keeps its games when another save goes unheard, or storage is cleared" {
@@ -287,7 +285,7 @@ fn expect_tab_to_match(model: Model, tab: BrowserTab, who: Int) {
 
   record = best(model.record, model.tabs[who].record)
   expect tab.texts(css(".record")) == if record is some(days) { ["{days} days"] } else { [] }
-  expect tab.is_visible(warning) == model.tabs[who].is_warned
+  expect tab.is_visible(save_warning) == model.tabs[who].is_warned
 }
 
 test "whatever two tabs do as storage fills and empties, they save, show and warn as the model does" {

@@ -1,14 +1,10 @@
 import test_tabs { BrowserTab, css }
-import ./player { move, open_text, place_of }
+import ./player { link_refusal, move, open_text, place_of, save_warning }
 import ./rules/sample_saves { edited }
 
 with test_tabs
 
 const damage = "The Timekeeper had to start again at day 1, because its save was damaged."
-const failed_save = "Your changes couldn't be saved on this device."
-
-const bad_link =
-  "That link is cut short, or holds no plan that can be planted. Nothing has changed."
 
 // The newest is first, and each is followed by the words on its buttons.
 fn expect_notices(tab: BrowserTab, expected: [Text]) {
@@ -23,12 +19,12 @@ test "all three notices can show at once, and each goes only for its own reason"
   tab.set_storage_full(true)
   move(tab, "Water", 620)
   tab.visit("/#plan=arch-75")
-  expect_notices(tab, [bad_link, failed_save, damage])
+  expect_notices(tab, [link_refusal, save_warning, damage])
 
   tab.set_storage_full(false)
   move(tab, "Water", 640)
-  expect_notices(tab, [bad_link, damage])
+  expect_notices(tab, [link_refusal, damage])
   tab.reload()
-  expect_notices(tab, [damage, bad_link])
+  expect_notices(tab, [damage, link_refusal])
   expect place_of(tab, "Water") == 640
 }

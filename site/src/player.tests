@@ -5,6 +5,11 @@ import ./rules/journal { Journal }
 import ./rules/plans { Piece }
 import ./rules/sample_saves { save_of }
 
+pub const save_warning = "Your changes couldn't be saved on this device."
+
+pub const link_refusal =
+  "That link is cut short, or holds no plan that can be planted. Nothing has changed."
+
 // Painting is what makes these tests slow, so they take few frames, in a small window.
 pub fn open_game() -> BrowserTab {
   tab = open_tab("/")

@@ -1,30 +1,30 @@
 // Links to plans: making one, and taking up the one that the page was opened by.
 import browser
 import router
-import widgets/toasts
 import ./planning
 import ./rules/links
 import ./rules/plans { Plan }
-
-const refusal = "That link is cut short, or holds no plan that can be planted. Nothing has changed."
 
 pub fn link_to(plan: Plan) -> Text {
   "{window.origin}{window.location.pathname}#{links.fragment_of(plan)}"
 }
 
-// The link stays in the address for as long as the planner offers it, or its refusal shows.
-task follow_link {
-  restart on router.fragment()
+live offered = links.plan_in(router.fragment())
 
-  if not links.is_for_plan(router.fragment()) { return }
-  if links.plan_in(router.fragment()) is some(plan) {
-    planning.open(plan)
-  } else {
-    _ = await toasts.show_with_button(refusal, "OK", kind: :warning, duration: 0s)
-    forget_link()
-  }
+// The address's link, if it's meant as a plan and holds none that's allowed.
+pub live bad_link: Text? = if links.is_for_plan(router.fragment()) and @offered is none {
+  router.fragment()
+} else {
+  none
 }
 
+task offer_plan {
+  restart on router.fragment()
+
+  if @offered is some(plan) { planning.open(plan) }
+}
+
+// A link stays in the address for as long as the planner offers it, or its notice shows.
 pub fn forget_link() {
   if not links.is_for_plan(router.fragment()) { return }
   (address, _) = router.url.cut('#')

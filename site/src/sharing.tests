@@ -1,5 +1,5 @@
 import test_tabs { BrowserTab, css, open_tab }
-import ./player { enter_row, kinds, open_game, open_text, saved_skyline, stored_save }
+import ./player { enter_row, kinds, link_refusal, open_game, open_text, saved_skyline, stored_save }
 import ./rules/plans { first_plan }
 import ./rules/sample_games { idle_until }
 import ./rules/sample_saves { save_of }
@@ -54,18 +54,18 @@ test "a link that's cut short, or holds no allowed plan, says so and changes not
   tab = open_receiver()
   save = stored_save(tab)
   tab.visit(each(address[..address.size - 1], "/#pl", "/#plan=arch-75", "/#plan=%E0%A4%"))
-  expect tab.is_visible(refusal) and tab.count(css("dialog")) == 0
+  expect tab.is_visible(link_refusal) and tab.count(css("dialog")) == 0
   expect tab.is_visible("Start day 3") and stored_save(tab) == save
   if each(true, false) { tab.visit(address) } else { tab.click("OK") }
-  expect not tab.is_visible(refusal)
+  expect not tab.is_visible(link_refusal)
   tab.reload()
-  expect not tab.is_visible(refusal)
+  expect not tab.is_visible(link_refusal)
 }
 
 test "a page that's first opened by a link offers its plan, or refuses it, and saves nothing" {
   is_whole = each(true, false)
   tab = open_tab(if is_whole { address } else { address[..address.size - 1] })
-  expect tab.is_visible("Plant") == is_whole and tab.is_visible(refusal) != is_whole
+  expect tab.is_visible("Plant") == is_whole and tab.is_visible(link_refusal) != is_whole
   expect stored_save(tab) is none
 }
 

@@ -74,6 +74,11 @@ pub fn refusal(reason: Refusal) -> Text {
 
 pub fn replacing(day: Int) -> Text { "Plant will replace the game at day {day} in My Skyline." }
 
+pub const bad_link =
+  "That link is cut short, or holds no plan that can be planted. Nothing has changed."
+
+pub const failed_save = "Your changes couldn't be saved on this device."
+
 pub fn damage(losses: Losses) -> Text? {
   if losses.is_total {
     return "Your save couldn't be read, so every grove and record had to start again."
