@@ -3,6 +3,7 @@ import browser
 import widgets/dialog
 import widgets/shortcuts
 import ./keys
+import ./paint/canvases
 import ./paint/trees
 import ./rules/twig { Twig }
 
@@ -74,7 +75,10 @@ pub view FieldGuide(on.close) {
             width="128"
             height="112"
             aria-hidden="true"
-            on.mount={keep_painted(element, specimen.twig)}
+            on.mount={
+              paint(element, specimen.twig)
+              canvases.after_each_reset(element, () => paint(element, specimen.twig))
+            }
           ></canvas>
           <p><b>"{specimen.name}. "</b>{specimen.note}</p>
         </li>
@@ -82,12 +86,6 @@ pub view FieldGuide(on.close) {
     </ul>
     <shortcuts.Sheet commands={keys.commands}/>
   </dialog.Dialog>
-}
-
-// The browser empties a canvas each time that it resets its graphics.
-fn keep_painted(canvas: HTMLCanvasElement, sample: Twig) {
-  paint(canvas, sample)
-  canvas.on_contextrestored(_ => paint(canvas, sample))
 }
 
 fn paint(canvas: HTMLCanvasElement, sample: Twig) {

@@ -4,6 +4,7 @@ import icons { Icon }
 import page
 import extra/sortable { Sortable }
 import widgets/dialog
+import ./paint/canvases
 import ./paint/sketch
 import ./planning { Entry, Kind }
 import ./rules/plans { Plan, highest_mark, lowest_mark, mark_step }
@@ -115,9 +116,6 @@ pub view Planner() {
 view Sketch() {
   var size = (0.0, 0.0)
 
-  // The browser empties a canvas each time that it resets its graphics.
-  var resets = 0
-
   task measure {
     await page.watch_rect("#sketch", box => if box is some(shown) {
       @size = (shown.width, shown.height)
@@ -125,21 +123,20 @@ view Sketch() {
   }
 
   task paint {
-    restart on planning.plan, @size, @resets
+    restart on planning.plan, @size
 
     await next_draw()
     canvas = document.element("canvas#sketch")
-    ratio = min(window.device_pixel_ratio, 2.0)
-    canvas.width = (F64(canvas.client_width) * ratio).round().to_int_clamped(12, 4096)
-    canvas.height = (F64(canvas.client_height) * ratio).round().to_int_clamped(60, 4096)
-    sketch.draw(canvas.get_context("2d") else return, planning.plan, ratio)
+    canvas.width = canvases.sharp_width(canvas)
+    canvas.height = canvases.sharp_height(canvas)
+    sketch.draw(canvas.get_context("2d") else return, planning.plan, canvases.pixel_ratio())
   }
 
   <canvas
     id="sketch"
     role="img"
     aria-label="The plan's trees and outlines"
-    on.mount={element.on_contextrestored(_ => @resets += 1)}
+    on.mount={canvases.after_each_reset(element, () => paint.restart())}
   ></canvas>
 }
 

@@ -2,6 +2,7 @@
 import browser
 import ./lure_handle { LureHandle }
 import ./lure_marker { LureMarker }
+import ./paint/canvases
 import ./paint/scene { Scene, Viewing }
 import ./paint/scenery
 import ./rules/game { Lure }
@@ -10,9 +11,6 @@ import ./sound
 
 // A hidden tab gets no frames, so a long gap counts as a short one.
 const longest_frame_ms = 250.0
-
-// Whether a reset of the browser's graphics has emptied the trees' canvas since the last frame.
-var are_trees_wiped = false
 
 // On a narrow screen the picture scrolls sideways, and starts in the middle.
 pub view Stage() {
@@ -41,7 +39,7 @@ pub view Stage() {
 fn animate(canvas: HTMLCanvasElement) {
   pen = canvas.get_context("2d") else return
   var picture = Scene()
-  picture.tree_layer.on_contextrestored(_ => @are_trees_wiped = true)
+  picture.outlast_resets()
   var last_frame = await Window.next_frame()
   loop {
     now = await Window.next_frame()
@@ -53,7 +51,6 @@ fn animate(canvas: HTMLCanvasElement) {
     }
 
     picture.advance(session.play, seconds, viewing())
-    if replace(edit @are_trees_wiped, false) { picture.forget_trees() }
     fit_to_screen(canvas)
     picture.draw(pen, session.play)
   }
@@ -67,10 +64,9 @@ fn viewing() -> Viewing {
   }
 }
 
-// Gives the canvas a pixel for each of the screen's, up to twice the usual number across.
+// Setting a canvas's size is slow, so that's done only when it changes.
 fn fit_to_screen(canvas: HTMLCanvasElement) {
-  pixels = F64(canvas.client_width) * min(window.device_pixel_ratio, 2.0)
-  width = pixels.round().to_int_clamped(12, 4096)
+  width = canvases.sharp_width(canvas)
   if canvas.width == width { return }
   canvas.width = width
   canvas.height = (F64(width) * scenery.height / scenery.width).floor()

@@ -1,6 +1,7 @@
 // Puts the whole picture together, and remembers what it needs to from one frame to the next.
 import browser
 import ./brush { Pen }
+import ./canvases
 import ./daylight
 import ./flourishes { Crumbs }
 import ./giraffes
@@ -21,7 +22,7 @@ pub data Viewing { pace: F64, shows_guides: Bool, prefers_stillness: Bool }
 
 pub type Scene {
   // The trees have thousands of shapes and seldom change, so they're kept on a canvas of their own.
-  pub readonly tree_layer: HTMLCanvasElement,
+  tree_layer: HTMLCanvasElement,
   painted: List<Twig> = [],
   painted_growth: Growth = 0,
   fullness: List<F64> = [],
@@ -39,6 +40,12 @@ pub type Scene {
 
 pub fn Scene.new() -> Scene { Scene { tree_layer: document.create_element("canvas") } }
 
+// A layer that a reset has emptied loses its width, so that the next `draw` paints it again.
+pub fn Scene.outlast_resets(self) {
+  layer = @tree_layer
+  canvases.after_each_reset(layer, () => layer.width = 0)
+}
+
 // Moves everything that's only for show. In a hurried game the poses have to keep up.
 pub fn Scene.advance(edit self, play: Game, seconds: F64, viewing: Viewing) {
   hurried = seconds * max(viewing.pace, 1.0)
@@ -51,9 +58,6 @@ pub fn Scene.advance(edit self, play: Game, seconds: F64, viewing: Viewing) {
   @blossom = if play.phase == :triumph { min(@blossom + seconds / 1.5, 1.0) } else { 0.0 }
   @fade_guides(play, seconds, viewing)
 }
-
-// The trees are painted again at the next `draw`.
-pub fn Scene.forget_trees(edit self) { @is_stale = true }
 
 pub fn Scene.show_bite(edit self, play: Game, bite: Bite) {
   @crumbs.push(Crumbs { place: trees.place_of(play.grove.twigs[bite.twig]) })
