@@ -1,4 +1,4 @@
-// The marks that help the player to aim: each shape's outline, and each giraffe's reach.
+// What helps the player to aim: each shape's outline, and each giraffe's reach.
 import browser
 import math { pi }
 import ./brush { Color, Pen, Point, add_line, add_oval, at, fill, hex, stroke }
@@ -6,12 +6,12 @@ import ./trees { place_of }
 import ../rules/game { Game }
 import ../rules/herd { Growth, Member }
 import ../rules/outgrown { is_outgrown }
-import ../rules/shapes { Plot, Shape }
+import ../rules/shapes { Plot, Shape, Verdict }
 import ../rules/twig { Twig }
 
 const ink = "rgb(40 24 12 / 0.55)"
 
-// These match the giraffes' cards in style.css.
+// These match the giraffes' cards in cards.css.
 fn color_of(member: Member) -> Color {
   match member {
     :tall => hex(0xc9a8ff)
@@ -28,31 +28,45 @@ pub fn outline_of(shape: Shape) -> List<Point> {
 
 // `unit` is the size of a screen's pixel, or near it, so that lines look the same in any grove.
 pub fn draw_plot(pen: Pen, plot: Plot, twigs: [Twig], growth: Growth, unit: F64) {
+  draw_outline(pen, plot, unit)
+  draw_rings(pen, twigs.filter(twig => plot.is_gap(twig)), unit)
+  draw_squares(pen, twigs.filter(twig => is_outgrown(plot, twig, growth)), unit)
+  if is_time_for_crosses(plot.judge(twigs)) {
+    edible = twigs.filter(twig => plot.is_stray(twig) and not is_outgrown(plot, twig, growth))
+    draw_crosses(pen, edible, unit)
+  }
+}
+
+// Crosses all over a tree that has hardly been touched would only be clutter, so they wait until
+// at most two fifths of its twigs to clear are left.
+fn is_time_for_crosses(verdict: Verdict) -> Bool { 5 * verdict.strays <= 2 * verdict.outside }
+
+fn draw_outline(pen: Pen, plot: Plot, unit: F64) {
   pen.begin_path()
   add_line(pen, outline_of(plot.shape).map(point => point + at(F64(plot.x), 0.0)))
   pen.set_line_dash([7.0 * unit, 7.0 * unit])
   stroke_boldly(pen, "white", 2.0 * unit)
   pen.set_line_dash([0.0])
+}
 
+fn draw_rings(pen: Pen, twigs: [Twig], unit: F64) {
   pen.begin_path()
-  for gap in twigs.filter(twig => plot.is_gap(twig)) { add_oval(pen, place_of(gap), 14.0, 14.0) }
+  for twig in twigs { add_oval(pen, place_of(twig), 14.0, 14.0) }
   stroke_boldly(pen, "white", 1.5 * unit)
+}
 
+fn draw_squares(pen: Pen, twigs: [Twig], unit: F64) {
   pen.begin_path()
-  for low in twigs.filter(twig => is_outgrown(plot, twig, growth)) {
-    pen.rect(low.x - 11, low.y - 11, 22, 22)
-  }
-
+  for twig in twigs { pen.rect(twig.x - 11, twig.y - 11, 22, 22) }
   stroke(pen, ink, 2.0 * unit)
   fill(pen, "#b4b4b4")
+}
 
-  // Crosses all over a tree that has hardly been touched would only be clutter.
-  verdict = plot.judge(twigs)
-  if 5 * verdict.strays > 2 * verdict.outside { return }
+fn draw_crosses(pen: Pen, twigs: [Twig], unit: F64) {
   pen.begin_path()
-  for stray in twigs.filter(twig => plot.is_stray(twig) and not is_outgrown(plot, twig, growth)) {
+  for twig in twigs {
     for arm in [at(8.0, 8.0), at(8.0, -8.0)] {
-      add_line(pen, [place_of(stray) - arm, place_of(stray) + arm])
+      add_line(pen, [place_of(twig) - arm, place_of(twig) + arm])
     }
   }
 
