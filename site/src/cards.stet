@@ -53,11 +53,11 @@ view PlotCard(plot: Plot) {
   live verdict = plot.judge(@twigs)
   live shortfall = outgrown.shortfall(plot, @twigs, @growth)
   live warning = outgrown.warning(plot, @twigs, @growth)
-  live passing = session.play.site.passing()
+  live mark = session.play.site.mark()
 
   corners = guides.outline_of(plot.shape).map(point => "{point.x},{-point.y}").join(" ")
 
-  <li class="plot" class.finished={@verdict.likeness() >= @passing}>
+  <li class="plot" class.finished={@verdict.likeness() >= @mark}>
     <div class="heading">
       <svg viewBox="-540 -760 1080 760" aria-hidden="true">
         <path d={if plot.trees.size == 1 { "M0 0V-600" } else { "M-300 0V-600M300 0V-600" }}/>
@@ -68,9 +68,9 @@ view PlotCard(plot: Plot) {
     <div class="progress">
       <div class="gauge" aria-hidden="true">
         <span style.width="{@verdict.likeness()}%"></span>
-        <i style.left="{@passing}%"></i>
+        <i style.left="{@mark}%"></i>
       </div>
-      <span class="likeness"><b>"{@verdict.likeness()}"</b>"/{@passing}%"</span>
+      <span class="likeness"><b>"{@verdict.likeness()}"</b>"/{@mark}%"</span>
     </div>
     <p class="work">{words.work_left(@verdict)}</p>
     if @shortfall is some(shortfall) { <p class="outgrown">{words.shortfall(shortfall)}</p> }

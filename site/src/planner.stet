@@ -45,7 +45,7 @@ pub view Planner() {
       <Sortable
         items={planning.entries}
         id={entry => entry.id}
-        name={entry => entry.kind.title}
+        name={entry => entry.kind.title()}
         label="The pieces, from left to right"
         by_handle_only
         on.move={planning.reorder(value)}
@@ -56,11 +56,11 @@ pub view Planner() {
         for kind in Kind.all {
           <button
             class="small"
-            aria-label="Add {kind.title.lower_ascii()}"
+            aria-label="Add {kind.title().lower_ascii()}"
             disabled={not planning.can_add}
             on.click={Window.focus("piece-{planning.add(kind)}")}
           >
-            <Icon name={icons.plus}/>{kind.title}
+            <Icon name={icons.plus}/>{kind.title()}
           </button>
         }
       </div>
@@ -151,7 +151,7 @@ view PieceRow(entry: Entry) {
       value={entry.kind}
       on.change={planning.set_kind(entry.id, value)}
     >
-      for kind in Kind.all { <option value={kind.name}>{kind.title}</option> }
+      for kind in Kind.all { <option value={kind.name}>{kind.title()}</option> }
     </select>
     if planning.plan.twigs_to_clear(place) is some(twigs) {
       <span class="to-clear">{words.to_clear(twigs)}</span>

@@ -5,16 +5,23 @@ import ./rules/shapes { HalfWidths }
 import ./session
 import ./sharing
 
-pub table Kind | title: Str {
-  wild         | "Wild tree"
-  umbrella     | "Umbrella"
-  hourglass    | "Hourglass"
-  arch         | "Arch"
-  own          | "Own shape"
-}
-
 // A goblet, which has twigs to clear wherever it stands.
 const first_half_widths: HalfWidths = [200, 60, 60, 160, 260]
+
+// A piece without its widths, as the planner's menus and Add buttons offer it.
+pub type Kind = wild | umbrella | hourglass | arch | own
+
+fn Kind.piece(self, half_widths: HalfWidths) -> Piece {
+  match self {
+    :wild => :wild
+    :umbrella => :umbrella
+    :hourglass => :hourglass
+    :arch => :arch
+    :own => :own(half_widths)
+  }
+}
+
+pub fn Kind.title(self) -> Text { @piece(first_half_widths).title() }
 
 // A piece as it's edited. It keeps its widths while it's tried as another kind.
 pub data Entry { key id: Int, kind: Kind, half_widths: HalfWidths = first_half_widths }
@@ -29,21 +36,15 @@ fn Entry.new(id: Int, piece: Piece) -> Entry {
   }
 }
 
-fn Entry.piece(self) -> Piece {
-  match @kind {
-    :wild => :wild
-    :umbrella => :umbrella
-    :hourglass => :hourglass
-    :arch => :arch
-    :own => :own(@half_widths)
-  }
-}
-
 pub var is_open = false
 pub var entries = List<Entry>()
 pub var mark = first_plan.mark
 
-pub live plan = Plan { row: @entries.map(entry => entry.piece()), mark: @mark }
+pub live plan = Plan {
+  row: @entries.map(entry => entry.kind.piece(entry.half_widths)),
+  mark: @mark,
+}
+
 pub live refusal = @plan.refusal()
 
 // A row can go one piece over the limit, and no farther, so that it can always be drawn.

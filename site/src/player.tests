@@ -119,7 +119,7 @@ pub fn after_one_day() -> BrowserTab {
 pub fn enter_row(tab: BrowserTab, row: [Piece]) {
   while tab.count(css(".piece")) > 0 { tab.click("Remove piece 1") }
   for place, piece in row {
-    tab.click("Add {(piece.shape()?.title() else "wild tree").lower_ascii()}")
+    tab.click("Add {piece.title().lower_ascii()}")
     :own(half_widths) = piece else continue
     for level, height in [80, 190, 300, 410, 520] {
       tab.type("Half-width of piece {place + 1} at {height} cm", "{half_widths[level]}")

@@ -46,7 +46,7 @@ pub type Game {
 }
   // A plan's row and mark are within their limits. Whether each own shape has a twig to clear is
   // checked by `Game.new`, and by the journal for a game that's read.
-  claim if @site is :planned(plan) { plan.flaw() is none }
+  claim if @site is :planned(plan) { plan.partial_refusal() is none }
 
   // There's one giraffe of each size, tallest first.
   claim @herd.size == 3 and every place, animal in @herd { Int(animal.member) == place }
@@ -187,7 +187,7 @@ pub fn Game.menu(self, member: Member) -> List<Int> {
 }
 
 pub fn Game.is_sculpted(self) -> Bool {
-  @site.plots().all(plot => plot.judge(@grove.twigs).likeness() >= @site.passing())
+  @site.plots().all(plot => plot.judge(@grove.twigs).likeness() >= @site.mark())
 }
 
 pub fn Game.is_everyone_fed(self) -> Bool { Member.all.all(member => @grove.is_fed(member)) }

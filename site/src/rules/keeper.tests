@@ -18,7 +18,7 @@ fn twig_values(play: Game) -> List<Int> {
   var values = List.filled(play.grove.twigs.size, 0)
   for plot in play.site.plots() {
     verdict = plot.judge(play.grove.twigs)
-    gain = if verdict.likeness() >= play.site.passing() + 3 { 100 } else { 1000 }
+    gain = if verdict.likeness() >= play.site.mark() + 3 { 100 } else { 1000 }
     for index, twig in play.grove.twigs {
       match plot.wish(twig) {
         :bare => values[index] = gain / verdict.outside

@@ -56,7 +56,7 @@ pub spec fn earns_win(play: Game) -> Bool {
     and (play.phase is :day(elapsed) and elapsed >= day_ticks)
     and (every member: Member { had_full_meal(play, member) })
     and every plot in play.site.plots() {
-      plot.judge(play.grove.twigs).likeness() >= play.site.passing()
+      plot.judge(play.grove.twigs).likeness() >= play.site.mark()
     }
 }
 

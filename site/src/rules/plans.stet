@@ -17,6 +17,8 @@ pub fn Piece.shape(self) -> Shape? {
   }
 }
 
+pub fn Piece.title(self) -> Text { @shape()?.title() else "Wild tree" }
+
 pub fn Piece.tree_count(self) -> Int {
   if self == :arch { 2 } else { 1 }
 }
@@ -101,15 +103,15 @@ pub type Refusal =
   | off_scale
   | nothing_to_clear(place: Int)
 
-// Why the plan can't be planted, or none if it can.
+// Why the plan can't be planted, or none if it can. This is the whole check.
 pub fn Plan.refusal(self) -> Refusal? {
   claim (result is none)
-    == (@flaw() is none and every place, piece in @row {
+    == (@partial_refusal() is none and every place, piece in @row {
       if piece is :own(_) { @twigs_to_clear(place) != 0 }
     })
 
   // This comes first, since a row from outside may be too long to lay out.
-  if @flaw() is some(reason) { return reason }
+  if @partial_refusal() is some(reason) { return reason }
   for place, piece in @row {
     if piece is :own(_) and @twigs_to_clear(place) == 0 { return :nothing_to_clear(place) }
   }
@@ -117,8 +119,8 @@ pub fn Plan.refusal(self) -> Refusal? {
   none
 }
 
-// What can be told to be wrong without planting the trees.
-pub fn Plan.flaw(self) -> Refusal? {
+// The part of that check that needs no trees, and so passes an own shape with nothing to clear.
+pub fn Plan.partial_refusal(self) -> Refusal? {
   spec trees = @row.size + @row.count(piece => piece == :arch)
   spec has_both = @row.has(:wild) and any piece in @row { piece != :wild }
   spec are_widths_on_scale = every piece in @row {

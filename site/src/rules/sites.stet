@@ -48,7 +48,7 @@ pub fn Site.slot(self) -> Slot {
 
 pub fn Site.is_allowed(self) -> Bool {
   // No grove is won for nothing, and no mark is beyond a perfect trim.
-  claim if result { 0 < @passing() <= 100 }
+  claim if result { 0 < @mark() <= 100 }
   claim if result {
     if @plots() returns plots { plots.size > 0 }
   }
@@ -77,7 +77,7 @@ pub fn Site.width(self) -> Int {
 }
 
 // The likeness, in percent, that each of the site's sculptures has to reach.
-pub fn Site.passing(self) -> Int {
+pub fn Site.mark(self) -> Int {
   match self {
     :shade => 90
     :gateway => 85
