@@ -144,25 +144,6 @@ button[aria-pressed="true"]:not(.primary, .sortable-handle) { background: #ecd3a
 .field-guide ol { display: grid; gap: 6px; margin: 0; padding-left: 1.3em; }
 .field-guide p, .field-guide li { margin: 0; }
 
-.planner[open] {
-  display: flex;
-  flex-direction: column;
-  gap: 10px;
-  width: min(60rem, 100vw - 16px);
-  max-width: none;
-  height: min(48rem, 100dvh - 16px);
-  max-height: none;
-  padding: 14px;
-  background: var(--paper);
-}
-
-.planner > * { margin: 0; }
-
-/* On a phone held sideways, the pieces are beside the picture. planner.css places each part. */
-@media (max-height: 520px) and (min-width: 540px) {
-  .planner[open] { display: grid; grid-template: auto minmax(0, 1fr) / minmax(19rem, 3fr) minmax(0, 2fr); gap: 6px 10px; padding: 8px 10px; }
-}
-
 .specimens, .field-guide dl.shortcuts {
   display: grid;
   grid-template-columns: repeat(auto-fit, minmax(min(19rem, 100%), 1fr));

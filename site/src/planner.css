@@ -1,16 +1,29 @@
+.planner[open] {
+  display: flex;
+  flex-direction: column;
+  gap: 10px;
+  width: min(60rem, 100vw - 16px);
+  max-width: none;
+  height: min(48rem, 100dvh - 16px);
+  max-height: none;
+  padding: 14px;
+  background: var(--paper);
+}
+
+.planner > :global(*) { margin: 0; }
+
 header { display: flex; flex-wrap: wrap; align-items: baseline; justify-content: space-between; gap: 2px 12px; }
 h2, p { margin: 0; }
-.plan-record, .to-clear { font-size: 0.84rem; color: #715a44; }
+.plan-record { font-size: 0.84rem; color: #715a44; }
+
+/* The picture gives up its room before the pieces do. */
+canvas { min-height: 0; display: block; width: 100%; height: clamp(110px, min(26vw, 27dvh), 230px); border-radius: 10px; }
 
 /* Only the pieces scroll, so that the picture, the mark and the buttons stay in view while they're edited. */
 .editor { flex: 1; min-height: 4.5rem; display: grid; grid-auto-rows: max-content; gap: 12px; margin: 0 -4px; padding: 4px; overflow-y: auto; outline: none; }
-.piece { flex: 1; min-width: 0; display: grid; grid-template-columns: auto 1fr auto; align-items: center; gap: 4px 10px; }
-.remove { grid-column: 3; }
-.to-clear { line-height: 1.15; }
-.half-widths { grid-column: 1 / -1; display: grid; grid-template-columns: repeat(auto-fit, minmax(max(6.2rem, 17%), 1fr)); gap: 2px 12px; }
-.half-widths small { grid-column: 1 / -1; color: #715a44; }
-.half-widths :global(label) { font-size: 0.78rem; font-weight: 400; }
 .additions { display: flex; flex-wrap: wrap; gap: 6px; }
+
+.shared { flex: none; gap: 2px; font-size: 0.84rem; }
 
 footer { display: flex; flex-wrap: wrap; align-items: end; justify-content: end; gap: 6px; margin: 0; }
 .caution { flex: 1 1 100%; font-weight: 600; }
@@ -26,11 +39,9 @@ footer { display: flex; flex-wrap: wrap; align-items: end; justify-content: end;
   .mark :global(label) { font-size: 0.875rem; }
 }
 
-/* The picture gives up its room before the pieces do. */
-canvas { min-height: 0; display: block; width: 100%; height: clamp(110px, min(26vw, 27dvh), 230px); border-radius: 10px; }
-.shared { flex: none; gap: 2px; font-size: 0.84rem; }
-
+/* On a phone held sideways, the pieces are beside the picture. */
 @media (max-height: 520px) and (min-width: 540px) {
+  .planner[open] { display: grid; grid-template: auto minmax(0, 1fr) / minmax(19rem, 3fr) minmax(0, 2fr); gap: 6px 10px; padding: 8px 10px; }
   .editor { grid-area: 1 / 1 / 3; min-height: 0; }
   canvas { height: 100%; }
   .shared, footer { grid-column: 1 / -1; }

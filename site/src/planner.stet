@@ -6,9 +6,9 @@ import extra/sortable { Sortable }
 import widgets/dialog
 import ./paint/canvases
 import ./paint/sketch
-import ./planning { Entry, Kind }
+import ./piece_row { PieceRow }
+import ./planning { Kind }
 import ./rules/plans { Plan, highest_mark, lowest_mark, mark_step }
-import ./rules/shapes { half_width_step, own_heights, widest_half }
 import ./session
 import ./sharing
 import ./slider { Slider }
@@ -21,96 +21,34 @@ data Shared { plan: Plan, link: Text, is_copied: Bool }
 pub view Planner() {
   var shared: Shared? = none
 
-  fn share() {
-    plan = copy planning.plan
-    link = sharing.link_to(plan)
-    is_copied = await Clipboard.write(link)
-    @shared = Shared { plan, link, is_copied }
-  }
-
   <dialog.AlertDialog
     class="planner"
     role="dialog"
     aria-label="Plan My Skyline"
     on.close={planning.close()}
   >
-    <header>
-      <h2>"Plan My Skyline"</h2>
-      <p class="plan-record">
-        {words.plan_record(session.saved.journal.records.get(:planned(planning.plan)))}
-      </p>
-    </header>
+    <Heading/>
     <Sketch/>
     <div class="editor" id="editor" tabindex="-1">
-      <Sortable
-        items={planning.entries}
-        id={entry => entry.id}
-        name={entry => entry.kind.title()}
-        label="The pieces, from left to right"
-        by_handle_only
-        on.move={planning.reorder(value)}
-      >
-        view row(entry) { <PieceRow entry={entry}/> }
-      </Sortable>
-      <div class="additions">
-        for kind in Kind.all {
-          <button
-            class="small"
-            aria-label="Add {kind.title().lower_ascii()}"
-            disabled={not planning.can_add}
-            on.click={Window.focus("piece-{planning.add(kind)}")}
-          >
-            <Icon name={icons.plus}/>{kind.title()}
-          </button>
-        }
-      </div>
+      <Pieces/>
+      <AddButtons/>
     </div>
-    if @shared is some(made) and made.plan == planning.plan {
-      <label class="shared">
-        <span role="status">
-          if made.is_copied {
-            "This link is copied."
-          } else {
-            "This browser wouldn't copy the link, so copy it from here."
-          }
-        </span>
-        <input readonly aria-label="Link to this plan" value={made.link}/>
-      </label>
-    }
+    if @shared is some(made) and made.plan == planning.plan { <SharedLink made={made}/> }
     <footer>
-      <p class="caution" role="status">
-        if planning.refusal is some(refusal) {
-          <span class="refusal">{words.refusal(refusal)}</span>
-        } else if session.day_at_stake(planning.plan) is some(day) {
-          <span class="replacing">{words.replacing(day)}</span>
-        }
-      </p>
-      <div class="mark">
-        <Slider
-          aria-label="Mark"
-          min={lowest_mark}
-          max={highest_mark}
-          step={mark_step}
-          number={planning.mark}
-          on.set={planning.set_mark(value)}
-        >
-          "Mark to reach: " <b>"{planning.mark}%"</b>
-        </Slider>
-        if session.can_keep_trees(planning.plan) {
-          <button on.click={planning.keep_trees()}>"Keep my trees"</button>
-        }
-      </div>
-      <div class="choices">
-        <button on.click={planning.close()}>"Cancel"</button>
-        <button disabled={planning.refusal is not none} on.click={await share()}>
-          <Icon name={icons.link}/>"Share"
-        </button>
-        <button class="primary" disabled={planning.refusal is not none} on.click={planning.plant()}>
-          <Icon name={icons.sprout}/>"Plant"
-        </button>
-      </div>
+      <Caution/>
+      <Mark/>
+      <Choices on.share={@shared = value}/>
     </footer>
   </dialog.AlertDialog>
+}
+
+view Heading() {
+  record = session.saved.journal.records.get(:planned(planning.plan))
+
+  <header>
+    <h2>"Plan My Skyline"</h2>
+    <p class="plan-record">{words.plan_record(record)}</p>
+  </header>
 }
 
 view Sketch() {
@@ -140,45 +78,93 @@ view Sketch() {
   ></canvas>
 }
 
-view PieceRow(entry: Entry) {
-  place = planning.entries.find_where(other => other.id == entry.id) else return
-  name = "piece {place + 1}"
+view Pieces() {
+  <Sortable
+    items={planning.entries}
+    id={entry => entry.id}
+    name={entry => entry.kind.title()}
+    label="The pieces, from left to right"
+    by_handle_only
+    on.move={planning.reorder(value)}
+  >
+    view row(entry) { <PieceRow entry={entry}/> }
+  </Sortable>
+}
 
-  <div class="piece">
-    <select
-      id="piece-{entry.id}"
-      aria-label="Kind of {name}"
-      value={entry.kind}
-      on.change={planning.set_kind(entry.id, value)}
-    >
-      for kind in Kind.all { <option value={kind.name}>{kind.title()}</option> }
-    </select>
-    if planning.plan.twigs_to_clear(place) is some(twigs) {
-      <span class="to-clear">{words.to_clear(twigs)}</span>
+view AddButtons() {
+  <div class="additions">
+    for kind in Kind.all {
+      <button
+        class="small"
+        aria-label="Add {kind.title().lower_ascii()}"
+        disabled={not planning.can_add}
+        on.click={Window.focus("piece-{planning.add(kind)}")}
+      >
+        <Icon name={icons.plus}/>{kind.title()}
+      </button>
     }
-    <button
-      class="icon ghost remove"
-      aria-label="Remove {name}"
-      on.click={planning.remove(entry.id)}
+  </div>
+}
+
+view SharedLink(made: Shared) {
+  <label class="shared">
+    <span role="status">
+      if made.is_copied {
+        "This link is copied."
+      } else {
+        "This browser wouldn't copy the link, so copy it from here."
+      }
+    </span>
+    <input readonly aria-label="Link to this plan" value={made.link}/>
+  </label>
+}
+
+// Why the plan can't be planted, or else what planting it would cost.
+view Caution() {
+  <p class="caution" role="status">
+    if planning.refusal is some(refusal) {
+      <span class="refusal">{words.refusal(refusal)}</span>
+    } else if session.day_at_stake(planning.plan) is some(day) {
+      <span class="replacing">{words.replacing(day)}</span>
+    }
+  </p>
+}
+
+view Mark() {
+  <div class="mark">
+    <Slider
+      aria-label="Mark"
+      min={lowest_mark}
+      max={highest_mark}
+      step={mark_step}
+      number={planning.mark}
+      on.set={planning.set_mark(value)}
     >
-      <Icon name={icons.trash_2}/>
+      "Mark to reach: " <b>"{planning.mark}%"</b>
+    </Slider>
+    if session.can_keep_trees(planning.plan) {
+      <button on.click={planning.keep_trees()}>"Keep my trees"</button>
+    }
+  </div>
+}
+
+view Choices(on.share: Shared) {
+  fn share() {
+    plan = copy planning.plan
+    link = sharing.link_to(plan)
+    is_copied = await Clipboard.write(link)
+    on.share(Shared { plan, link, is_copied })
+  }
+
+  is_refused = planning.refusal is not none
+
+  <div class="choices">
+    <button on.click={planning.close()}>"Cancel"</button>
+    <button disabled={is_refused} on.click={await share()}>
+      <Icon name={icons.link}/>"Share"
     </button>
-    if entry.kind == :own {
-      <div class="half-widths">
-        <small>"Half-widths in cm, from the ground up"</small>
-        for level, height in own_heights key level {
-          <Slider
-            aria-label="Half-width of {name} at {height} cm"
-            min="0"
-            max={widest_half}
-            step={half_width_step}
-            number={entry.half_widths[level]}
-            on.set={planning.set_half_width(entry.id, level, value)}
-          >
-            "At {height} cm: " <b>"{entry.half_widths[level]}"</b>
-          </Slider>
-        }
-      </div>
-    }
+    <button class="primary" disabled={is_refused} on.click={planning.plant()}>
+      <Icon name={icons.sprout}/>"Plant"
+    </button>
   </div>
 }
