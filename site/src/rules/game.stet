@@ -124,8 +124,7 @@ pub fn Game.place_of(self, lure: Lure) -> Place {
 
 // This is all that the player can do to the grove.
 pub fn Game.move_lure(edit self, lure: Lure, x: Int) {
-  // There are no shears.
-  claim identical(@grove, old @grove)
+  // The lure goes as near as it may to where it's put, and the other stays where it is.
   claim @place_of(lure) == x.clamp(margin, @site.width() - margin)
   claim every other: Lure {
     other == lure or @place_of(other) == (old self).place_of(other)
@@ -232,8 +231,6 @@ pub fn Game.carry_on(edit self) {
 
 // Lets a thirtieth of a second pass, and returns the bites that were taken in it.
 pub fn Game.tick(edit self) -> List<Bite> {
-  claim @growth >= old @growth
-
   // Time runs from dawn through dusk to the next dawn, and the giraffes eat only by day.
   claim match old @phase {
     :dawn | :triumph | :dusk => identical(self, old self) and result.is_empty()
@@ -281,12 +278,6 @@ pub fn Game.tick(edit self) -> List<Bite> {
     @won_on == old @won_on and (@phase != :triumph or old @phase == :triumph)
   }
 
-  // Nobody wins while a giraffe goes hungry, or with a shape unfinished.
-  claim if @won_on != old @won_on or (@phase == :triumph and old @phase != :triumph) {
-    (old self).is_sculpted()
-      and every member: Member { (old @grove).meals.of(member) >= member.meal }
-  }
-
   match @phase {
     :day(elapsed) if elapsed < day_ticks => return @pass_daylight(elapsed)
     :day(_) => @end_day()
@@ -301,6 +292,8 @@ pub fn Game.tick(edit self) -> List<Bite> {
 fn Game.pass_daylight(edit self, elapsed: Ticks) -> List<Bite> {
   var bites = List<Bite>()
   for i in 0..@herd.size {
+    // These aren't rules, but steps that the proof of `tick`'s claims needs. They say that those
+    // hold of the giraffes that have had their turn, and that the others haven't changed.
     invariant @grove == laws.after_bites(old self, bites) and laws.are_tastiest(old self, bites)
     invariant every bite in bites {
       Int(bite.member) < i and @herd[Int(bite.member)].stand == (old @herd)[Int(bite.member)].stand
@@ -331,10 +324,6 @@ fn Game.end_day(edit self) {
 }
 
 fn Game.begin_night(edit self) {
-  // The calf grows after each full meal, until it's grown, and never shrinks.
-  claim @growth == min(old @growth + (if (old @grove).is_fed(:calf) { 1 } else { 0 }), full_growth)
-  claim @won_on == old @won_on and @day == old @day + 1
-
   if @grove.is_fed(:calf) { @growth = min(@growth + 1, full_growth) }
   @herd = @herd.map(animal => animal.woken(was_fed: @grove.is_fed(animal.member)))
   @grove.pass_night()

@@ -70,6 +70,7 @@ pub fn Grove.favorite(self, member: Member, neck: Neck) -> Int? {
   var best: Int? = none
   var best_taste = 0
   for index, twig in @twigs {
+    // These aren't rules, but steps that the proof needs: `best` is the tastiest so far.
     invariant match best {
       none => best_taste == 0
       some(at) => 0 <= at < index
@@ -92,6 +93,7 @@ pub fn Grove.favorite(self, member: Member, neck: Neck) -> Int? {
 
 // The giraffe eats one cluster from its favorite twig, whose index is returned.
 pub fn Grove.bite(edit self, member: Member, neck: Neck) -> Int? {
+  // It takes its favorite or nothing, and no twig or cluster comes from nowhere.
   claim result == (old self).favorite(member, neck)
   claim if result is none { identical(self, old self) }
   claim @twigs.size == old @twigs.size and @grown == old @grown and @digested == old @digested
@@ -117,17 +119,15 @@ pub fn Grove.bite(edit self, member: Member, neck: Neck) -> Int? {
     }
   }
 
-  // Nothing out of reach loses a leaf or a bud, no twig moves, and eating never makes a bud.
+  // Nothing out of reach loses a leaf or a bud, and eating never makes a bud.
   claim every i, before in old @twigs {
     after = @twigs[i]
-    after.x == before.x
-      and after.y == before.y
-      and (before.has_bud or not after.has_bud)
+    (before.has_bud or not after.has_bud)
       and (neck.reaches(before.x, before.y)
         or (after.clusters == before.clusters and after.has_bud == before.has_bud))
   }
 
-  // A bite changes nothing else about a twig, and thorns wait for the night.
+  // A bite moves no twig and changes nothing else about it, and thorns wait for the night.
   claim every i, before in old @twigs {
     is_same_wood(@twigs[i], before)
       and @twigs[i].thorns == before.thorns
@@ -151,7 +151,7 @@ pub fn Grove.bite(edit self, member: Member, neck: Neck) -> Int? {
   index
 }
 
-// What one bite would leave. This is for claims: one that names it takes on all of `bite`'s.
+// What one bite would leave. Only proofs need this: a claim that names it takes on all of `bite`'s.
 pub fn Grove.after_bite(self, member: Member, neck: Neck) -> Grove {
   var after = self
   _ = after.bite(member, neck)
@@ -160,6 +160,7 @@ pub fn Grove.after_bite(self, member: Member, neck: Neck) -> Grove {
 
 // The trees grow, and the giraffes digest.
 pub fn Grove.pass_night(edit self) {
+  // Today's meals join the earlier ones, and no twig is added or lost.
   claim @twigs.size == old @twigs.size and @meals == Meals {}
   claim @digested == old @digested + (old @meals).total()
 
