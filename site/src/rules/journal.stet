@@ -56,7 +56,9 @@ pub fn Journal.note(edit self, play: Game, seen: Game) {
   }
 
   slot = play.site.slot()
-  is_overtaken = @find(slot) is some(kept) and kept != seen
+
+  // `find` is slow, since it plants the grove to check it, and the usual save needn't ask.
+  is_overtaken = @games.get(slot) != seen and @find(slot) is not none
   if not is_overtaken { @games[slot] = play }
   @last_slot = slot
   days = play.won_on else return
